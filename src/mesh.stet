@@ -1,0 +1,7 @@
+// The words that the rest of the package shares.
+
+// The numbers of three vertices. Their order around the triangle is its winding direction.
+pub type Triangle = [u32; 3]
+
+// One short of 2^32, so that the largest u32 is never a vertex and can stand for "none".
+pub type VertexCount = Int where 0 <= it <= 0xffff_ffff
