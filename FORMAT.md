@@ -26,3 +26,18 @@ Bits fill each byte from its lowest bit up. Codes are shown here in the order th
 | `11` n offset | That far from the corner before it |
 
 An age has four bits, and the newest is 0. An n has four bits too, and the offset after it has 2n + 2, in which 0, 1, 2, 3… stand for 0, -1, 1, -2…
+
+## What a form means
+The encoder and the decoder both keep these:
+- **The used vertices,** which are numbered from 0. A new vertex gets the next number, and counts as used for the later corners of its own triangle. Every other corner or tip has to name a used vertex.
+- **Up to 16 recent edges,** each with a direction. There are none at first, and a 17th pushes out the oldest.
+- **16 recent vertices,** which are all 0 at first.
+- **A fan for each of the last 65,536 vertices to be numbered.** It's the XOR of the other two corners, for each corner of an earlier triangle at that vertex.
+
+A triangle on the edge (a, b) is [a, b, c], where c is its tip. The vertex to the right is r = fan(b) XOR a, the second to the right is fan(r) XOR b, and the one to the left is fan(a) XOR b. On a tidy surface, those are the edge's neighbors along the rim of the triangles so far.
+
+An offset is added modulo 2^32. For a tip it's from b, and for the first corner of a loose triangle it's from the newest recent vertex.
+
+After a triangle [a, b, c]:
+- If it was on an edge, that edge and all the newer ones are dropped. The edge (a, c) is added unless c was to the left, and then (c, b) unless c was to the right. Then c is added to the recent vertices.
+- If it was loose, the edges (b, a), (a, c) and (c, b) are added, and so are the vertices a, b and c.
