@@ -16,7 +16,7 @@ type Slot = Int where 0 <= it < recent_count
 pub type EdgeCount = Int where 0 <= it <= recent_count
 
 pub type History {
-  vertex_count: VertexCount,
+  pub readonly vertex_count: VertexCount,
   // How many vertices have been used, which is also the number that the next new one gets.
   pub readonly used_count: VertexCount = 0,
   edges: [Edge; recent_count] = [Edge { from: 0, to: 0 }; recent_count],

@@ -1,0 +1,110 @@
+// Finds the shortest form of a triangle.
+import ./forms { Age, Corner, Form, Tip, recent_count }
+import ./history { Edge, History, used_with }
+import ./mesh { Triangle, rotated }
+
+// A form, and the rotation of the triangle that it stands for.
+pub data Choice { form: Form, triangle: Triangle }
+
+// Returns none if the triangle has no form, as when its new vertices aren't the next in order.
+pub inline fn shortest(history: History, triangle: Triangle) -> Choice? {
+  common_choice(history, triangle) else search(history, triangle)
+}
+
+// Most triangles take one of the two shortest forms there are, so those are tried first.
+inline fn common_choice(history: History, triangle: Triangle) -> Choice? {
+  edge = try history.edge(0)
+  tip = try tip_on(edge, triangle)
+  turned: Triangle = [edge.from, edge.to, tip]
+  if history.resolve_tip(:corner(:new), edge) == tip {
+    Choice { form: :attached(0, :corner(:new)), triangle: turned }
+  } else if history.resolve_tip(:right, edge) == tip {
+    Choice { form: :attached(0, :right), triangle: turned }
+  } else {
+    none
+  }
+}
+
+// Returns the triangle's third vertex, if the edge is one of its sides.
+inline fn tip_on(edge: Edge, triangle: Triangle) -> u32? {
+  [a, b, c] = triangle
+  if edge.from == a and edge.to == b { return c }
+  if edge.from == b and edge.to == c { return a }
+  if edge.from == c and edge.to == a { b } else { none }
+}
+
+fn search(history: History, triangle: Triangle) -> Choice? {
+  second = rotated(triangle)
+  third = rotated(second)
+  attached = shorter(
+    shorter(attached_choice(history, triangle), attached_choice(history, second)),
+    attached_choice(history, third),
+  )
+
+  // No loose form is shorter than three new vertices.
+  if attached is some(choice) and choice.form.size() <= Form.loose(:new, :new, :new).size() {
+    return attached
+  }
+
+  loose = shorter(
+    shorter(loose_choice(history, triangle), loose_choice(history, second)),
+    loose_choice(history, third),
+  )
+
+  shorter(attached, loose)
+}
+
+// The first wins a tie.
+inline fn shorter(first: Choice?, second: Choice?) -> Choice? {
+  a = first else return second
+  b = second else return first
+  if b.form.size() < a.form.size() { second } else { first }
+}
+
+// Returns the shortest form that has the triangle's first side as its edge.
+fn attached_choice(history: History, triangle: Triangle) -> Choice? {
+  edge = Edge { from: triangle[0], to: triangle[1] }
+  age = try edge_age(history, edge)
+  Choice { form: :attached(age, try shortest_tip(history, age, edge, triangle[2])), triangle }
+}
+
+// Returns the shortest loose form that has the triangle's corners in this order.
+fn loose_choice(history: History, triangle: Triangle) -> Choice? {
+  [a, b, c] = triangle
+  used_with_a = used_with(history.used_count, a)
+  first = try shortest_corner(history, a, history.vertex(0), history.used_count)
+  second = try shortest_corner(history, b, a, used_with_a)
+  third = try shortest_corner(history, c, b, used_with(used_with_a, b))
+  Choice { form: :loose(first, second, third), triangle }
+}
+
+fn shortest_tip(history: History, age: Age, edge: Edge, vertex: u32) -> Tip? {
+  // The one to the right has a short code of its own, but only on the newest edge.
+  is_right = history.resolve_tip(:right, edge) == vertex
+  if is_right and age == 0 { return :right }
+  if history.resolve_tip(:second_right, edge) == vertex { return :second_right }
+  if is_right { return :right }
+  if history.resolve_tip(:left, edge) == vertex { return :left }
+  :corner(try shortest_corner(history, vertex, edge.to, history.used_count))
+}
+
+fn shortest_corner(history: History, vertex: u32, previous: u32, used_count: Int) -> Corner? {
+  if vertex >= used_count {
+    return if vertex == used_count and vertex < history.vertex_count { :new } else { none }
+  }
+
+  for age in 0..recent_count {
+    if history.vertex(age) == vertex { return :recent(age) }
+  }
+
+  :offset(i32.wrap(vertex -% previous))
+}
+
+// A newer edge never has a longer code, so this returns the first that matches.
+fn edge_age(history: History, edge: Edge) -> Age? {
+  for age in 0..history.edge_count {
+    if history.edge(age) == edge { return age }
+  }
+
+  none
+}

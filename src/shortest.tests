@@ -1,0 +1,65 @@
+import ./renumbering { renumber }
+
+// With so few vertices, triangles often share edges, repeat and have two corners the same.
+type Vertex = u32 where it < 6
+
+fn choose_all(triangles: [Triangle]) -> List<Form> {
+  var history = History.new(10_000), forms = List<Form>()
+  for triangle in triangles {
+    choice = shortest(history, triangle) else panic("the test's triangle has no form")
+    history.record(choice.form, choice.triangle)
+    forms.push(choice.form)
+  }
+
+  forms
+}
+
+test "a closed fan is new vertices and then the one to the right, however it's rotated" {
+  expect choose_all([[0, 1, 2], [1, 3, 2], [4, 3, 1], [0, 4, 1]]) == [
+    :loose(:new, :new, :new),
+    :attached(0, :corner(:new)),
+    :attached(0, :corner(:new)),
+    :attached(0, :right),
+  ]
+}
+
+test "a loose form is chosen over a recent edge, if it saves a long offset" {
+  var triangles: List<Triangle> =
+    List.filled_by(1000, n => [u32(3 * n), u32(3 * n + 1), u32(3 * n + 2)])
+  triangles.extend([[0, 1, 2], [1500, 1501, 1502]])
+  expect choose_all(triangles + [[1, 0, 1503]]).last() == :loose(:offset(1), :recent(4), :recent(5))
+  expect choose_all(triangles + [[1, 0, 3]]).last() == :attached(5, :corner(:offset(3)))
+}
+
+test "a triangle whose new vertices are out of order has no form" {
+  expect shortest(History.new(9), [0, 2, 1]) is none
+  expect shortest(History.new(2), [0, 1, 2]) is none
+  expect shortest(History.new(9), [2, 0, 1])?.triangle == [0, 1, 2]
+}
+
+test "no form on any recent edge is shorter" (corners: List<(Vertex, Vertex, Vertex)>) {
+  var triangles: List<Triangle> = corners.map(((a, b, c)) => [a, b, c])
+  _ = renumber(edit triangles, 6)
+
+  var tips: List<Tip> = [:right, :second_right, :left, :corner(:new)]
+  for age in 0..recent_count { tips.push(:corner(:recent(age))) }
+  for offset in -5..=5 { tips.push(:corner(:offset(i32(offset)))) }
+
+  var history = History.new(6)
+  for triangle in triangles {
+    rotations = [triangle, rotated(triangle), rotated(rotated(triangle))]
+    choice = shortest(history, triangle) else panic("a renumbered triangle has a form")
+    expect history.resolve(choice.form) == choice.triangle and rotations.has(choice.triangle)
+
+    for age in 0..history.edge_count {
+      for tip in tips {
+        form = Form.attached(age, tip)
+        if history.resolve(form) is some(other) and rotations.has(other) {
+          expect choice.form.size() <= form.size()
+        }
+      }
+    }
+
+    history.record(choice.form, choice.triangle)
+  }
+}
