@@ -1,4 +1,10 @@
 # The format
+A stream has these, with nothing between them:
+1. A byte for the format's version, which is 1.
+2. The number of vertices, including unused ones.
+3. The number of triangles.
+4. A form for each triangle.
+5. Zero bits to the end of the byte.
 
 ## Bits
 Bits fill each byte from its lowest bit up. Codes are shown here in the order that they're written, and a number's lowest bit comes first.
@@ -23,9 +29,9 @@ Bits fill each byte from its lowest bit up. Codes are shown here in the order th
 |-|-|
 | `0` | New |
 | `10` age | The recent vertex of that age |
-| `11` n offset | That far from the corner before it |
+| `11` number | That far from the corner before it |
 
-An age has four bits, and the newest is 0. An n has four bits too, and the offset after it has 2n + 2, in which 0, 1, 2, 3… stand for 0, -1, 1, -2…
+An age has four bits, and the newest is 0. A number is four bits that hold some n, and then its value in 2n + 2 bits. As offsets, the numbers 0, 1, 2, 3… stand for 0, -1, 1, -2…
 
 ## What a form means
 The encoder and the decoder both keep these:

@@ -14,12 +14,23 @@ pub inline fn Code.then(self, next: Code) -> Code {
   Code { bits: @bits | (next.bits <<% @size), size: @size + next.size }
 }
 
+// A number takes 1 to 16 pairs of bits. Four bits before it say how many pairs follow the first.
+pub inline fn number_code(number: u32) -> Code {
+  extra_pairs = ((u64(number) | 1).bit_width() - 1) / 2
+  Code { bits: u64(extra_pairs), size: 4 }.then(Code { bits: number, size: 2 + 2 * extra_pairs })
+}
+
+// Returns the number that a word starts with, and its size.
+pub inline fn read_number(word: u64) -> (u32, Int) {
+  width = 2 + 2 * Int(word & 0b1111)
+  (u32.wrap((word >> 4) & ((u64(1) << width) - 1)), 4 + width)
+}
+
 type PendingSize = Int where 0 <= it < 64
 
-pub type Writer { bytes: List<u8>, pending: u64 = 0, pending_size: PendingSize = 0 }
+pub type Writer { bytes: List<u8> = [], pending: u64 = 0, pending_size: PendingSize = 0 }
 
-// Starts writing after the given bytes.
-pub fn Writer.new(take bytes: List<u8>) -> Writer { Writer { bytes } }
+pub fn Writer.new() -> Writer { Writer {} }
 
 pub inline fn Writer.put(edit self, code: Code) {
   @pending |= code.bits <<% @pending_size

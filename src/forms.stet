@@ -1,6 +1,6 @@
 // The forms that a triangle can be written in, and the bits of each. FORMAT.md lists the same
 // codes, and history.stet says which triangle a form stands for.
-import ./bits { Code, Writer, peek }
+import ./bits { Code, Writer, number_code, peek, read_number }
 
 // How many edges are kept as recent, and how many vertices.
 pub const recent_count = 16
@@ -121,16 +121,12 @@ inline fn read_corner(word: u64) -> (Corner, Int) {
 inline fn age_code(age: Age) -> Code { Code { bits: u64(age), size: 4 } }
 inline fn read_age(word: u64) -> Age { Int(word & 0b1111) }
 
-// The offsets 0, -1, 1, -2… become 0, 1, 2, 3…, which is written in 1 to 16 pairs of bits. Four
-// bits before it say how many pairs follow the first.
+// The offsets 0, -1, 1, -2… are written as the numbers 0, 1, 2, 3…
 inline fn offset_code(offset: i32) -> Code {
-  zigzag = u64((u32.wrap(offset) <<% 1) ^ u32.wrap(offset >> 31))
-  extra_pairs = ((zigzag | 1).bit_width() - 1) / 2
-  Code { bits: u64(extra_pairs), size: 4 }.then(Code { bits: zigzag, size: 2 + 2 * extra_pairs })
+  number_code((u32.wrap(offset) <<% 1) ^ u32.wrap(offset >> 31))
 }
 
 inline fn read_offset(word: u64) -> (i32, Int) {
-  width = 2 + 2 * Int(word & 0b1111)
-  zigzag = u32.wrap((word >> 4) & ((u64(1) << width) - 1))
-  (i32.wrap((zigzag >> 1) ^ (u32(0) -% (zigzag & 1))), 4 + width)
+  (number, size) = read_number(word)
+  (i32.wrap((number >> 1) ^ (u32(0) -% (number & 1))), size)
 }

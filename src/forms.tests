@@ -1,6 +1,6 @@
 // Returns a form's bits in the order that they're written, as FORMAT.md shows them.
 fn spelled(form: Form) -> Text {
-  var writer = Writer.new([])
+  var writer = Writer.new()
   form.write(edit writer)
   bytes = writer.finish()
   List.filled_by(form.size(), at => "{(bytes[at / 8] >> (at % 8)) & 1}").join("")
@@ -21,7 +21,7 @@ test "each kind of form, worked by hand" {
 }
 
 test "forms read back one after another" (forms: List<Form>) {
-  var writer = Writer.new([])
+  var writer = Writer.new()
   for form in forms { form.write(edit writer) }
   bytes = writer.finish()
 

@@ -1,0 +1,107 @@
+// Reads a stream, in pieces of any size.
+import ./bits { peek }
+import ./forms
+import ./header { Header }
+import ./history { History }
+import ./mesh { Triangle, TriangleCount }
+
+// `bad_triangle` has the position of the triangle in the stream, counted from 0.
+pub type Damaged = unknown_version(u8) | bad_triangle(Size) | truncated | trailing_data
+
+Damaged is Shown {
+  fn text(self) -> Text {
+    match self {
+      :unknown_version(version) => "the stream's version is {version}, and not {header.version}"
+      :bad_triangle(at) => "triangle {at} refers to an edge or a vertex that isn't there"
+      :truncated => "the stream ends before all of its triangles"
+      :trailing_data => "there's more data after the last triangle"
+    }
+  }
+}
+
+type State = starting | reading(Body) | failed(Damaged)
+
+// The part of a stream that follows its header.
+type Body { header: Header, history: History, decoded_count: TriangleCount = 0 }
+
+pub type Decoder {
+  state: State = :starting,
+  // The bytes that haven't been used up, and how many of their bits have been.
+  unread: List<u8> = [],
+  position: Int = 0,
+}
+
+pub fn Decoder.new() -> Decoder { Decoder {} }
+
+// Takes the next bytes of the stream, and appends every triangle that they complete. If they're
+// damaged, it appends the triangles before the damage and fails, and so does every later call.
+pub fn Decoder.push(edit self, bytes: [u8], edit triangles: List<Triangle>) fails Damaged {
+  if @state is :failed(damage) { fail damage }
+
+  @unread.extend(bytes)
+  @advance(edit triangles) catch damage {
+    @state = :failed(damage)
+    fail damage
+  }
+
+  @unread.remove_range(0, @position / 8)
+  @position %= 8
+}
+
+// Returns the stream's counts, once its first few bytes have arrived and until it's found to be
+// damaged. They're only what the stream says, so check them before you allocate by them.
+pub fn Decoder.header(self) -> Header? {
+  if @state is :reading(body) { body.header } else { none }
+}
+
+// Whether the last triangle has been decoded.
+pub fn Decoder.is_done(self) -> Bool { @state is :reading(body) and body.is_done() }
+
+// Call this when there are no more bytes. It fails unless they made up a whole stream.
+pub fn Decoder.finish(self) fails Damaged {
+  if @state is :failed(damage) { fail damage }
+  if not @is_done() { fail :truncated }
+}
+
+fn Decoder.advance(edit self, edit triangles: List<Triangle>) fails Damaged {
+  if @state is :starting {
+    version = @unread.first() else return
+    if version != header.version { fail :unknown_version(version) }
+    (found, size) = header.read(@unread) else return
+    @state = :reading(Body { header: found, history: History.new(found.vertex_count) })
+    @position = size
+  }
+
+  if edit @state is :reading(body) {
+    @position = body.read(@unread, @position, edit triangles)
+    if body.is_done() and not is_padding(@unread, @position) { fail :trailing_data }
+  }
+}
+
+fn Body.is_done(self) -> Bool { @decoded_count == @header.triangle_count }
+
+// Decodes the triangles that are wholly there, and returns the bit position after them.
+fn Body.read(edit self, bytes: [u8], start: Int, edit triangles: List<Triangle>) -> Int
+    fails Damaged {
+  require start >= 0
+
+  var position = start
+  while @decoded_count < @header.triangle_count {
+    (form, size) = forms.read(bytes, position)
+    if position + size > 8 * bytes.size { break }
+    triangle = @history.resolve(form) else fail :bad_triangle(@decoded_count)
+    @history.record(form, triangle)
+    triangles.push(triangle)
+    @decoded_count += 1
+    position += size
+  }
+
+  position
+}
+
+// Whether all that's left is zeros to the end of the current byte.
+fn is_padding(bytes: [u8], position: Int) -> Bool {
+  require position >= 0
+
+  8 * bytes.size - position < 8 and peek(bytes, position) == 0
+}

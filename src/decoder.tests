@@ -1,0 +1,73 @@
+import ./encoder { write_stream }
+
+// Each triangle starts where the encoder will start it.
+const sample: List<Triangle> = [
+  [0, 1, 2],
+  [2, 1, 3],
+  [3, 1, 4],
+  [4, 1, 2],
+  [2, 1, 0],
+  [5, 6, 7],
+  [7, 6, 8],
+  [8, 6, 7],
+  [9, 9, 9],
+  [5, 7, 3],
+  [10, 11, 12],
+]
+
+fn decode_pieces(pieces: [[u8]]) -> List<Triangle> {
+  var decoder = Decoder.new(), triangles = List<Triangle>()
+  for piece in pieces { decoder.push(piece, edit triangles) }
+  decoder.finish()
+  triangles
+}
+
+test "a square, worked by hand" {
+  // After the version come 1000 0010 for four vertices, 0000 01 for two triangles, 11111 0 0 0 for
+  // the first of them, 0 for the second, and one bit of padding.
+  bytes: List<u8> = [1, 0b0100_0001, 0b11_10_0000, 0b0_0_000_111]
+  expect write_stream([[0, 1, 2], [2, 1, 3]], 4) == bytes
+  expect decode_pieces([bytes]) == [[0, 1, 2], [2, 1, 3]]
+}
+
+test "pieces of any size give the same triangles" {
+  bytes = write_stream(sample, 13)
+  size = each(1..=bytes.size)
+  var pieces: List<[u8]> = [bytes[..0]]
+  for piece in bytes.chunks(size) { pieces.push(piece) }
+  expect decode_pieces(pieces + [bytes[..0]]) == sample
+}
+
+test "the counts are known as soon as the header is there" {
+  bytes = write_stream(sample, 1000)
+  var decoder = Decoder.new(), triangles = List<Triangle>()
+  decoder.push(bytes[..3], edit triangles)
+  expect decoder.header() is none
+  decoder.push(bytes[3..4], edit triangles)
+  expect decoder.header() == Header { vertex_count: 1000, triangle_count: sample.size }
+  expect not decoder.is_done()
+  decoder.push(bytes[4..], edit triangles)
+  expect decoder.is_done() and decoder.unread.size <= 1
+}
+
+test "a stream that's cut short anywhere is refused" {
+  bytes = write_stream(sample, 13)
+  for size in 0..bytes.size { expect decode_pieces([bytes[..size]]) fails :truncated }
+}
+
+test "other damage is named" {
+  expect decode_pieces([[2]]) fails :unknown_version(2)
+
+  // These are the square with only three vertices, with its padding set, and with a byte too many.
+  expect decode_pieces([[1, 0b00_11_0000, 0b1111_1000, 0b000_0_000_1]]) fails :bad_triangle(1)
+  expect decode_pieces([[1, 0b0100_0001, 0b11_10_0000, 0b1_0_000_111]]) fails :trailing_data
+  expect decode_pieces([[1, 0b0100_0001, 0b11_10_0000, 0b0_0_000_111], [0]]) fails :trailing_data
+}
+
+test "damage keeps the triangles before it, and stops the decoder for good" {
+  var decoder = Decoder.new(), triangles = List<Triangle>()
+  expect decoder.push([1, 0b00_11_0000, 0b1111_1000, 1], edit triangles) fails :bad_triangle(1)
+  expect decoder.push([0], edit triangles) fails :bad_triangle(1)
+  expect decoder.finish() fails :bad_triangle(1)
+  expect triangles == [[0, 1, 2]] and not decoder.is_done()
+}

@@ -1,0 +1,23 @@
+// The start of a stream.
+import ./bits { Code, Writer, number_code, peek, read_number }
+import ./mesh { TriangleCount, VertexCount }
+
+// The first byte of every stream.
+pub const version: u8 = 1
+
+pub data Header { vertex_count: VertexCount, triangle_count: TriangleCount }
+
+pub fn Header.write(self, edit writer: Writer) {
+  writer.put(Code { bits: version, size: 8 })
+  writer.put(number_code(u32(@vertex_count)))
+  writer.put(number_code(u32(@triangle_count)))
+}
+
+// Returns the header and its size in bits, or none if it isn't all there. The caller checks the
+// version.
+pub fn read(bytes: [u8]) -> (Header, Int)? {
+  (vertex_count, first_size) = read_number(peek(bytes, 8))
+  (triangle_count, second_size) = read_number(peek(bytes, 8 + first_size))
+  size = 8 + first_size + second_size
+  if size <= 8 * bytes.size { (Header { vertex_count, triangle_count }, size) } else { none }
+}
