@@ -1,0 +1,81 @@
+// Finds which triangles meet at each vertex and across each side, in linear time on any input.
+import ./mesh { Triangle, VertexCount }
+
+// Side 3t + k belongs to triangle t, and runs from its corner k to the next.
+pub type Side = u32
+
+pub const no_side: Side = 0xffff_ffff
+
+// With more, the sides couldn't be numbered by a u32.
+pub const max_triangle_count = 0xffff_ffff / 3
+
+pub inline fn next_side(side: Side) -> Side {
+  if side % 3 == 2 { side - 2 } else { side + 1 }
+}
+
+pub inline fn previous_side(side: Side) -> Side {
+  if side % 3 == 0 { side + 2 } else { side - 1 }
+}
+
+inline fn start_of(side: Side, triangles: [Triangle]) -> u32 { triangles[side / 3][side % 3] }
+
+// The sides that leave each vertex. Those of vertex v are sides[starts[v]..starts[v + 1]].
+pub data Spokes { starts: List<u32>, sides: List<Side> }
+
+pub fn Spokes.new(triangles: [Triangle], vertex_count: VertexCount) -> Spokes {
+  require triangles.size <= max_triangle_count
+
+  // This is a counting sort. Each entry first marks the end of its run, which is filled backward.
+  var starts = List.filled(vertex_count + 1, u32(0))
+  for triangle in triangles {
+    for vertex in triangle { starts[vertex] += 1 }
+  }
+
+  for vertex in 0..vertex_count { starts[vertex + 1] += starts[vertex] }
+
+  var sides = List.filled(3 * triangles.size, no_side)
+  for at, triangle in reverse triangles {
+    for corner in reverse 0..3 {
+      vertex = triangle[corner]
+      starts[vertex] -= 1
+      sides[starts[vertex]] = u32(3 * at + corner)
+    }
+  }
+
+  Spokes { starts, sides }
+}
+
+// Returns each side's twin, which joins the same two vertices the other way, or else `no_side`.
+// Where more than two triangles share an edge, they're paired in the order that they're listed.
+pub fn find_twins(triangles: [Triangle], spokes: Spokes) -> List<Side> {
+  vertex_count = spokes.starts.size - 1
+  var twins = List.filled(spokes.sides.size, no_side)
+
+  // An edge is matched at its lower vertex. There, waiting[v] is the first side to v that has no
+  // twin yet, and until a side gets one, its entry in `twins` links to the next.
+  var waiting = List.filled(vertex_count, no_side)
+  for vertex in 0..vertex_count {
+    leaving = spokes.sides[spokes.starts[vertex]..spokes.starts[vertex + 1]]
+    for side in reverse leaving {
+      to = start_of(next_side(side), triangles)
+      if to > vertex { twins[side] = replace(edit waiting[to], side) }
+    }
+
+    for side in leaving {
+      arriving = previous_side(side)
+      from = start_of(arriving, triangles)
+      twin = waiting[from]
+      if twin != no_side {
+        waiting[from] = replace(edit twins[twin], arriving)
+        twins[arriving] = twin
+      }
+    }
+
+    for side in leaving {
+      to = start_of(next_side(side), triangles)
+      if waiting[to] == side { waiting[to] = replace(edit twins[side], no_side) }
+    }
+  }
+
+  twins
+}
