@@ -1,0 +1,79 @@
+// Orders triangles so that neighbors follow one another.
+//
+// A walk crosses from triangle to triangle and turns right whenever it can, so it spirals along the
+// rim of what it has covered. Nearly every step is then across the newest edge, to a new vertex or
+// to the next one on the rim, and those are the two shortest forms.
+import ./mesh { Triangle, VertexCount }
+import ./neighbors { Side, Spokes, find_twins, next_side, no_side, previous_side }
+
+// Returns the position of each triangle, in the order to write them.
+pub fn walk_order(triangles: [Triangle], vertex_count: VertexCount) -> List<u32> {
+  require triangles.size <= neighbors.max_triangle_count
+
+  spokes = Spokes(triangles, vertex_count)
+  twins = find_twins(triangles, spokes)
+  var walk = Walk { is_visited: List.filled(triangles.size, false) }
+  var trail = Trail { cursors: spokes.starts }
+  for first in 0..triangles.size {
+    if walk.is_visited[first] { continue }
+
+    // A patch that only touches the last at a vertex can still refer to that vertex cheaply.
+    var entry: Side? = u32(3 * first)
+    while entry is some(side) {
+      patch_start = walk.order.size
+      walk.cover_patch(side, twins)
+      if walk.order.size == triangles.size { return walk.order }
+      trail.triangles.extend(walk.order[patch_start..])
+      entry = trail.next_entry(triangles, spokes, walk.is_visited)
+    }
+  }
+
+  walk.order
+}
+
+type Walk {
+  is_visited: List<Bool>,
+  order: List<u32> = [],
+  // Sides that the walk could have crossed into, but passed by. It goes back to the latest.
+  passed: List<Side> = [],
+}
+
+// Visits all the unvisited triangles that are joined by edges to the one that has this side.
+fn Walk.cover_patch(edit self, entry: Side, twins: [Side]) {
+  @passed.push(twins[entry])
+  @passed.push(entry)
+  while @passed.pop() is some(resumed) {
+    var side = resumed
+    while side != no_side and not @is_visited[side / 3] {
+      @is_visited[side / 3] = true
+      @order.push(side / 3)
+      left = twins[previous_side(side)]
+      if left != no_side and not @is_visited[left / 3] { @passed.push(left) }
+      side = twins[next_side(side)]
+    }
+  }
+}
+
+// The visited triangles that may still touch an unvisited one at a vertex.
+type Trail {
+  triangles: List<u32> = [],
+  // For each vertex, the first of its spokes that hasn't been found visited.
+  cursors: List<u32>,
+}
+
+// Returns a side of an unvisited triangle that touches as recent a triangle as possible.
+fn Trail.next_entry(edit self, triangles: [Triangle], spokes: Spokes, is_visited: [Bool]) -> Side? {
+  while @triangles.last() is some(last) {
+    for vertex in triangles[last] {
+      while @cursors[vertex] < spokes.starts[vertex + 1] {
+        side = spokes.sides[@cursors[vertex]]
+        if not is_visited[side / 3] { return side }
+        @cursors[vertex] += 1
+      }
+    }
+
+    _ = @triangles.pop()
+  }
+
+  none
+}
