@@ -1,11 +1,71 @@
 // Encodes a list of triangles in few bits, and decodes it as the bytes arrive.
+//
+//     encoded = triangles.encode(faces, points.size)
+//     sent_points = encoded.renumbering.apply(points)
+//     received_faces = triangles.decode(encoded.bytes)  // These refer to sent_points.
 
 pub module
 
+import ./src/decoder
+import ./src/encoder { write_stream }
+import ./src/header
 import ./src/mesh
-import ./src/renumbering
+import ./src/neighbors
+import ./src/ordering { walk_order }
+import ./src/renumbering { renumber }
+
+pub type TriangleCount = mesh.TriangleCount
 
 pub type Triangle = mesh.Triangle
 pub type VertexCount = mesh.VertexCount
 pub type Renumbering = renumbering.Renumbering
 pub type WrongSize = renumbering.WrongSize
+pub type Decoder = decoder.Decoder
+pub type Header = header.Header
+pub type Damaged = decoder.Damaged
+
+// About 1.4 billion, since the encoder numbers the triangles' sides with 32 bits.
+pub const max_triangle_count = neighbors.max_triangle_count
+
+pub data Encoded {
+  bytes: List<u8>,
+  // Apply this to the data of the vertices, to match the decoded triangles.
+  renumbering: Renumbering,
+  // For each decoded triangle, its position in the list that was encoded.
+  triangle_order: List<u32>,
+}
+
+// `unknown_vertex` has the position of the first triangle that names a vertex past the count.
+pub type Unencodable = unknown_vertex(Size) | too_many_triangles
+
+Unencodable is Shown {
+  fn text(self) -> Text {
+    match self {
+      :unknown_vertex(at) => "triangle {at} names a vertex that isn't below the vertex count"
+      :too_many_triangles => "a stream can't have more than {max_triangle_count} triangles"
+    }
+  }
+}
+
+// Encodes triangles whose vertices are numbered below `vertex_count`. They'll be decoded in another
+// order and with new vertex numbers, and each may start from another corner, but faces the same
+// way.
+pub fn encode(triangles: [Triangle], vertex_count: VertexCount) -> Encoded fails Unencodable {
+  if triangles.size > max_triangle_count { fail :too_many_triangles }
+  for at, triangle in triangles {
+    if max(triangle[0], max(triangle[1], triangle[2])) >= vertex_count { fail :unknown_vertex(at) }
+  }
+
+  triangle_order = walk_order(triangles, vertex_count)
+  var ordered = triangle_order.map(at => triangles[at])
+  numbers = renumber(edit ordered, vertex_count)
+  Encoded { bytes: write_stream(ordered, vertex_count), renumbering: numbers, triangle_order }
+}
+
+// Decodes a whole stream. The result has at most eight triangles for each byte.
+pub fn decode(bytes: [u8]) -> List<Triangle> fails Damaged {
+  var reader = Decoder.new(), triangles = List<Triangle>()
+  reader.push(bytes, edit triangles)
+  reader.finish()
+  triangles
+}

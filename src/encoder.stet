@@ -8,7 +8,7 @@ import ./shortest { shortest }
 // The triangles have to use their vertices in order, as they do after `renumber`.
 pub fn write_stream(triangles: [Triangle], vertex_count: VertexCount) -> List<u8> {
   var writer = Writer.new(), history = History.new(vertex_count)
-  Header { vertex_count, triangle_count: triangles.size }.write(edit writer)
+  header.write(Header { vertex_count, triangle_count: triangles.size }, edit writer)
   for triangle in triangles {
     choice = shortest(history, triangle) else panic("a renumbered triangle always has a form")
     choice.form.write(edit writer)

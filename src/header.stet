@@ -7,10 +7,10 @@ pub const version: u8 = 1
 
 pub data Header { vertex_count: VertexCount, triangle_count: TriangleCount }
 
-pub fn Header.write(self, edit writer: Writer) {
+pub fn write(header: Header, edit writer: Writer) {
   writer.put(Code { bits: version, size: 8 })
-  writer.put(number_code(u32(@vertex_count)))
-  writer.put(number_code(u32(@triangle_count)))
+  writer.put(number_code(u32(header.vertex_count)))
+  writer.put(number_code(u32(header.triangle_count)))
 }
 
 // Returns the header and its size in bits, or none if it isn't all there. The caller checks the

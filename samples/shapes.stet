@@ -1,0 +1,90 @@
+// Surfaces of any size, tidy and untidy, for the tests and the benchmark.
+import random
+import triangles { Triangle }
+
+pub data Mesh { triangles: List<Triangle>, vertex_count: Size }
+
+pub table Shape | title: Str {
+  grid          | "grid"
+  terrain       | "grid with random diagonals"
+  torus         | "the same, closed into a torus"
+  shuffled      | "that torus, shuffled"
+  holes         | "grid with 3% of its triangles missing"
+  mixed_winding | "grid with half its triangles flipped"
+  doubled       | "grid with every triangle twice"
+  soup          | "triangles that share nothing"
+  fan           | "one vertex in every triangle"
+  book          | "one edge in every triangle"
+  repeated      | "one triangle, over and over"
+  noise         | "vertices picked at random"
+}
+
+// Returns a mesh of about 2 * side * side triangles. It's the same one each time.
+pub fn Shape.mesh(self, side: Size) -> Mesh {
+  var rng = random.new(1)
+  count = 2 * side * side
+  match self {
+    :grid => squares(side, side + 1, () => true)
+    :terrain => squares(side, side + 1, () => rng.below(2) == 0)
+    :torus => squares(side, side, () => rng.below(2) == 0)
+    :shuffled => shuffled(Shape.torus.mesh(side), edit rng)
+    :holes => {
+      var mesh = Shape.terrain.mesh(side)
+      mesh.triangles.retain(_ => rng.below(100) >= 3)
+      mesh
+    }
+    :mixed_winding => {
+      var mesh = Shape.terrain.mesh(side)
+      for edit triangle in mesh.triangles {
+        if rng.below(2) == 0 { triangle.reverse() }
+      }
+
+      mesh
+    }
+    :doubled => {
+      half = Shape.terrain.mesh(side * 7 / 10)
+      Mesh { ..half, triangles: half.triangles + half.triangles }
+    }
+    :soup => listed(count, 3 * count, n => [3 * n, 3 * n + 1, 3 * n + 2])
+    :fan => listed(count, count + 2, n => [0, n + 1, n + 2])
+    :book => listed(count, count + 2, n => [n % 2, 1 - n % 2, n + 2])
+    :repeated => listed(count, 3, _ => [0, 1, 2])
+    :noise => listed(count, count, _ => [rng.below(count), rng.below(count), rng.below(count)])
+  }
+}
+
+fn listed(count: Size, vertex_count: Size, corners: fn(Int) -> [Int; 3]) -> Mesh {
+  triangles: List<Triangle> = List.filled_by(count, n => {
+    [a, b, c] = corners(n)
+    [u32(a), u32(b), u32(c)]
+  })
+
+  Mesh { triangles, vertex_count }
+}
+
+// Each row has `width` vertices. If that's the same as `side`, the opposite borders are joined.
+fn squares(side: Size, width: Size, has_rising_diagonal: fn() -> Bool) -> Mesh {
+  var triangles = List<Triangle>()
+  for y in 0..side {
+    for x in 0..side {
+      (row, next_row, next_x) = (y * width, (y + 1) % width * width, (x + 1) % width)
+      (a, b, c, d) = (u32(row + x), u32(row + next_x), u32(next_row + next_x), u32(next_row + x))
+      triangles.extend(
+        if has_rising_diagonal() { [[a, b, c], [a, c, d]] } else { [[a, b, d], [b, c, d]] }
+      )
+    }
+  }
+
+  Mesh { triangles, vertex_count: width * width }
+}
+
+fn shuffled(take mesh: Mesh, edit rng: random.Rng) -> Mesh {
+  var numbers = List.filled_by(mesh.vertex_count, vertex => u32(vertex))
+  rng.shuffle(edit numbers)
+  rng.shuffle(edit mesh.triangles)
+  for edit triangle in mesh.triangles {
+    for edit vertex in triangle { vertex = numbers[vertex] }
+  }
+
+  mesh
+}

@@ -1,0 +1,78 @@
+// The package's promises, as a user sees them.
+import triangles { Decoder, Triangle, decode, encode }
+import ../samples/shapes { Shape }
+
+type Few = u32 where it < 5
+type Many = u32 where it < 40
+
+// Returns the least of a triangle's rotations, which is the same just for triangles that are.
+fn least_rotation(a: u32, b: u32, c: u32) -> (u32, u32, u32) {
+  min((a, b, c), min((b, c, a), (c, a, b)))
+}
+
+fn expect_round_trip(faces: [Triangle], vertex_count: Int) {
+  encoded = encode(faces, vertex_count)
+  decoded = decode(encoded.bytes)
+
+  // Each vertex's data is its original number.
+  vertices = List.filled_by(vertex_count, vertex => u32(vertex))
+  moved = encoded.renumbering.apply(vertices)
+  expect moved.sorted() == vertices
+
+  sent = faces.map(face => least_rotation(face[0], face[1], face[2]))
+  received = decoded.map(face => least_rotation(moved[face[0]], moved[face[1]], moved[face[2]]))
+  expect received.sorted() == sent.sorted()
+  expect received == encoded.triangle_order.map(at => sent[at])
+
+  var used_count = 0
+  for face in decoded {
+    for vertex in face {
+      expect vertex <= used_count
+      if vertex == used_count { used_count += 1 }
+    }
+  }
+
+  expect used_count == encoded.renumbering.used_count
+}
+
+test "a tangle of a few vertices comes back" (corners: List<(Few, Few, Few)>) {
+  expect_round_trip(corners.map(((a, b, c)) => [a, b, c]), 6)
+}
+
+test "scattered triangles come back" (corners: List<(Many, Many, Many)>) {
+  expect_round_trip(corners.map(((a, b, c)) => [a, b, c]), 40)
+}
+
+test "every sample shape comes back" {
+  mesh = each(Shape.all).mesh(each(0, 1, 2, 3, 16))
+  expect_round_trip(mesh.triangles, mesh.vertex_count)
+}
+
+test "a surface takes few bits, in whatever order it's listed" {
+  (shape, most_bits) =
+    each((Shape.grid, 1.9), (:terrain, 1.9), (:torus, 2.0), (:shuffled, 2.0), (:holes, 3.1))
+  mesh = shape.mesh(40)
+  bits = 8 * encode(mesh.triangles, mesh.vertex_count).bytes.size
+  expect F64(bits) / F64(mesh.triangles.size) <= most_bits
+}
+
+test "a vertex past the count is refused" {
+  expect encode(
+    [[0, 1, 2], each([3, 1, 0], [0, 3, 1], [0, 1, 3]), [9, 9, 9]],
+    3,
+  ) fails :unknown_vertex(1)
+  expect encode([[0, 0, 0]], 0) fails :unknown_vertex(0)
+}
+
+test "a stream with any one bit flipped is refused, or names only vertices that it has" {
+  mesh = Shape.holes.mesh(6)
+  bytes = encode(mesh.triangles + [[0, 20, 40], [7, 7, 30]], mesh.vertex_count).bytes
+  for bit in 0..8 * bytes.size {
+    var damaged = copy bytes, decoder = Decoder.new(), faces = List<Triangle>()
+    damaged[bit / 8] ^= u8(1) << (bit % 8)
+    decoder.push(damaged, edit faces) catch _ { continue }
+    header = decoder.header() else panic("the stream is longer than any header")
+    expect faces.size <= header.triangle_count
+    expect faces.all(face => face.all(vertex => vertex < header.vertex_count))
+  }
+}
