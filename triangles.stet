@@ -14,10 +14,9 @@ import ./src/neighbors
 import ./src/ordering { walk_order }
 import ./src/renumbering { renumber }
 
-pub type TriangleCount = mesh.TriangleCount
-
 pub type Triangle = mesh.Triangle
 pub type VertexCount = mesh.VertexCount
+pub type TriangleCount = mesh.TriangleCount
 pub type Renumbering = renumbering.Renumbering
 pub type WrongSize = renumbering.WrongSize
 pub type Decoder = decoder.Decoder

@@ -25,16 +25,16 @@ pub fn Shape.mesh(self, side: Size) -> Mesh {
   count = 2 * side * side
   match self {
     :grid => squares(side, side + 1, () => true)
-    :terrain => squares(side, side + 1, () => rng.below(2) == 0)
-    :torus => squares(side, side, () => rng.below(2) == 0)
-    :shuffled => shuffled(Shape.torus.mesh(side), edit rng)
+    :terrain => terrain(side)
+    :torus => torus(side)
+    :shuffled => shuffled(torus(side), edit rng)
     :holes => {
-      var mesh = Shape.terrain.mesh(side)
+      var mesh = terrain(side)
       mesh.triangles.retain(_ => rng.below(100) >= 3)
       mesh
     }
     :mixed_winding => {
-      var mesh = Shape.terrain.mesh(side)
+      var mesh = terrain(side)
       for edit triangle in mesh.triangles {
         if rng.below(2) == 0 { triangle.reverse() }
       }
@@ -42,7 +42,7 @@ pub fn Shape.mesh(self, side: Size) -> Mesh {
       mesh
     }
     :doubled => {
-      half = Shape.terrain.mesh(side * 7 / 10)
+      half = terrain(side * 7 / 10)
       Mesh { ..half, triangles: half.triangles + half.triangles }
     }
     :soup => listed(count, 3 * count, n => [3 * n, 3 * n + 1, 3 * n + 2])
@@ -51,6 +51,14 @@ pub fn Shape.mesh(self, side: Size) -> Mesh {
     :repeated => listed(count, 3, _ => [0, 1, 2])
     :noise => listed(count, count, _ => [rng.below(count), rng.below(count), rng.below(count)])
   }
+}
+
+fn terrain(side: Size) -> Mesh { random_squares(side, side + 1) }
+fn torus(side: Size) -> Mesh { random_squares(side, side) }
+
+fn random_squares(side: Size, width: Size) -> Mesh {
+  var rng = random.new(1)
+  squares(side, width, () => rng.below(2) == 0)
 }
 
 fn listed(count: Size, vertex_count: Size, corners: fn(Int) -> [Int; 3]) -> Mesh {
