@@ -9,6 +9,9 @@ pub const no_side: Side = 0xffff_ffff
 // With more, the sides couldn't be numbered by a u32.
 pub const max_triangle_count = 0xffff_ffff / 3
 
+// How many spokes ahead to start loading their triangles, which may be anywhere in memory.
+const prefetch_distance = 32
+
 pub inline fn next_side(side: Side) -> Side {
   if side % 3 == 2 { side - 2 } else { side + 1 }
 }
@@ -55,7 +58,15 @@ pub fn find_twins(triangles: [Triangle], spokes: Spokes) -> List<Side> {
   // twin yet, and until a side gets one, its entry in `twins` links to the next.
   var waiting = List.filled(vertex_count, no_side)
   for vertex in 0..vertex_count {
-    leaving = spokes.sides[spokes.starts[vertex]..spokes.starts[vertex + 1]]
+    (start, end) = (Int(spokes.starts[vertex]), Int(spokes.starts[vertex + 1]))
+    for at in start..end {
+      if spokes.sides.get(at + prefetch_distance) is some(soon) {
+        triangles.prefetch(soon / 3)
+        twins.prefetch(soon)
+      }
+    }
+
+    leaving = spokes.sides[start..end]
     for side in reverse leaving {
       to = start_of(next_side(side), triangles)
       if to > vertex { twins[side] = replace(edit waiting[to], side) }

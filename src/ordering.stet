@@ -48,7 +48,11 @@ fn Walk.cover_patch(edit self, entry: Side, twins: [Side]) {
       @is_visited[side / 3] = true
       @order.push(side / 3)
       left = twins[previous_side(side)]
-      if left != no_side and not @is_visited[left / 3] { @passed.push(left) }
+      if left != no_side and not @is_visited[left / 3] {
+        @passed.push(left)
+        twins.prefetch(left)  // The spiral's next lap will need it.
+      }
+
       side = twins[next_side(side)]
     }
   }
