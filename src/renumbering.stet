@@ -12,6 +12,14 @@ pub type Renumbering {
   // How many vertices the triangles use. The unused ones follow them, in their original order.
   pub readonly used_count: Size,
 }
+  // Each list undoes the other, so no two vertices share a number and none is left out.
+  claim @new_numbers.size == @old_numbers.size
+  claim undoes(@new_numbers, @old_numbers) and undoes(@old_numbers, @new_numbers)
+
+// Whether `back` leads from each item of `forth` to its position there.
+pub spec fn undoes(back: [u32], forth: [u32]) -> Bool {
+  every at in 0..forth.size { forth[at] < back.size and back[forth[at]] == at }
+}
 
 // The vertex data doesn't have one item for each vertex.
 pub data WrongSize { vertex_count: Size, item_count: Size }
@@ -24,20 +32,56 @@ WrongSize is Shown {
 
 // Rewrites the triangles with their vertices' new numbers, and returns the map that it used.
 pub fn renumber(edit triangles: [Triangle], vertex_count: VertexCount) -> Renumbering {
+  claim result.new_numbers.size == vertex_count
+  claim every at in 0..triangles.size {
+    is_renamed(triangles[at], (old triangles)[at], result.old_numbers)
+  }
+
   var new_numbers = List.filled(vertex_count, unnumbered), old_numbers = List<u32>()
   old_numbers.reserve(vertex_count)
-  for edit triangle in triangles {
-    for edit vertex in triangle { vertex = number(vertex, edit new_numbers, edit old_numbers) }
+  for at in 0..triangles.size {
+    invariant new_numbers.size == vertex_count and is_partial_map(new_numbers, old_numbers)
+    invariant every done in 0..at {
+      is_renamed(triangles[done], (old triangles)[done], old_numbers)
+    }
+
+    invariant every later in at..triangles.size { triangles[later] == (old triangles)[later] }
+
+    [a, b, c] = triangles[at]
+    triangles[at] = [
+      number(a, edit new_numbers, edit old_numbers),
+      number(b, edit new_numbers, edit old_numbers),
+      number(c, edit new_numbers, edit old_numbers),
+    ]
   }
 
   used_count = old_numbers.size
-  for vertex in 0..vertex_count { _ = number(u32(vertex), edit new_numbers, edit old_numbers) }
+  for vertex in 0..vertex_count {
+    invariant new_numbers.size == vertex_count and is_partial_map(new_numbers, old_numbers)
+    invariant every done in 0..vertex { new_numbers[done] != unnumbered }
+    invariant every at in 0..triangles.size {
+      is_renamed(triangles[at], (old triangles)[at], old_numbers)
+    }
+
+    _ = number(u32(vertex), edit new_numbers, edit old_numbers)
+  }
+
+  proof no_longer(new_numbers, old_numbers)
+  proof no_longer(old_numbers, new_numbers)
   Renumbering { new_numbers, old_numbers, used_count }
 }
 
 // Returns a vertex's new number, and gives it the next one if it has none yet.
 inline fn number(vertex: u32, edit new_numbers: [u32], edit old_numbers: List<u32>) -> u32 {
+  proved require new_numbers.size <= unnumbered and is_partial_map(new_numbers, old_numbers)
+
+  claim is_partial_map(new_numbers, old_numbers)
+  claim result < old_numbers.size and old_numbers[result] == vertex
+  claim old_numbers.size >= old old_numbers.size
+  claim every at in 0..old old_numbers.size { old_numbers[at] == (old old_numbers)[at] }
+
   if new_numbers[vertex] == unnumbered {
+    proof no_longer(new_numbers.with_item_at(vertex, u32(old_numbers.size)), old_numbers + [vertex])
     new_numbers[vertex] = u32(old_numbers.size)
     old_numbers.push(vertex)
   }
@@ -48,18 +92,32 @@ inline fn number(vertex: u32, edit new_numbers: [u32], edit old_numbers: List<u3
 // Takes one item for each of the caller's vertices, and returns them in the order that the decoded
 // triangles expect.
 pub fn Renumbering.apply<T: Owned + Copy>(self, items: [T]) -> List<T> fails WrongSize {
+  claim fails == (items.size != @old_numbers.size)
+  claim if succeeds { is_moved(result, items, @new_numbers) }
+
   @check_size(items.size)
   @old_numbers.map(vertex => items[vertex])
 }
 
 // Does what `apply` does without copying any item, so it also works for types that can't be copied.
 pub fn Renumbering.apply_in_place<T>(self, edit items: [T]) fails WrongSize {
+  claim fails == (items.size != @old_numbers.size)
+  claim if succeeds { is_moved(items, old items, @new_numbers) }
+
   @check_size(items.size)
 
   // Each swap sends one item to its final place.
   var destinations = copy @new_numbers
   for at in 0..items.size {
+    invariant destinations.size == items.size
+    invariant every done in 0..at { destinations[done] == done }
+    invariant are_bound_for(items, destinations, old items, @old_numbers)
+
     while destinations[at] != at {
+      invariant destinations.size == items.size
+      invariant every done in 0..at { destinations[done] == done }
+      invariant are_bound_for(items, destinations, old items, @old_numbers)
+
       destination = destinations[at]
       items.swap(at, destination)
       destinations.swap(at, destination)
@@ -70,4 +128,54 @@ pub fn Renumbering.apply_in_place<T>(self, edit items: [T]) fails WrongSize {
 fn Renumbering.check_size(self, item_count: Size) fails WrongSize {
   vertex_count = @old_numbers.size
   if item_count != vertex_count { fail WrongSize { vertex_count, item_count } }
+}
+
+// The rest of this file is only for the proofs.
+
+// Whether each corner of `renamed` stands for the same corner of `original`.
+pub spec fn is_renamed(renamed: Triangle, original: Triangle, old_numbers: [u32]) -> Bool {
+  every k in 0..3 {
+    renamed[k] < old_numbers.size and old_numbers[renamed[k]] == original[k]
+  }
+}
+
+// Whether each vertex's item is now at that vertex's new number, and there are no others.
+pub spec fn is_moved<T: Exact>(moved: [T], items: [T], new_numbers: [u32]) -> Bool {
+  moved.size == items.size and items.size == new_numbers.size and every vertex in 0..items.size {
+    new_numbers[vertex] < moved.size and identical(moved[new_numbers[vertex]], items[vertex])
+  }
+}
+
+// Whether the lists undo each other, apart from the vertices that have no number yet.
+spec fn is_partial_map(new_numbers: [u32], old_numbers: [u32]) -> Bool {
+  old_numbers.size <= unnumbered
+    and undoes(new_numbers, old_numbers)
+    and every vertex in 0..new_numbers.size {
+      new_numbers[vertex] == unnumbered
+        or (new_numbers[vertex] < old_numbers.size and old_numbers[new_numbers[vertex]] == vertex)
+    }
+}
+
+// Whether each item is the one that belongs at its destination, and no two have the same one.
+spec fn are_bound_for<T: Exact>(
+  items: [T],
+  destinations: [u32],
+  original: [T],
+  old_numbers: [u32],
+) -> Bool {
+  destinations.size == items.size
+    and destinations.all_distinct(at => at)
+    and every at in 0..items.size {
+      destinations[at] < old_numbers.size
+        and old_numbers[destinations[at]] < original.size
+        and identical(items[at], original[old_numbers[destinations[at]]])
+    }
+}
+
+proof fn no_longer(back: [u32], forth: [u32]) {
+  require undoes(back, forth)
+
+  claim forth.size <= back.size
+
+  pigeonhole_in_range(forth, item => Int(item), 0, back.size)
 }
