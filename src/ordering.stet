@@ -10,25 +10,45 @@ import ./neighbors { Side, Spokes, find_twins, next_side, no_side, previous_side
 pub fn walk_order(triangles: [Triangle], vertex_count: VertexCount) -> List<u32> {
   require triangles.size <= neighbors.max_triangle_count
 
+  claim result.size == triangles.size and lists_each_once(result)
+
   spokes = Spokes(triangles, vertex_count)
   twins = find_twins(triangles, spokes)
   var walk = Walk { is_visited: List.filled(triangles.size, false) }
   var trail = Trail { cursors: spokes.starts }
   for first in 0..triangles.size {
+    invariant walk.is_visited.size == triangles.size and walk.is_consistent()
+    invariant every earlier in 0..first { walk.is_visited[earlier] }
+
     if walk.is_visited[first] { continue }
 
     // A patch that only touches the last at a vertex can still refer to that vertex cheaply.
     var entry: Side? = u32(3 * first)
     while entry is some(side) {
+      invariant walk.is_visited.size == triangles.size and walk.is_consistent()
+      invariant every earlier in 0..first { walk.is_visited[earlier] }
+      invariant walk.is_visited[first] or entry == u32(3 * first)
+
       patch_start = walk.order.size
       walk.cover_patch(side, twins)
+      proof pigeonhole_in_range(walk.order, at => Int(at), 0, triangles.size)
       if walk.order.size == triangles.size { return walk.order }
       trail.triangles.extend(walk.order[patch_start..])
       entry = trail.next_entry(triangles, spokes, walk.is_visited)
     }
   }
 
+  proof all_listed(walk)
   walk.order
+}
+
+// Whether the list has each of its own positions exactly once.
+pub spec fn lists_each_once(order: [u32]) -> Bool {
+  order.all_distinct(at => Int(at))
+    and (every at in order { at < order.size })
+    and every at in 0..order.size {
+      any listed in order { listed == at }
+    }
 }
 
 type Walk {
@@ -40,11 +60,22 @@ type Walk {
 
 // Visits all the unvisited triangles that are joined by edges to the one that has this side.
 fn Walk.cover_patch(edit self, entry: Side, twins: [Side]) {
+  require entry != no_side
+  proved require @is_consistent()
+
+  claim @is_consistent() and @has_kept(old @is_visited) and @is_visited[entry / 3]
+
   @passed.push(twins[entry])
   @passed.push(entry)
   while @passed.pop() is some(resumed) {
+    invariant @is_consistent() and @has_kept(old @is_visited)
+    invariant (entry / 3 < @is_visited.size and @is_visited[entry / 3]) or @passed.last() == entry
+
     var side = resumed
     while side != no_side and not @is_visited[side / 3] {
+      invariant @is_consistent() and @has_kept(old @is_visited)
+      invariant (entry / 3 < @is_visited.size and @is_visited[entry / 3]) or side == entry
+
       @is_visited[side / 3] = true
       @order.push(side / 3)
       left = twins[previous_side(side)]
@@ -80,4 +111,27 @@ fn Trail.next_entry(edit self, triangles: [Triangle], spokes: Spokes, is_visited
   }
 
   none
+}
+
+// The rest of this file is only for the proofs.
+
+// Whether the order has just the visited triangles, and none of them twice.
+spec fn Walk.is_consistent(self) -> Bool {
+  @order.all_distinct(at => Int(at))
+    and (every at in @order { at < @is_visited.size and @is_visited[at] })
+    and @order.size == @is_visited.count(is_visited => is_visited)
+}
+
+spec fn Walk.has_kept(self, was_visited: [Bool]) -> Bool {
+  @is_visited.size == was_visited.size and every at in 0..was_visited.size {
+    if was_visited[at] { @is_visited[at] }
+  }
+}
+
+proof fn all_listed(walk: Walk) {
+  require walk.is_consistent(), every at in 0..walk.is_visited.size { walk.is_visited[at] }
+
+  claim walk.order.size == walk.is_visited.size and lists_each_once(walk.order)
+
+  pigeonhole_in_range(walk.order, at => Int(at), 0, walk.is_visited.size)
 }
