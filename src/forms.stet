@@ -21,9 +21,11 @@ pub type Form = attached(Age, Tip) | loose(Corner, Corner, Corner)
 pub inline fn Form.size(self) -> Int {
   match self {
     :attached(age, tip) => attached_code(age, tip).size
-    :loose(a, b, c) => loose_code.size + a.code().size + b.code().size + c.code().size
+    :loose(a, b, c) => loose_code.size + a.size() + b.size() + c.size()
   }
 }
+
+pub inline fn Corner.size(self) -> Int { @code().size }
 
 pub inline fn Form.write(self, edit writer: Writer) {
   match self {

@@ -65,7 +65,12 @@ pub inline fn History.resolve_tip(self, tip: Tip, edge: Edge) -> u32? {
 }
 
 // `used_count` includes any new vertices in the earlier corners of the same triangle.
-inline fn History.resolve_corner(self, corner: Corner, previous: u32, used_count: Int) -> u32? {
+pub inline fn History.resolve_corner(
+  self,
+  corner: Corner,
+  previous: u32,
+  used_count: Size,
+) -> u32? {
   match corner {
     :new => if used_count < @vertex_count { u32(used_count) } else { none }
     :recent(age) => if_used(@vertex(age), used_count)
@@ -138,9 +143,9 @@ inline fn History.add_to_fan(edit self, vertex: u32, other_corners: u32) {
 }
 
 // Returns how many vertices have been used, once a corner has named this one.
-pub inline fn used_with(used_count: Int, vertex: u32) -> Int { max(used_count, Int(vertex) + 1) }
+pub inline fn used_with(used_count: Size, vertex: u32) -> Size { max(used_count, Int(vertex) + 1) }
 
-inline fn if_used(vertex: u32, used_count: Int) -> u32? {
+inline fn if_used(vertex: u32, used_count: Size) -> u32? {
   if vertex < used_count { vertex } else { none }
 }
 

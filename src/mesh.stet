@@ -9,3 +9,9 @@ pub type TriangleCount = Int where 0 <= it <= 0xffff_ffff
 
 // Returns the same triangle, facing the same way, from its next corner.
 pub inline fn rotated(triangle: Triangle) -> Triangle { [triangle[1], triangle[2], triangle[0]] }
+
+// Whether two triangles have the same corners in the same winding direction.
+pub spec fn is_rotation(turned: Triangle, triangle: Triangle) -> Bool {
+  [a, b, c] = triangle
+  turned == [a, b, c] or turned == [b, c, a] or turned == [c, a, b]
+}

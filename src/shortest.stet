@@ -1,18 +1,40 @@
 // Finds the shortest form of a triangle.
 import ./forms { Age, Corner, Form, Tip, recent_count }
 import ./history { Edge, History, used_with }
-import ./mesh { Triangle, rotated }
+import ./mesh { Triangle, is_rotation, rotated }
 
 // A form, and the rotation of the triangle that it stands for.
 pub data Choice { form: Form, triangle: Triangle }
 
 // Returns none if the triangle has no form, as when its new vertices aren't the next in order.
 pub inline fn shortest(history: History, triangle: Triangle) -> Choice? {
+  claim if result is some(choice) {
+    is_sound(history, choice) and is_rotation(choice.triangle, triangle)
+  }
+
+  claim every form: Form {
+    if history.resolve(form) is some(turned) and is_rotation(turned, triangle) {
+      is_no_longer(result, form)
+    }
+  }
+
   common_choice(history, triangle) else search(history, triangle)
 }
 
 // Most triangles take one of the two shortest forms there are, so those are tried first.
 inline fn common_choice(history: History, triangle: Triangle) -> Choice? {
+  claim if result is some(choice) {
+    is_sound(history, choice) and is_rotation(choice.triangle, triangle)
+  }
+
+  claim every form: Form {
+    if result is not none
+        and history.resolve(form) is some(turned)
+        and is_rotation(turned, triangle) {
+      is_no_longer(result, form)
+    }
+  }
+
   edge = try history.edge(0)
   tip = try tip_on(edge, triangle)
   turned: Triangle = [edge.from, edge.to, tip]
@@ -34,6 +56,16 @@ inline fn tip_on(edge: Edge, triangle: Triangle) -> u32? {
 }
 
 fn search(history: History, triangle: Triangle) -> Choice? {
+  claim if result is some(choice) {
+    is_sound(history, choice) and is_rotation(choice.triangle, triangle)
+  }
+
+  claim every form: Form {
+    if history.resolve(form) is some(turned) and is_rotation(turned, triangle) {
+      is_no_longer(result, form)
+    }
+  }
+
   second = rotated(triangle)
   third = rotated(second)
   attached = shorter(
@@ -63,6 +95,11 @@ inline fn shorter(first: Choice?, second: Choice?) -> Choice? {
 
 // Returns the shortest form that has the triangle's first side as its edge.
 fn attached_choice(history: History, triangle: Triangle) -> Choice? {
+  claim if result is some(choice) { is_sound(history, choice) and choice.triangle == triangle }
+  claim every form: Form {
+    if form is :attached(_, _) and history.resolve(form) == triangle { is_no_longer(result, form) }
+  }
+
   edge = Edge { from: triangle[0], to: triangle[1] }
   age = try edge_age(history, edge)
   Choice { form: :attached(age, try shortest_tip(history, age, edge, triangle[2])), triangle }
@@ -70,6 +107,11 @@ fn attached_choice(history: History, triangle: Triangle) -> Choice? {
 
 // Returns the shortest loose form that has the triangle's corners in this order.
 fn loose_choice(history: History, triangle: Triangle) -> Choice? {
+  claim if result is some(choice) { is_sound(history, choice) and choice.triangle == triangle }
+  claim every form: Form {
+    if form is :loose(_, _, _) and history.resolve(form) == triangle { is_no_longer(result, form) }
+  }
+
   [a, b, c] = triangle
   used_with_a = used_with(history.used_count, a)
   first = try shortest_corner(history, a, history.vertex(0), history.used_count)
@@ -79,6 +121,13 @@ fn loose_choice(history: History, triangle: Triangle) -> Choice? {
 }
 
 fn shortest_tip(history: History, age: Age, edge: Edge, vertex: u32) -> Tip? {
+  claim if result is some(tip) { history.resolve_tip(tip, edge) == vertex }
+  claim every other: Tip {
+    if history.resolve_tip(other, edge) == vertex {
+      result is some(tip) and Form.attached(age, tip).size() <= Form.attached(age, other).size()
+    }
+  }
+
   // The one to the right has a short code of its own, but only on the newest edge.
   is_right = history.resolve_tip(:right, edge) == vertex
   if is_right and age == 0 { return :right }
@@ -88,7 +137,17 @@ fn shortest_tip(history: History, age: Age, edge: Edge, vertex: u32) -> Tip? {
   :corner(try shortest_corner(history, vertex, edge.to, history.used_count))
 }
 
-fn shortest_corner(history: History, vertex: u32, previous: u32, used_count: Int) -> Corner? {
+fn shortest_corner(history: History, vertex: u32, previous: u32, used_count: Size) -> Corner? {
+  claim if result is some(corner) {
+    history.resolve_corner(corner, previous, used_count) == vertex
+  }
+
+  claim every other: Corner {
+    if history.resolve_corner(other, previous, used_count) == vertex {
+      result is some(corner) and corner.size() <= other.size()
+    }
+  }
+
   if vertex >= used_count {
     return if vertex == used_count and vertex < history.vertex_count { :new } else { none }
   }
@@ -102,9 +161,23 @@ fn shortest_corner(history: History, vertex: u32, previous: u32, used_count: Int
 
 // A newer edge never has a longer code, so this returns the first that matches.
 fn edge_age(history: History, edge: Edge) -> Age? {
+  claim if result is some(age) { history.edge(age) == edge }
+  claim every other: Age {
+    if history.edge(other) == edge { result is some(age) and age <= other }
+  }
+
   for age in 0..history.edge_count {
     if history.edge(age) == edge { return age }
   }
 
   none
+}
+
+// Whether the decoder would read the chosen form as the chosen triangle.
+pub spec fn is_sound(history: History, choice: Choice) -> Bool {
+  history.resolve(choice.form) == choice.triangle
+}
+
+pub spec fn is_no_longer(found: Choice?, other: Form) -> Bool {
+  found is some(choice) and choice.form.size() <= other.size()
 }
