@@ -63,6 +63,9 @@ pub fn encode(triangles: [Triangle], vertex_count: VertexCount) -> Encoded fails
 
 // Decodes a whole stream. The result has at most eight triangles for each byte.
 pub fn decode(bytes: [u8]) -> List<Triangle> fails Damaged {
+  claim never panics
+  claim terminates
+
   var reader = Decoder.new(), triangles = List<Triangle>()
   reader.push(bytes, edit triangles)
   reader.finish()

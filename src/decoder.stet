@@ -23,6 +23,8 @@ type State = starting | reading(Body) | failed(Damaged)
 
 // The part of a stream that follows its header.
 type Body { header: Header, history: History, decoded_count: TriangleCount = 0 }
+  claim @history.is_valid() and @history.vertex_count == @header.vertex_count
+  claim @decoded_count <= @header.triangle_count
 
 pub type Decoder {
   state: State = :starting,
@@ -30,12 +32,19 @@ pub type Decoder {
   unread: List<u8> = [],
   position: Int = 0,
 }
+  claim 0 <= @position <= 8 * @unread.size
 
 pub fn Decoder.new() -> Decoder { Decoder {} }
 
 // Takes the next bytes of the stream, and appends every triangle that they complete. If they're
 // damaged, it appends the triangles before the damage and fails, and so does every later call.
 pub fn Decoder.push(edit self, bytes: [u8], edit triangles: List<Triangle>) fails Damaged {
+  claim never panics
+  claim terminates
+  claim if @header() is some(found) {
+    only_grew_below(old triangles, triangles, found.vertex_count)
+  }
+
   if @state is :failed(damage) { fail damage }
 
   @unread.extend(bytes)
@@ -64,6 +73,10 @@ pub fn Decoder.finish(self) fails Damaged {
 }
 
 fn Decoder.advance(edit self, edit triangles: List<Triangle>) fails Damaged {
+  claim if @header() is some(found) {
+    only_grew_below(old triangles, triangles, found.vertex_count)
+  }
+
   if @state is :starting {
     version = @unread.first() else return
     if version != header.version { fail :unknown_version(version) }
@@ -83,10 +96,17 @@ fn Body.is_done(self) -> Bool { @decoded_count == @header.triangle_count }
 // Decodes the triangles that are wholly there, and returns the bit position after them.
 fn Body.read(edit self, bytes: [u8], start: Int, edit triangles: List<Triangle>) -> Int
     fails Damaged {
-  require start >= 0
+  proved require 0 <= start <= 8 * bytes.size
+
+  claim @header == old @header and only_grew_below(old triangles, triangles, @header.vertex_count)
+  claim if succeeds { start <= result <= 8 * bytes.size }
 
   var position = start
   while @decoded_count < @header.triangle_count {
+    invariant start <= position <= 8 * bytes.size and @header == old @header
+    invariant @history.is_valid() and @history.vertex_count == @header.vertex_count
+    invariant only_grew_below(old triangles, triangles, @header.vertex_count)
+
     (form, size) = forms.read(bytes, position)
     if position + size > 8 * bytes.size { break }
     triangle = @history.resolve(form) else fail :bad_triangle(@decoded_count)
@@ -104,4 +124,11 @@ fn is_padding(bytes: [u8], position: Int) -> Bool {
   require position >= 0
 
   8 * bytes.size - position < 8 and peek(bytes, position) == 0
+}
+
+// Whether triangles were only added at the end, and the added ones have no vertex past the count.
+pub spec fn only_grew_below(before: [Triangle], after: [Triangle], vertex_count: Int) -> Bool {
+  before.is_prefix_of(after) and every at in before.size..after.size {
+    every vertex in after[at] { vertex < vertex_count }
+  }
 }

@@ -90,6 +90,11 @@ inline fn History.is_in_window(self, vertex: u32) -> Bool {
 
 // Takes in the next triangle, which is the one that the form stands for.
 pub inline fn History.record(edit self, form: Form, triangle: Triangle) {
+  proved require @is_valid() and @resolve(form) == triangle
+
+  claim @is_valid() and @vertex_count == old @vertex_count
+  claim every vertex in triangle { vertex < @vertex_count }
+
   [a, b, c] = triangle
   match form {
     :attached(age, _) => {
@@ -151,3 +156,11 @@ inline fn if_used(vertex: u32, used_count: Size) -> u32? {
 
 inline fn older(slot: Slot, steps: EdgeCount) -> Slot { (slot - steps) & (recent_count - 1) }
 inline fn newer(slot: Slot) -> Slot { (slot + 1) & (recent_count - 1) }
+
+// Whether every vertex that's remembered has been used, and every one in the window has a fan.
+pub spec fn History.is_valid(self) -> Bool {
+  @used_count <= @vertex_count
+    and @fans.size == min(@used_count, rim_window)
+    and (@used_count > 0 or @edge_count == 0)
+    and every edge in @edges { max(edge.from, edge.to) < max(@used_count, 1) }
+}
