@@ -50,6 +50,17 @@ Unencodable is Shown {
 // order and with new vertex numbers, and each may start from another corner, but faces the same
 // way.
 pub fn encode(triangles: [Triangle], vertex_count: VertexCount) -> Encoded fails Unencodable {
+  claim fails
+    == (triangles.size > max_triangle_count or any triangle in triangles {
+      any vertex in triangle { vertex >= vertex_count }
+    })
+
+  claim if succeeds {
+    result.triangle_order.size == triangles.size and ordering.lists_each_once(result.triangle_order)
+  }
+
+  claim if succeeds { result.renumbering.new_numbers.size == vertex_count }
+
   if triangles.size > max_triangle_count { fail :too_many_triangles }
   for at, triangle in triangles {
     if max(triangle[0], max(triangle[1], triangle[2])) >= vertex_count { fail :unknown_vertex(at) }
@@ -58,6 +69,12 @@ pub fn encode(triangles: [Triangle], vertex_count: VertexCount) -> Encoded fails
   triangle_order = walk_order(triangles, vertex_count)
   var ordered = triangle_order.map(at => triangles[at])
   numbers = renumber(edit ordered, vertex_count)
+
+  // What's written is the caller's triangles, in the order and with the numbers that are returned.
+  prove ordered.size == triangles.size and every at in 0..ordered.size {
+    renumbering.is_renamed(ordered[at], triangles[triangle_order[at]], numbers.old_numbers)
+  }
+
   Encoded { bytes: write_stream(ordered, vertex_count), renumbering: numbers, triangle_order }
 }
 

@@ -16,8 +16,14 @@ pub inline fn Code.then(self, next: Code) -> Code {
 
 // A number takes 1 to 16 pairs of bits. Four bits before it say how many pairs follow the first.
 pub inline fn number_code(number: u32) -> Code {
-  extra_pairs = ((u64(number) | 1).bit_width() - 1) / 2
-  Code { bits: u64(extra_pairs), size: 4 }.then(Code { bits: number, size: 2 + 2 * extra_pairs })
+  pairs = extra_pairs(number)
+  Code { bits: u64(pairs), size: 4 }.then(Code { bits: number, size: 2 + 2 * pairs })
+}
+
+inline fn extra_pairs(number: u32) -> Int {
+  claim 0 <= result < 16 and u64(number) >> (2 + 2 * result) == 0
+
+  ((u64(number) | 1).bit_width() - 1) / 2
 }
 
 // Returns the number that a word starts with, and its size.
@@ -66,4 +72,35 @@ fn last_word(bytes: [u8], start: Int) -> u64 {
   var word: u64 = 0
   for at in reverse start..bytes.size { word = (word <<% 8) | u64(bytes[at]) }
   word
+}
+
+// The rest of this file is only for the proofs.
+
+pub spec fn starts_with(word: u64, code: Code) -> Bool {
+  word & ((u64(1) << code.size) - 1) == code.bits
+}
+
+pub proof fn number_reads_back(number: u32, word: u64) {
+  require starts_with(word, number_code(number))
+
+  claim read_number(word) == (number, number_code(number).size)
+
+  value_reads_back(number, extra_pairs(number), word)
+}
+
+proof fn value_reads_back(number: u32, pairs: Int, word: u64) {
+  require 0 <= pairs < 16, u64(number) >> (2 + 2 * pairs) == 0
+  require word & ((u64(1) << (6 + 2 * pairs)) - 1) == u64(pairs) | (u64(number) << 4)
+
+  claim read_number(word) == (number, 6 + 2 * pairs) by { cases pairs }
+}
+
+// A word that starts with two codes starts with the first, and has the second after it.
+pub proof fn splits(word: u64, first: Code, second: Code) {
+  require first.size + second.size <= max_code_size,
+    first.bits >> first.size == 0,
+    second.bits >> second.size == 0
+  require first.size <= 9, starts_with(word, first.then(second))
+
+  claim starts_with(word, first) and starts_with(word >> first.size, second) by { cases first.size }
 }

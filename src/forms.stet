@@ -1,6 +1,8 @@
 // The forms that a triangle can be written in, and the bits of each. FORMAT.md lists the same
 // codes, and history.stet says which triangle a form stands for.
-import ./bits { Code, Writer, number_code, peek, read_number }
+import ./bits {
+  Code, Writer, number_code, number_reads_back, peek, read_number, splits, starts_with,
+}
 
 // How many edges are kept as recent, and how many vertices.
 pub const recent_count = 16
@@ -60,14 +62,15 @@ const loose_code = Code { bits: 0b11111, size: 5 }
 inline fn attached_code(age: Age, tip: Tip) -> Code {
   if age == 0 and tip is :corner(:new) { return Code { bits: 0b0, size: 1 } }
   if age == 0 and tip is :right { return Code { bits: 0b01, size: 2 } }
+  edge_code(age).then(tip.code())
+}
 
-  edge = match age {
+inline fn edge_code(age: Age) -> Code {
+  match age {
     0 => Code { bits: 0b011, size: 3 }
     1 => Code { bits: 0b0111, size: 4 }
     else => Code { bits: 0b01111, size: 5 }.then(age_code(age))
   }
-
-  edge.then(tip.code())
 }
 
 // Returns none if the word starts with a loose triangle.
@@ -75,15 +78,18 @@ inline fn read_attached(word: u64) -> (Form, Int)? {
   if word & 0b1 == 0 { return (:attached(0, :corner(:new)), 1) }
   if word & 0b10 == 0 { return (:attached(0, :right), 2) }
 
-  (age, edge_size): (Age, Int) = match (~word).trailing_zeros() {
+  (age, edge_size) = try read_edge(word)
+  (tip, tip_size) = read_tip(word >> edge_size)
+  (:attached(age, tip), edge_size + tip_size)
+}
+
+inline fn read_edge(word: u64) -> (Age, Int)? {
+  match (~word).trailing_zeros() {
     2 => (0, 3)
     3 => (1, 4)
     4 => (read_age(word >> 5), 9)
-    else => return none
+    else => none
   }
-
-  (tip, tip_size) = read_tip(word >> edge_size)
-  (:attached(age, tip), edge_size + tip_size)
 }
 
 inline fn Tip.code(self) -> Code {
@@ -123,12 +129,69 @@ inline fn read_corner(word: u64) -> (Corner, Int) {
 inline fn age_code(age: Age) -> Code { Code { bits: u64(age), size: 4 } }
 inline fn read_age(word: u64) -> Age { Int(word & 0b1111) }
 
-// The offsets 0, -1, 1, -2… are written as the numbers 0, 1, 2, 3…
-inline fn offset_code(offset: i32) -> Code {
-  number_code((u32.wrap(offset) <<% 1) ^ u32.wrap(offset >> 31))
-}
+inline fn offset_code(offset: i32) -> Code { number_code(zigzag(offset)) }
 
 inline fn read_offset(word: u64) -> (i32, Int) {
   (number, size) = read_number(word)
-  (i32.wrap((number >> 1) ^ (u32(0) -% (number & 1))), size)
+  (from_zigzag(number), size)
+}
+
+// Turns 0, -1, 1, -2… into 0, 1, 2, 3…
+inline fn zigzag(offset: i32) -> u32 {
+  claim from_zigzag(result) == offset
+
+  (u32.wrap(offset) <<% 1) ^ u32.wrap(offset >> 31)
+}
+
+inline fn from_zigzag(number: u32) -> i32 { i32.wrap((number >> 1) ^ (u32(0) -% (number & 1))) }
+
+// The rest of this file is only for the proofs.
+
+// Whatever bits come after it, an attached form's code is read as that form, and no further.
+pub proof fn attached_reads_back(age: Age, tip: Tip, word: u64) {
+  require starts_with(word, attached_code(age, tip))
+
+  claim read_attached(word) == (Form.attached(age, tip), attached_code(age, tip).size)
+
+  if attached_code(age, tip).size > 2 {
+    splits(word, edge_code(age), tip.code())
+    tip_reads_back(tip, word >> edge_code(age).size)
+    edge_reads_back(age, word)
+  }
+}
+
+proof fn edge_reads_back(age: Age, word: u64) {
+  require starts_with(word, edge_code(age))
+
+  claim word & 0b1 != 0 and word & 0b10 != 0
+  claim read_edge(word) == (age, edge_code(age).size) by { cases age }
+}
+
+// The start of a loose form is never taken for an attached one.
+pub proof fn loose_is_recognized(word: u64) {
+  require starts_with(word, loose_code)
+
+  claim read_attached(word) is none
+}
+
+pub proof fn corner_reads_back(corner: Corner, word: u64) {
+  require starts_with(word, corner.code())
+
+  claim read_corner(word) == (corner, corner.size())
+
+  if corner is :offset(offset) {
+    splits(word, Code { bits: 0b11, size: 2 }, offset_code(offset))
+    number_reads_back(zigzag(offset), word >> 2)
+  }
+}
+
+proof fn tip_reads_back(tip: Tip, word: u64) {
+  require starts_with(word, tip.code())
+
+  claim read_tip(word) == (tip, tip.code().size)
+
+  if tip is :corner(corner) {
+    splits(word, Code { bits: 0b0, size: 1 }, corner.code())
+    corner_reads_back(corner, word >> 1)
+  }
 }

@@ -29,6 +29,7 @@ pub type History {
   // either one gives the other. If they don't, the answer is no use, and the encoder passes it by.
   fans: List<u32> = [],
 }
+  claim @fans.size == min(@used_count, rim_window)
 
 pub fn History.new(vertex_count: VertexCount) -> History { History { vertex_count } }
 
@@ -41,6 +42,8 @@ pub inline fn History.vertex(self, age: Age) -> u32 { @vertices[older(@newest_ve
 // Returns the triangle that a form stands for, or none if it names an edge or a vertex that isn't
 // there.
 pub inline fn History.resolve(self, form: Form) -> Triangle? {
+  claim never panics
+
   match form {
     :attached(age, tip) => {
       edge = try @edge(age)
@@ -56,6 +59,8 @@ pub inline fn History.resolve(self, form: Form) -> Triangle? {
 }
 
 pub inline fn History.resolve_tip(self, tip: Tip, edge: Edge) -> u32? {
+  claim never panics
+
   match tip {
     :right => @beyond(edge.to, edge.from)
     :second_right => @beyond(try @beyond(edge.to, edge.from), edge.to)
@@ -157,10 +162,9 @@ inline fn if_used(vertex: u32, used_count: Size) -> u32? {
 inline fn older(slot: Slot, steps: EdgeCount) -> Slot { (slot - steps) & (recent_count - 1) }
 inline fn newer(slot: Slot) -> Slot { (slot + 1) & (recent_count - 1) }
 
-// Whether every vertex that's remembered has been used, and every one in the window has a fan.
+// Whether the used vertices are within the count, and the edges name only those.
 pub spec fn History.is_valid(self) -> Bool {
   @used_count <= @vertex_count
-    and @fans.size == min(@used_count, rim_window)
     and (@used_count > 0 or @edge_count == 0)
     and every edge in @edges { max(edge.from, edge.to) < max(@used_count, 1) }
 }
