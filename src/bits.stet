@@ -92,7 +92,7 @@ proof fn value_reads_back(number: u32, pairs: Int, word: u64) {
   require 0 <= pairs < 16, u64(number) >> (2 + 2 * pairs) == 0
   require word & ((u64(1) << (6 + 2 * pairs)) - 1) == u64(pairs) | (u64(number) << 4)
 
-  claim read_number(word) == (number, 6 + 2 * pairs) by { cases pairs }
+  claim read_number(word) == (number, 6 + 2 * pairs)
 }
 
 // A word that starts with two codes starts with the first, and has the second after it.

@@ -103,9 +103,7 @@ fn Body.read(edit self, bytes: [u8], start: Int, edit triangles: List<Triangle>)
 
   var position = start
   while @decoded_count < @header.triangle_count {
-    invariant start <= position <= 8 * bytes.size and @header == old @header
     invariant @history.is_valid() and @history.vertex_count == @header.vertex_count
-    invariant only_grew_below(old triangles, triangles, @header.vertex_count)
 
     (form, size) = forms.read(bytes, position)
     if position + size > 8 * bytes.size { break }

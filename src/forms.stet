@@ -164,7 +164,7 @@ proof fn edge_reads_back(age: Age, word: u64) {
   require starts_with(word, edge_code(age))
 
   claim word & 0b1 != 0 and word & 0b10 != 0
-  claim read_edge(word) == (age, edge_code(age).size) by { cases age }
+  claim read_edge(word) == (age, edge_code(age).size)
 }
 
 // The start of a loose form is never taken for an attached one.

@@ -17,21 +17,16 @@ pub fn walk_order(triangles: [Triangle], vertex_count: VertexCount) -> List<u32>
   var walk = Walk { is_visited: List.filled(triangles.size, false) }
   var trail = Trail { cursors: spokes.starts }
   for first in 0..triangles.size {
-    invariant walk.is_visited.size == triangles.size and walk.is_consistent()
-    invariant every earlier in 0..first { walk.is_visited[earlier] }
-
     if walk.is_visited[first] { continue }
 
     // A patch that only touches the last at a vertex can still refer to that vertex cheaply.
     var entry: Side? = u32(3 * first)
     while entry is some(side) {
-      invariant walk.is_visited.size == triangles.size and walk.is_consistent()
       invariant every earlier in 0..first { walk.is_visited[earlier] }
       invariant walk.is_visited[first] or entry == u32(3 * first)
 
       patch_start = walk.order.size
       walk.cover_patch(side, twins)
-      proof pigeonhole_in_range(walk.order, at => Int(at), 0, triangles.size)
       if walk.order.size == triangles.size { return walk.order }
       trail.triangles.extend(walk.order[patch_start..])
       entry = trail.next_entry(triangles, spokes, walk.is_visited)

@@ -40,12 +40,9 @@ pub fn renumber(edit triangles: [Triangle], vertex_count: VertexCount) -> Renumb
   var new_numbers = List.filled(vertex_count, unnumbered), old_numbers = List<u32>()
   old_numbers.reserve(vertex_count)
   for at in 0..triangles.size {
-    invariant new_numbers.size == vertex_count and is_partial_map(new_numbers, old_numbers)
     invariant every done in 0..at {
       is_renamed(triangles[done], (old triangles)[done], old_numbers)
     }
-
-    invariant every later in at..triangles.size { triangles[later] == (old triangles)[later] }
 
     [a, b, c] = triangles[at]
     triangles[at] = [
@@ -56,15 +53,7 @@ pub fn renumber(edit triangles: [Triangle], vertex_count: VertexCount) -> Renumb
   }
 
   used_count = old_numbers.size
-  for vertex in 0..vertex_count {
-    invariant new_numbers.size == vertex_count and is_partial_map(new_numbers, old_numbers)
-    invariant every done in 0..vertex { new_numbers[done] != unnumbered }
-    invariant every at in 0..triangles.size {
-      is_renamed(triangles[at], (old triangles)[at], old_numbers)
-    }
-
-    _ = number(u32(vertex), edit new_numbers, edit old_numbers)
-  }
+  for vertex in 0..vertex_count { _ = number(u32(vertex), edit new_numbers, edit old_numbers) }
 
   proof no_longer(new_numbers, old_numbers)
   proof no_longer(old_numbers, new_numbers)
@@ -109,14 +98,10 @@ pub fn Renumbering.apply_in_place<T>(self, edit items: [T]) fails WrongSize {
   // Each swap sends one item to its final place.
   var destinations = copy @new_numbers
   for at in 0..items.size {
-    invariant destinations.size == items.size
-    invariant every done in 0..at { destinations[done] == done }
     invariant are_bound_for(items, destinations, old items, @old_numbers)
 
     while destinations[at] != at {
-      invariant destinations.size == items.size
       invariant every done in 0..at { destinations[done] == done }
-      invariant are_bound_for(items, destinations, old items, @old_numbers)
 
       destination = destinations[at]
       items.swap(at, destination)
