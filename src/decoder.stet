@@ -19,15 +19,14 @@ Damaged is Shown {
   }
 }
 
-type State = starting | reading(Body) | failed(Damaged)
-
 // The part of a stream that follows its header.
 type Body { header: Header, history: History, decoded_count: TriangleCount = 0 }
   claim @history.is_valid() and @history.vertex_count == @header.vertex_count
   claim @decoded_count <= @header.triangle_count
 
 pub type Decoder {
-  state: State = :starting,
+  body: Body? = none,
+  damage: Damaged? = none,
   // The bytes that haven't been used up, and how many of their bits have been.
   unread: List<u8> = [],
   position: Int = 0,
@@ -43,13 +42,17 @@ pub fn Decoder.push(edit self, bytes: [u8], edit triangles: List<Triangle>) fail
   claim terminates
   claim if @header() is some(found) {
     only_grew_below(old triangles, triangles, found.vertex_count)
+  } else {
+    triangles == old triangles
   }
 
-  if @state is :failed(damage) { fail damage }
+  claim if (old self).header() is some(known) { @header() == known }
+
+  if @damage is some(damage) { fail damage }
 
   @unread.extend(bytes)
   @advance(edit triangles) catch damage {
-    @state = :failed(damage)
+    @damage = damage
     fail damage
   }
 
@@ -57,35 +60,37 @@ pub fn Decoder.push(edit self, bytes: [u8], edit triangles: List<Triangle>) fail
   @position %= 8
 }
 
-// Returns the stream's counts, once its first few bytes have arrived and until it's found to be
-// damaged. They're only what the stream says, so check them before you allocate by them.
-pub fn Decoder.header(self) -> Header? {
-  if @state is :reading(body) { body.header } else { none }
-}
+// Returns the stream's counts, once its first few bytes have arrived. They're only what the stream
+// says, so check them before you allocate by them.
+pub fn Decoder.header(self) -> Header? { @body?.header }
 
-// Whether the last triangle has been decoded.
-pub fn Decoder.is_done(self) -> Bool { @state is :reading(body) and body.is_done() }
+// Whether the last triangle has been decoded, and no damage has been found.
+pub fn Decoder.is_done(self) -> Bool { @damage is none and @body is some(body) and body.is_done() }
 
 // Call this when there are no more bytes. It fails unless they made up a whole stream.
 pub fn Decoder.finish(self) fails Damaged {
-  if @state is :failed(damage) { fail damage }
+  if @damage is some(damage) { fail damage }
   if not @is_done() { fail :truncated }
 }
 
 fn Decoder.advance(edit self, edit triangles: List<Triangle>) fails Damaged {
   claim if @header() is some(found) {
     only_grew_below(old triangles, triangles, found.vertex_count)
+  } else {
+    triangles == old triangles
   }
 
-  if @state is :starting {
+  claim if (old self).header() is some(known) { @header() == known }
+
+  if @body is none {
     version = @unread.first() else return
     if version != header.version { fail :unknown_version(version) }
     (found, size) = header.read(@unread) else return
-    @state = :reading(Body { header: found, history: History.new(found.vertex_count) })
+    @body = Body { header: found, history: History.new(found.vertex_count) }
     @position = size
   }
 
-  if edit @state is :reading(body) {
+  if edit @body is some(body) {
     @position = body.read(@unread, @position, edit triangles)
     if body.is_done() and not is_padding(@unread, @position) { fail :trailing_data }
   }

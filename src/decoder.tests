@@ -70,4 +70,5 @@ test "damage keeps the triangles before it, and stops the decoder for good" {
   expect decoder.push([0], edit triangles) fails :bad_triangle(1)
   expect decoder.finish() fails :bad_triangle(1)
   expect triangles == [[0, 1, 2]] and not decoder.is_done()
+  expect decoder.header() == Header { vertex_count: 3, triangle_count: 2 }
 }
