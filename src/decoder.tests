@@ -72,3 +72,11 @@ test "damage keeps the triangles before it, and stops the decoder for good" {
   expect triangles == [[0, 1, 2]] and not decoder.is_done()
   expect decoder.header() == Header { vertex_count: 3, triangle_count: 2 }
 }
+
+test "the largest counts are read, and nothing is allocated by them" {
+  largest = Header { vertex_count: 0xffff_ffff, triangle_count: 0xffff_ffff }
+  var decoder = Decoder.new(), triangles = List<Triangle>()
+  decoder.push([1] + List.filled(9, u8(0xff)) + [0b000_11111], edit triangles)
+  expect decoder.header() == largest and triangles == [[0, 1, 2]]
+  expect decoder.finish() fails :truncated
+}
