@@ -11,3 +11,11 @@
 4. No triangle takes more bits than another form of it would have, from the same recent edges and vertices.
 5. However the bytes are split as they arrive, the same triangles come out, each as soon as its last bit is there.
 6. No bytes can crash the decoder or make it name a vertex that doesn't exist, and a stream that's cut short is never taken for a whole one.
+
+## Other rules
+- An edge is only shared by triangles that run it in opposite directions. Neighbors that face opposite ways still come back intact, but take more bits.
+- Unused vertices keep their order among themselves.
+- The same input always gives the same bytes.
+- A decoder refuses an unknown version, a reference to an edge or a vertex that isn't there, padding that isn't zero, and bytes after the last triangle. It accepts a form that's longer than it needs to be.
+- After damage, the caller keeps the triangles that came before it, and every later `push` or `finish` fails in the same way.
+- Vertex data of the wrong size is refused, and left as it was.
