@@ -195,3 +195,9 @@ proof fn tip_reads_back(tip: Tip, word: u64) {
     corner_reads_back(corner, word >> 1)
   }
 }
+
+// No code has a bit set past its size, so the lemmas above cover every one of them.
+pub proof fn codes_start_with_themselves(age: Age, tip: Tip, corner: Corner) {
+  claim starts_with(corner.code().bits, corner.code())
+  claim starts_with(attached_code(age, tip).bits, attached_code(age, tip)) by { cases age }
+}
