@@ -1,6 +1,5 @@
 // Measures size and speed on each sample shape, and fails if a triangle doesn't come back.
 // Its argument is the number of squares along a grid's side, and 1000 gives two million triangles.
-import arrays
 import triangles { Decoder, Encoded, Triangle, encode }
 import ../samples/shapes { Mesh, Shape }
 
@@ -37,10 +36,11 @@ fn decode_in_pieces(bytes: [u8]) -> List<Triangle> {
 fn came_back(mesh: Mesh, encoded: Encoded, decoded: [Triangle]) -> Bool {
   if decoded.size != mesh.triangles.size { return false }
 
+  old_numbers = encoded.renumbering.old_numbers
   var is_seen = List.filled(decoded.size, false)
   for at, face in decoded {
     source = encoded.triangle_order[at]
-    [a, b, c] = arrays.map(face, vertex => encoded.renumbering.old_numbers[vertex])
+    (a, b, c) = (old_numbers[face[0]], old_numbers[face[1]], old_numbers[face[2]])
     if is_seen[source] or not [[a, b, c], [b, c, a], [c, a, b]].has(mesh.triangles[source]) {
       return false
     }
