@@ -40,7 +40,7 @@ The encoder and the decoder both keep these:
 - **16 recent vertices,** which are all 0 at first.
 - **A fan for each of the last 65,536 vertices to be numbered.** It's the XOR of the other two corners, for each corner of an earlier triangle at that vertex.
 
-A triangle on the edge (a, b) is [a, b, c], where c is its tip. The vertex to the right is r = fan(b) XOR a, the second to the right is fan(r) XOR b, and the one to the left is fan(a) XOR b. On a tidy surface, those are the edge's neighbors along the rim of the triangles so far.
+A triangle on the edge (a, b) is [a, b, c], where c is its tip. The vertex to the right is r = fan(b) XOR a, the second to the right is fan(r) XOR b, and the one to the left is fan(a) XOR b. On a tidy surface, those are the edge's neighbors along the rim of the triangles so far. Each is only there if it was used before this triangle, and the fans that it's worked out from are still kept.
 
 An offset is added modulo 2^32. For a tip it's from b, and for the first corner of a loose triangle it's from the newest recent vertex.
 

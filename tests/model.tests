@@ -1,5 +1,6 @@
 // Checks the package against a slow reader that was written from FORMAT.md, and shares no code
 // with it. The reader keeps every triangle, and works on bits spelled as text.
+import random
 import triangles { Decoder, Triangle, decode, encode }
 import ../samples/shapes { Shape }
 
@@ -37,25 +38,25 @@ fn Bits.number(edit self) -> Int {
   @fixed(2 * n + 2)
 }
 
-// Both lists have the newest first.
+const fan_limit = 65_536
+
+// The edges and the vertices have the newest first.
 type Model {
   vertex_count: Int,
   faces: List<[Int; 3]> = [],
   edges: List<(Int, Int)> = [],
   vertices: List<Int> = List.filled(16, 0),
   used: Int = 0,
+  // There's one for every vertex, however old, so no two ever share a place.
+  fans: List<Int> = [],
 }
 
-// No test here has enough vertices for one to lose its fan.
-fn Model.fan(self, vertex: Int) -> Int {
-  var fan = 0
-  for face in @faces {
-    for k in 0..3 {
-      if face[k] == vertex { fan ^= face[(k + 1) % 3] ^ face[(k + 2) % 3] }
-    }
-  }
-
-  fan
+// Returns fan(vertex) XOR other, if the vertex still has its fan and that's a used vertex.
+fn Model.across(self, vertex: Int, other: Int) -> Int? {
+  numbered_since = @used - 1 - vertex
+  if numbered_since >= fan_limit { return none }
+  found = @fans[vertex] ^ other
+  if found < @used { found } else { none }
 }
 
 fn Model.check_used(self, vertex: Int) -> Int {
@@ -106,27 +107,28 @@ fn Model.read(edit self, edit bits: Bits) {
 
 fn Model.read_tip(edit self, age: Int, edit bits: Bits) {
   (a, b) = @edges.get(age) else fail NamesNothing {}
-  (right, left) = (@fan(b) ^ a, @fan(a) ^ b)
-  was_used = @used
+  (right, left) = (@across(b, a), @across(a, b))
   c = if bits.skip("0") {
     @corner(edit bits, b)
   } else if bits.skip("10") {
-    @check_used(@fan(@check_used(right)) ^ b)
+    @across(right else fail NamesNothing {}, b) else fail NamesNothing {}
   } else if bits.skip("110") {
-    @check_used(right)
+    right else fail NamesNothing {}
   } else {
     expect bits.skip("111")
-    @check_used(left)
+    left else fail NamesNothing {}
   }
 
   var edges = copy @edges[age + 1..]
-  if c != left or c == was_used { edges.insert(0, (a, c)) }
-  if c != right or c == was_used { edges.insert(0, (c, b)) }
+  if c != left { edges.insert(0, (a, c)) }
+  if c != right { edges.insert(0, (c, b)) }
   @add([a, b, c], edges, [c])
 }
 
 fn Model.add(edit self, face: [Int; 3], edges: [(Int, Int)], vertices: [Int]) {
   @faces.push(face)
+  @fans.grow_to(@used, 0)
+  for k in 0..3 { @fans[face[k]] ^= face[(k + 1) % 3] ^ face[(k + 2) % 3] }
   @edges = copy edges.first_items(16)
   @vertices = copy (vertices + @vertices).first_items(16)
 }
@@ -151,17 +153,17 @@ fn Model.fewest_bits(self, face: [Int; 3]) -> Int {
     for age, edge in @edges {
       if edge != (a, b) { continue }
       edge_size = if age == 0 { 3 } else if age == 1 { 4 } else { 9 }
-      right = @fan(b) ^ a
+      right = @across(b, a)
       for size in @corner_sizes(c, b, @used) { sizes.push(edge_size + 1 + size) }
       if age == 0 and c == @used { sizes.push(1) }
       if c >= @used { continue }
       if age == 0 and c == right { sizes.push(2) }
-      if right < @used and c == @fan(right) ^ b { sizes.push(edge_size + 2) }
-      if c == right or c == @fan(a) ^ b { sizes.push(edge_size + 3) }
+      if right is some(next) and c == @across(next, b) { sizes.push(edge_size + 2) }
+      if c == right or c == @across(a, b) { sizes.push(edge_size + 3) }
     }
   }
 
-  sizes.min() else panic("the face was just read, so it has a form")
+  sizes.min() else panic("the face was decoded, so it has a form")
 }
 
 fn Model.corner_sizes(self, vertex: Int, previous: Int, used: Int) -> List<Int> {
@@ -186,21 +188,24 @@ fn expect_model_agrees(faces: [Triangle], vertex_count: Int) {
   expect bits.number() == vertex_count
   expect bits.number() == faces.size
 
+  decoded = decode(bytes)
+  expect decoded.size == faces.size
+
   var model = Model { vertex_count }, ends = List<Int>()
-  for at in 0..faces.size {
-    (before, start) = (copy model, bits.at)
+  for [a, b, c] in decoded {
+    earliest_end = bits.at + model.fewest_bits([a, b, c])
     model.read(edit bits)
-    expect bits.at - start == before.fewest_bits(model.faces[at])
+    expect bits.at == earliest_end
     ends.push(bits.at)
   }
 
   expect bytes.size == bits.at.ceil_div(8)
-  expect decode(bytes) == model.triangles()
+  expect decoded == model.triangles()
 
   var decoder = Decoder.new(), arrived = List<Triangle>()
   for at, byte in bytes {
     decoder.push([byte], edit arrived)
-    expect arrived.size == ends.count(end => end <= 8 * (at + 1))
+    expect arrived.size == ends.partition_point(end => end <= 8 * (at + 1))
   }
 
   expect arrived == model.triangles()
@@ -230,4 +235,94 @@ test "bits that no encoder wrote mean the same to both readers" (body: List<u8>)
   var decoder = Decoder.new(), arrived = List<Triangle>()
   decoder.push(bytes, edit arrived) catch :bad_triangle(at) { expect at == model.faces.size }
   expect arrived.size >= 2 and arrived == model.triangles()
+}
+
+test "a wheel closes in two bits only while its hub has a fan" {
+  set_time_limit(120s)
+
+  // The hub is the second vertex to be numbered.
+  spokes = each(fan_limit, fan_limit + 1)
+  wheel: List<Triangle> = List.filled_by(spokes, n => [u32(n + 1), 0, u32((n + 1) % spokes + 1)])
+  expect_model_agrees(wheel, spokes + 1)
+}
+
+test "a surface with more vertices than fans takes its shortest forms" {
+  set_time_limit(120s)
+
+  mesh = Shape.holes.mesh(270)
+  expect mesh.vertex_count > fan_limit + 5000
+  expect_model_agrees(mesh.triangles, mesh.vertex_count)
+}
+
+fn spell(value: Int, width: Int) -> Text {
+  List.filled_by(width, place => "{(value >> place) & 1}").join("")
+}
+
+// Numbers are spelled at their widest, which a reader has to accept.
+fn spell_number(number: Int) -> Text { "1111" + spell(number, 32) }
+
+fn spell_offset(offset: Int) -> Text {
+  "11" + spell_number(if offset >= 0 { 2 * offset } else { -2 * offset - 1 })
+}
+
+fn packed(text: Str) -> List<u8> {
+  var bytes = List.filled(text.size.ceil_div(8), u8(0))
+  for at, digit in text.bytes { bytes[at / 8] |= (digit - '0') << (at % 8) }
+  bytes
+}
+
+// Spells a form, which may name nothing. The loose ones go among the vertices that are just about
+// to lose their fans, or just have, where an encoder seldom goes.
+fn Model.random_form(self, edit rng: random.Rng) -> Text {
+  if rng.below(4) > 0 {
+    edges: List<Text> = ["110", "110", "1110", "11110" + spell(rng.below(16), 4)]
+    tips: List<Text> = ["00", "10", "110", "111", "010" + spell(rng.below(16), 4)]
+    return edges[rng.below(edges.size)] + tips[rng.below(tips.size)]
+  }
+
+  var text = "11111", previous = @vertices[0], used = @used
+  for _ in 0..3 {
+    vertex = if rng.below(5) == 0 { used } else { max(0, used - fan_limit - 2 + rng.below(8)) }
+    text.add(if vertex == used { "0" } else { spell_offset(vertex - previous) })
+    (previous, used) = (vertex, max(used, vertex + 1))
+  }
+
+  text
+}
+
+test "forms mean the same to both readers, as vertices lose their fans" {
+  set_time_limit(120s)
+
+  // The stream starts with triangles that share nothing, and nearly use up the fans once or twice.
+  laps = each(1, 2)
+  start_count = laps * fan_limit / 3 - 10
+  header = spell(1, 8) + spell_number(1_000_000) + spell_number(1_000_000)
+  var bits = Bits { text: header + "11111000".repeat(start_count), at: header.size }
+  var model = Model { vertex_count: 1_000_000 }
+  for _ in 0..start_count { model.read(edit bits) }
+
+  var decoder = Decoder.new(), arrived = List<Triangle>(), pushed = 0
+  var rng = random.new(u64(laps)), refused_count = 0
+  for _ in 0..5000 {
+    (start, used) = (bits.at, model.used)
+    whole_bytes_end = start / 8 * 8
+    decoder.push(packed(bits.text[pushed..whole_bytes_end]), edit arrived)
+    pushed = whole_bytes_end
+
+    bits.text.add(model.random_form(edit rng))
+    model.read(edit bits) catch NamesNothing(_) {
+      // A copy of the decoder has to refuse it too, and the stream goes on without it.
+      var other = copy decoder, ignored = List<Triangle>()
+      expect other.push(packed(bits.text[pushed..]), edit ignored) fails :bad_triangle(_)
+      expect arrived.size + ignored.size == model.faces.size
+      bits.text.truncate(start)
+      (bits.at, model.used) = (start, used)
+      refused_count += 1
+    }
+  }
+
+  // Up to seven ones are the start of a loose triangle, where zeros would be whole ones.
+  decoder.push(packed(bits.text[pushed..] + "1".repeat((-bits.at).floor_mod(8))), edit arrived)
+  expect arrived == model.triangles()
+  expect refused_count > 100 and model.used > laps * fan_limit + 100
 }
