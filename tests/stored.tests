@@ -1,0 +1,63 @@
+// Bytes that users have stored have to go on decoding to the same triangles. Nothing here calls the
+// encoder, which is free to change. If one of these tests fails, mend the decoder and not the test.
+import codec
+import triangles { Triangle, decode }
+
+// What the first encoder wrote for each sample shape: a name, the bytes in hex, and the triangles.
+const stored: [u8] = embed "stored.txt"
+
+test "streams from the first encoder decode as they always have" {
+  var entry_count = 0
+  for entry in stored.utf8_lossy().split_text("\n\n") {
+    lines = copy entry.lines()[1..]
+    hex = lines.filter(line => not line.has(',')).join("")
+    decoded = decode(codec.from_hex(hex) else panic("stored.txt has bad hex"))
+    expect decoded.map(face => "{face[0]},{face[1]},{face[2]}").join(" ")
+      == lines.filter(line => line.has(',')).join(" ")
+    entry_count += 1
+  }
+
+  expect entry_count == 12
+}
+
+test "a stream with every code, worked by hand from FORMAT.md" {
+  forms: List<(Str, Triangle)> = [
+    ("11111 0 0 0", [0, 1, 2]),
+    ("0", [2, 1, 3]),
+    ("0", [3, 1, 4]),
+    ("10", [4, 1, 0]),
+    ("110 0 0", [4, 0, 5]),
+    ("1110 111", [4, 5, 3]),
+    ("110 10", [3, 5, 2]),
+    ("11110 1100 110", [0, 2, 5]),
+    ("110 0 10 1010", [1, 0, 4]),
+    ("1110 0 11 0000 11", [1, 4, 2]),
+    ("11111 11 0000 01 0 10 1000", [3, 6, 4]),
+    ("11111 0 11 0000 00 11 1111 10110000000000000000000000000000", [7, 7, 0]),
+  ]
+
+  // This is version 1, with nine vertices and twelve triangles.
+  header = "10000000 1000 1001 1000 0011"
+  digits = (header + forms.map(form => form.0).join("")).replace(" ", "")
+  var bytes = List.filled(digits.size.ceil_div(8), u8(0))
+  for at, digit in digits.bytes { bytes[at / 8] |= (digit - '0') << (at % 8) }
+  expect decode(bytes) == forms.map(form => form.1)
+}
+
+// Each triangle has vertex 1 as its hub, and the last one comes round to vertex 0.
+fn wheel(spokes: Size) -> List<Triangle> {
+  var faces: List<Triangle> = [[0, 1, 2]]
+  for tip in 3..=spokes { faces.push([u32(tip - 1), 1, u32(tip)]) }
+  faces + [[u32(spokes), 1, 0]]
+}
+
+test "a wheel's hub has its fan with 65,537 vertices, and has lost it with one more" {
+  new_tips = List.filled(8191, u8(0))
+  smaller = [0x01, 0x18, 0x00, 0x10, 0x02, 0x00, 0xf4, 0x01] + new_tips
+  larger = [0x01, 0x28, 0x00, 0x10, 0x06, 0x00, 0xf4, 0x01] + new_tips
+
+  // The first two end with the vertex to the right, and the third with an offset.
+  expect decode(smaller + [0x04]) == wheel(65_536)
+  expect decode(larger + [0x08]) fails :bad_triangle(65_536)
+  expect decode(larger + [0x98, 0x21]) == wheel(65_537)
+}
