@@ -17,5 +17,6 @@
 - Unused vertices keep their order among themselves.
 - The same input always gives the same bytes.
 - A decoder refuses an unknown version, a reference to an edge or a vertex that isn't there, padding that isn't zero, and bytes after the last triangle. It accepts a form that's longer than it needs to be.
+- A form is only judged once all of its bits have arrived, so a stream that ends inside a bad one counts as cut short.
 - After damage, the caller keeps the triangles that came before it, and every later `push` or `finish` fails in the same way.
 - Vertex data of the wrong size is refused, and left as it was.

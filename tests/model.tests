@@ -1,7 +1,7 @@
 // Checks the package against a slow reader that was written from FORMAT.md, and shares no code
 // with it. The reader keeps every triangle, and works on bits spelled as text.
 import random
-import triangles { Decoder, Triangle, decode, encode }
+import triangles { Damaged, Decoder, Triangle, decode, encode }
 import ../samples/shapes { Shape }
 
 type Few = u32 where it < 7
@@ -38,6 +38,36 @@ fn Bits.number(edit self) -> Int {
   @fixed(2 * n + 2)
 }
 
+// How a corner or a tip names its vertex.
+type Name = new | recent(Int) | offset(Int) | right | second_right | left
+
+fn Bits.corner(edit self) -> Name {
+  if @skip("0") { return :new }
+  if @skip("10") { return :recent(@fixed(4)) }
+  expect @skip("11")
+  number = @number()
+  :offset(if number % 2 == 0 { number / 2 } else { -(number + 1) / 2 })
+}
+
+fn Bits.tip(edit self) -> Name {
+  if @skip("0") { return @corner() }
+  if @skip("10") { return :second_right }
+  if @skip("110") { return :right }
+  expect @skip("111")
+  :left
+}
+
+// Returns the age of the edge, and the tip.
+fn Bits.attached(edit self) -> (Int, Name) {
+  if @skip("0") { return (0, :new) }
+  if @skip("10") { return (0, :right) }
+  if @skip("110") { return (0, @tip()) }
+  if @skip("1110") { return (1, @tip()) }
+  expect @skip("11110")
+  age = @fixed(4)
+  (age, @tip())
+}
+
 const fan_limit = 65_536
 
 // The edges and the vertices have the newest first.
@@ -59,66 +89,39 @@ fn Model.across(self, vertex: Int, other: Int) -> Int? {
   if found < @used { found } else { none }
 }
 
-fn Model.check_used(self, vertex: Int) -> Int {
-  if vertex >= @used { fail NamesNothing {} }
-  vertex
-}
-
-fn Model.corner(edit self, edit bits: Bits, previous: Int) -> Int {
-  if bits.skip("0") {
-    if @used == @vertex_count { fail NamesNothing {} }
-    @used += 1
-    return @used - 1
+// For a tip, (a, b) is the edge. For a corner, b is the one before it, and a isn't used.
+fn Model.named(edit self, name: Name, a: Int, b: Int) -> Int {
+  found: Int? = match name {
+    :new => {
+      if @used == @vertex_count { fail NamesNothing {} }
+      @used += 1
+      @used - 1
+    }
+    :recent(age) => @vertices[age]
+    :offset(offset) => (b + offset).floor_mod(1 << 32)
+    :right => @across(b, a)
+    :second_right => if @across(b, a) is some(right) { @across(right, b) } else { none }
+    :left => @across(a, b)
   }
 
-  if bits.skip("10") { return @check_used(@vertices[bits.fixed(4)]) }
-  expect bits.skip("11")
-  number = bits.number()
-  offset = if number % 2 == 0 { number / 2 } else { -(number + 1) / 2 }
-  @check_used((previous + offset).floor_mod(1 << 32))
+  if found is some(vertex) and vertex < @used { vertex } else { fail NamesNothing {} }
 }
 
+// A form isn't judged until all of its bits are there.
 fn Model.read(edit self, edit bits: Bits) {
   if bits.skip("11111") {
-    a = @corner(edit bits, @vertices[0])
-    b = @corner(edit bits, a)
-    c = @corner(edit bits, b)
+    names = [bits.corner(), bits.corner(), bits.corner()]
+    a = @named(names[0], 0, @vertices[0])
+    b = @named(names[1], 0, a)
+    c = @named(names[2], 0, b)
     @add([a, b, c], [(c, b), (a, c), (b, a)] + @edges, [c, b, a])
     return
   }
 
-  // The two short codes are abbreviations, so they're read as the tips that they stand for.
-  if bits.skip("0") {
-    var tip = Bits { text: "00" }
-    @read_tip(0, edit tip)
-  } else if bits.skip("10") {
-    var tip = Bits { text: "110" }
-    @read_tip(0, edit tip)
-  } else if bits.skip("110") {
-    @read_tip(0, edit bits)
-  } else if bits.skip("1110") {
-    @read_tip(1, edit bits)
-  } else {
-    expect bits.skip("11110")
-    age = bits.fixed(4)
-    @read_tip(age, edit bits)
-  }
-}
-
-fn Model.read_tip(edit self, age: Int, edit bits: Bits) {
+  (age, tip) = bits.attached()
   (a, b) = @edges.get(age) else fail NamesNothing {}
   (right, left) = (@across(b, a), @across(a, b))
-  c = if bits.skip("0") {
-    @corner(edit bits, b)
-  } else if bits.skip("10") {
-    @across(right else fail NamesNothing {}, b) else fail NamesNothing {}
-  } else if bits.skip("110") {
-    right else fail NamesNothing {}
-  } else {
-    expect bits.skip("111")
-    left else fail NamesNothing {}
-  }
-
+  c = @named(tip, a, b)
   var edges = copy @edges[age + 1..]
   if c != left { edges.insert(0, (a, c)) }
   if c != right { edges.insert(0, (c, b)) }
@@ -204,11 +207,14 @@ fn expect_model_agrees(faces: [Triangle], vertex_count: Int) {
 
   var decoder = Decoder.new(), arrived = List<Triangle>()
   for at, byte in bytes {
+    expect not decoder.is_done()
+    expect decoder.finish() fails :truncated
     decoder.push([byte], edit arrived)
     expect arrived.size == ends.partition_point(end => end <= 8 * (at + 1))
   }
 
-  expect arrived == model.triangles()
+  expect arrived == model.triangles() and decoder.is_done()
+  expect decoder.finish() succeeds
 }
 
 test "any triangles take their shortest forms, and arrive with their last bit" (
@@ -325,4 +331,56 @@ test "forms mean the same to both readers, as vertices lose their fans" {
   decoder.push(packed(bits.text[pushed..] + "1".repeat((-bits.at).floor_mod(8))), edit arrived)
   expect arrived == model.triangles()
   expect refused_count > 100 and model.used > laps * fan_limit + 100
+}
+
+// Returns the triangles in any bytes, and what keeps those bytes from being a whole stream.
+fn read_slowly(bytes: [u8]) -> (List<Triangle>, Damaged?) {
+  var bits = Bits.new(bytes), model = Model { vertex_count: 0 }
+  problem: Damaged? = {
+    version = bits.fixed(8)
+    if version != 1 { return ([], :unknown_version(u8(version))) }
+    model.vertex_count = bits.number()
+    for _ in 0..bits.number() { model.read(edit bits) }
+    rest = bits.text[bits.at..]
+    if rest.size >= 8 or rest.has('1') { :trailing_data } else { none }
+  } catch failure {
+    match failure {
+      OutOfBits(_) => :truncated
+      NamesNothing(_) => :bad_triangle(model.faces.size)
+    }
+  }
+
+  (model.triangles(), problem)
+}
+
+fn problem_of(decoder: Decoder) -> Damaged? {
+  decoder.finish() catch problem { return problem }
+  none
+}
+
+type Harm = flip(u16) | add(u8) | nothing
+type PieceSize = Int where 1 <= it <= 12
+
+test "after each piece of a damaged stream, both readers have the same triangles and verdict" (
+  corners: List<(Few, Few, Few)>,
+  harm: Harm,
+  piece_size: PieceSize,
+) {
+  var bytes = encode(corners.map(((a, b, c)) => [a, b, c]), 8).bytes
+  match harm {
+    :flip(bit) => bytes[Int(bit) / 8 % bytes.size] ^= u8(1) << (bit % 8)
+    :add(byte) => bytes.push(byte)
+    :nothing => {}
+  }
+
+  var decoder = Decoder.new(), arrived = List<Triangle>(), size = 0
+  for piece in bytes.chunks(piece_size) {
+    size += piece.size
+    (faces, problem) = read_slowly(bytes[..size])
+    var damage: Damaged? = none
+    decoder.push(piece, edit arrived) catch found { damage = found }
+    expect damage == if problem == :truncated { none } else { problem }
+    expect arrived == faces and problem_of(decoder) == problem
+    expect decoder.is_done() == (problem is none)
+  }
 }
