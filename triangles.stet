@@ -60,6 +60,7 @@ pub fn encode(triangles: [Triangle], vertex_count: VertexCount) -> Encoded fails
   }
 
   claim if succeeds { result.renumbering.new_numbers.size == vertex_count }
+  claim if succeeds { result.renumbering.puts_unused_last(triangles) }
 
   if triangles.size > max_triangle_count { fail :too_many_triangles }
   for at, triangle in triangles {

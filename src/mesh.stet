@@ -15,3 +15,39 @@ pub spec fn is_rotation(turned: Triangle, triangle: Triangle) -> Bool {
   [a, b, c] = triangle
   turned == [a, b, c] or turned == [b, c, a] or turned == [c, a, b]
 }
+
+// One more than the highest vertex that the triangles name, or 0 if there are none.
+pub spec fn vertex_span(triangles: [Triangle]) -> Int {
+  claim 0 <= result <= 1 << 32
+  claim every triangle in triangles { max(triangle[0], max(triangle[1], triangle[2])) < result }
+
+  [a, b, c] = triangles.last() else return 0
+  max(vertex_span(triangles[..triangles.size - 1]), Int(max(a, max(b, c))) + 1)
+}
+
+// Whether the vertices first appear in the order 0, 1, 2…, going corner by corner.
+pub spec fn is_in_first_use_order(triangles: [Triangle]) -> Bool {
+  every at in 0..triangles.size { skips_no_vertex(triangles[at], vertex_span(triangles[..at])) }
+}
+
+// Whether each corner is a vertex that's been used already, or else the very next one.
+pub spec fn skips_no_vertex(triangle: Triangle, used_count: Int) -> Bool {
+  [a, b, c] = triangle
+  a <= used_count and b <= max(used_count, Int(a) + 1) and c <= max(used_count, Int(max(a, b)) + 1)
+}
+
+pub spec fn is_used(vertex: Int, triangles: [Triangle]) -> Bool {
+  any triangle in triangles {
+    triangle[0] == vertex or triangle[1] == vertex or triangle[2] == vertex
+  }
+}
+
+pub proof fn one_more_in_order(earlier: [Triangle], next: Triangle) {
+  require is_in_first_use_order(earlier), skips_no_vertex(next, vertex_span(earlier))
+
+  claim is_in_first_use_order(earlier + [next])
+  claim vertex_span(earlier + [next])
+    == max(vertex_span(earlier), Int(max(next[0], max(next[1], next[2]))) + 1)
+
+  prove every at in 0..=earlier.size { (earlier + [next])[..at] == earlier[..at] }
+}

@@ -1,5 +1,7 @@
 // Gives vertices new numbers in the order that triangles first use them.
-import ./mesh { Triangle, VertexCount }
+import ./mesh {
+  Triangle, VertexCount, is_in_first_use_order, is_used, skips_no_vertex, vertex_span,
+}
 
 const unnumbered: u32 = 0xffff_ffff
 
@@ -37,6 +39,9 @@ pub fn renumber(edit triangles: [Triangle], vertex_count: VertexCount) -> Renumb
     is_renamed(triangles[at], (old triangles)[at], result.old_numbers)
   }
 
+  claim is_in_first_use_order(triangles) and result.used_count == vertex_span(triangles)
+  claim result.puts_unused_last(old triangles)
+
   var new_numbers = List.filled(vertex_count, unnumbered), old_numbers = List<u32>()
   old_numbers.reserve(vertex_count)
   for at in 0..triangles.size {
@@ -44,16 +49,31 @@ pub fn renumber(edit triangles: [Triangle], vertex_count: VertexCount) -> Renumb
       is_renamed(triangles[done], (old triangles)[done], old_numbers)
     }
 
+    invariant is_in_first_use_order(triangles[..at])
+      and old_numbers.size == vertex_span(triangles[..at])
+    invariant every vertex in old_numbers { is_used(vertex, old triangles) }
+
+    spec earlier = triangles[..at]
     [a, b, c] = triangles[at]
     triangles[at] = [
       number(a, edit new_numbers, edit old_numbers),
       number(b, edit new_numbers, edit old_numbers),
       number(c, edit new_numbers, edit old_numbers),
     ]
+
+    prove triangles[..at + 1] == earlier + [triangles[at]]
+    proof mesh.one_more_in_order(earlier, triangles[at])
   }
 
   used_count = old_numbers.size
-  for vertex in 0..vertex_count { _ = number(u32(vertex), edit new_numbers, edit old_numbers) }
+  spec used = old_numbers
+  for vertex in 0..vertex_count {
+    invariant used.is_prefix_of(old_numbers)
+    invariant every at in used_count..old_numbers.size { old_numbers[at] < vertex }
+    invariant every at in used_count + 1..old_numbers.size { old_numbers[at - 1] < old_numbers[at] }
+
+    _ = number(u32(vertex), edit new_numbers, edit old_numbers)
+  }
 
   proof no_longer(new_numbers, old_numbers)
   proof no_longer(old_numbers, new_numbers)
@@ -66,7 +86,8 @@ inline fn number(vertex: u32, edit new_numbers: [u32], edit old_numbers: List<u3
 
   claim is_partial_map(new_numbers, old_numbers)
   claim result < old_numbers.size and old_numbers[result] == vertex
-  claim old_numbers.size >= old old_numbers.size
+  claim old_numbers.size == max(old old_numbers.size, Int(result) + 1)
+    and result <= old old_numbers.size
   claim every at in 0..old old_numbers.size { old_numbers[at] == (old old_numbers)[at] }
 
   if new_numbers[vertex] == unnumbered {
@@ -92,6 +113,7 @@ pub fn Renumbering.apply<T: Owned + Copy>(self, items: [T]) -> List<T> fails Wro
 pub fn Renumbering.apply_in_place<T>(self, edit items: [T]) fails WrongSize {
   claim fails == (items.size != @old_numbers.size)
   claim if succeeds { is_moved(items, old items, @new_numbers) }
+  claim if fails { identical(items, old items) }
 
   @check_size(items.size)
 
@@ -116,6 +138,14 @@ fn Renumbering.check_size(self, item_count: Size) fails WrongSize {
 }
 
 // The rest of this file is only for the proofs.
+
+// Whether the numbers below `used_count` go to just the vertices that these triangles use, and the
+// rest go to the other vertices in their original order.
+pub spec fn Renumbering.puts_unused_last(self, original: [Triangle]) -> Bool {
+  @used_count <= @old_numbers.size
+    and (every at, vertex in @old_numbers { (at < @used_count) == is_used(vertex, original) })
+    and every at in @used_count + 1..@old_numbers.size { @old_numbers[at - 1] < @old_numbers[at] }
+}
 
 // Whether each corner of `renamed` stands for the same corner of `original`.
 pub spec fn is_renamed(renamed: Triangle, original: Triangle, old_numbers: [u32]) -> Bool {
