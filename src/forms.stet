@@ -1,5 +1,7 @@
 // The forms that a triangle can be written in, and the bits of each. FORMAT.md lists the same
 // codes, and history.stet says which triangle a form stands for.
+part proofs/forms
+
 import ./bits {
   Code, Writer, number_code, number_reads_back, peek, read_number, splits, starts_with,
 }
@@ -60,6 +62,8 @@ pub inline fn read(bytes: [u8], position: Int) -> (Form, Int) {
 const loose_code = Code { bits: 0b11111, size: 5 }
 
 inline fn attached_code(age: Age, tip: Tip) -> Code {
+  claim result.is_tidy()
+
   if age == 0 and tip is :corner(:new) { return Code { bits: 0b0, size: 1 } }
   if age == 0 and tip is :right { return Code { bits: 0b01, size: 2 } }
   edge_code(age).then(tip.code())
@@ -93,6 +97,8 @@ inline fn read_edge(word: u64) -> (Age, Int)? {
 }
 
 inline fn Tip.code(self) -> Code {
+  claim result.is_tidy() and result.size <= 39
+
   match self {
     :corner(corner) => Code { bits: 0b0, size: 1 }.then(corner.code())
     :second_right => Code { bits: 0b01, size: 2 }
@@ -112,6 +118,8 @@ inline fn read_tip(word: u64) -> (Tip, Int) {
 }
 
 inline fn Corner.code(self) -> Code {
+  claim result.is_tidy() and result.size <= 38
+
   match self {
     :new => Code { bits: 0b0, size: 1 }
     :recent(age) => Code { bits: 0b01, size: 2 }.then(age_code(age))
@@ -144,60 +152,3 @@ inline fn zigzag(offset: i32) -> u32 {
 }
 
 inline fn from_zigzag(number: u32) -> i32 { i32.wrap((number >> 1) ^ (u32(0) -% (number & 1))) }
-
-// The rest of this file is only for the proofs.
-
-// Whatever bits come after it, an attached form's code is read as that form, and no further.
-pub proof fn attached_reads_back(age: Age, tip: Tip, word: u64) {
-  require starts_with(word, attached_code(age, tip))
-
-  claim read_attached(word) == (Form.attached(age, tip), attached_code(age, tip).size)
-
-  if attached_code(age, tip).size > 2 {
-    splits(word, edge_code(age), tip.code())
-    tip_reads_back(tip, word >> edge_code(age).size)
-    edge_reads_back(age, word)
-  }
-}
-
-proof fn edge_reads_back(age: Age, word: u64) {
-  require starts_with(word, edge_code(age))
-
-  claim word & 0b1 != 0 and word & 0b10 != 0
-  claim read_edge(word) == (age, edge_code(age).size)
-}
-
-// The start of a loose form is never taken for an attached one.
-pub proof fn loose_is_recognized(word: u64) {
-  require starts_with(word, loose_code)
-
-  claim read_attached(word) is none
-}
-
-pub proof fn corner_reads_back(corner: Corner, word: u64) {
-  require starts_with(word, corner.code())
-
-  claim read_corner(word) == (corner, corner.size())
-
-  if corner is :offset(offset) {
-    splits(word, Code { bits: 0b11, size: 2 }, offset_code(offset))
-    number_reads_back(zigzag(offset), word >> 2)
-  }
-}
-
-proof fn tip_reads_back(tip: Tip, word: u64) {
-  require starts_with(word, tip.code())
-
-  claim read_tip(word) == (tip, tip.code().size)
-
-  if tip is :corner(corner) {
-    splits(word, Code { bits: 0b0, size: 1 }, corner.code())
-    corner_reads_back(corner, word >> 1)
-  }
-}
-
-// No code has a bit set past its size, so the lemmas above cover every one of them.
-pub proof fn codes_start_with_themselves(age: Age, tip: Tip, corner: Corner) {
-  claim starts_with(corner.code().bits, corner.code())
-  claim starts_with(attached_code(age, tip).bits, attached_code(age, tip)) by { cases age }
-}

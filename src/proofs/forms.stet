@@ -1,0 +1,57 @@
+// Lemmas about writing a form and reading it.
+part of forms
+
+// Whatever bits come after it, an attached form's code is read as that form, and no further.
+pub proof fn attached_reads_back(age: Age, tip: Tip, word: u64) {
+  require starts_with(word, attached_code(age, tip))
+
+  claim read_attached(word) == (Form.attached(age, tip), attached_code(age, tip).size)
+
+  if attached_code(age, tip).size > 2 {
+    splits(word, edge_code(age), tip.code())
+    tip_reads_back(tip, word >> edge_code(age).size)
+    edge_reads_back(age, word)
+  }
+}
+
+proof fn edge_reads_back(age: Age, word: u64) {
+  require starts_with(word, edge_code(age))
+
+  claim word & 0b1 != 0 and word & 0b10 != 0
+  claim read_edge(word) == (age, edge_code(age).size)
+}
+
+// The start of a loose form is never taken for an attached one.
+pub proof fn loose_is_recognized(word: u64) {
+  require starts_with(word, loose_code)
+
+  claim read_attached(word) is none
+}
+
+pub proof fn corner_reads_back(corner: Corner, word: u64) {
+  require starts_with(word, corner.code())
+
+  claim read_corner(word) == (corner, corner.size())
+
+  if corner is :offset(offset) {
+    splits(word, Code { bits: 0b11, size: 2 }, offset_code(offset))
+    number_reads_back(zigzag(offset), word >> 2)
+  }
+}
+
+proof fn tip_reads_back(tip: Tip, word: u64) {
+  require starts_with(word, tip.code())
+
+  claim read_tip(word) == (tip, tip.code().size)
+
+  if tip is :corner(corner) {
+    splits(word, Code { bits: 0b0, size: 1 }, corner.code())
+    corner_reads_back(corner, word >> 1)
+  }
+}
+
+// No code has a bit set past its size, so the lemmas above cover every one of them.
+pub proof fn codes_start_with_themselves(age: Age, tip: Tip, corner: Corner) {
+  claim starts_with(corner.code().bits, corner.code())
+  claim starts_with(attached_code(age, tip).bits, attached_code(age, tip)) by { cases age }
+}
