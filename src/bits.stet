@@ -121,6 +121,11 @@ pub spec fn share_bits(first: [u8], second: [u8], count: Int) -> Bool {
   every at in 0..count { bit_at(first, at) == bit_at(second, at) }
 }
 
+// Whether the bits that the first list starts with are in the second, that much further on.
+pub spec fn are_shifted(first: [u8], second: [u8], shift: Int, count: Int) -> Bool {
+  every at in 0..count { bit_at(first, at) == bit_at(second, at + shift) }
+}
+
 // Whether the lowest bits of a word are the ones from a position on.
 pub spec fn is_view(word: u64, count: Int, bytes: [u8], position: Int) -> Bool {
   every at in position..position + count { bit_at(bytes, at) == has_bit(word, at - position) }

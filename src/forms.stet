@@ -3,8 +3,10 @@
 part proofs/forms
 
 import ./bits {
-  Code, Writer, number_code, number_reads_back, peek, read_number, splits, starts_with,
+  Code, Writer, bit_at, is_view, view_moves, number_code, number_reads_back, peek, read_number,
+  splits, starts_with,
 }
+import ./format { corner_at, edge_at, form_at, tip_at }
 
 // How many edges are kept as recent, and how many vertices.
 pub const recent_count = 16
@@ -47,7 +49,10 @@ pub inline fn Form.write(self, edit writer: Writer) {
 pub inline fn read(bytes: [u8], position: Int) -> (Form, Int) {
   require position >= 0
 
+  claim result == form_at(bytes, position)
+
   word = peek(bytes, position)
+  proof attached_is_read(word, bytes, position)
   if read_attached(word) is some(found) { return found }
 
   (a, a_size) = read_corner(word >> loose_code.size)
@@ -55,6 +60,14 @@ pub inline fn read(bytes: [u8], position: Int) -> (Form, Int) {
   (b, b_size) = read_corner(peek(bytes, position + b_start))
   c_start = b_start + b_size
   (c, c_size) = read_corner(peek(bytes, position + c_start))
+  proof {
+    unfold form_at(bytes, position)
+    view_moves(word, 56, bytes, position, 5)
+    corner_is_read(word >> 5, bytes, position + 5)
+    corner_is_read(peek(bytes, position + b_start), bytes, position + b_start)
+    corner_is_read(peek(bytes, position + c_start), bytes, position + c_start)
+  }
+
   (:loose(a, b, c), c_start + c_size)
 }
 
@@ -151,4 +164,8 @@ inline fn zigzag(offset: i32) -> u32 {
   (u32.wrap(offset) <<% 1) ^ u32.wrap(offset >> 31)
 }
 
-inline fn from_zigzag(number: u32) -> i32 { i32.wrap((number >> 1) ^ (u32(0) -% (number & 1))) }
+inline fn from_zigzag(number: u32) -> i32 {
+  claim result == format.offset_of(number)
+
+  i32.wrap((number >> 1) ^ (u32(0) -% (number & 1)))
+}

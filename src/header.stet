@@ -1,5 +1,6 @@
 // The start of a stream.
 import ./bits { Code, Writer, number_code, peek, read_number }
+import ./format { counts_in }
 import ./mesh { TriangleCount, VertexCount }
 
 // The first byte of every stream.
@@ -16,8 +17,12 @@ pub fn write(header: Header, edit writer: Writer) {
 // Returns the header and its size in bits, or none if it isn't all there. The caller checks the
 // version.
 pub fn read(bytes: [u8]) -> (Header, Int)? {
+  claim result == if counts_in(bytes).1 <= 8 * bytes.size { counts_in(bytes) } else { none }
+
   (vertex_count, first_size) = read_number(peek(bytes, 8))
   (triangle_count, second_size) = read_number(peek(bytes, 8 + first_size))
+  proof format.number_is_read(peek(bytes, 8), bytes, 8)
+  proof format.number_is_read(peek(bytes, 8 + first_size), bytes, 8 + first_size)
   size = 8 + first_size + second_size
   if size <= 8 * bytes.size { (Header { vertex_count, triangle_count }, size) } else { none }
 }

@@ -100,3 +100,23 @@ pub proof fn splits(word: u64, first: Code, second: Code) {
 
   claim starts_with(word, first) and starts_with(word >> first.size, second) by { cases first.size }
 }
+
+pub proof fn views_agree(word: u64, value: u64, count: Int, bytes: [u8], position: Int) {
+  require 0 <= count < 64, value >> count == 0
+  require is_view(word, count, bytes, position), is_view(value, count, bytes, position)
+
+  claim word & ((u64(1) << count) - 1) == value
+
+  prove every k in 0..count { has_bit(word, k) == has_bit(value, k) } by {
+    prove bit_at(bytes, position + k) == has_bit(word, k)
+  }
+
+  low_bits_agree(word, value, count)
+}
+
+proof fn low_bits_agree(word: u64, value: u64, count: Int) {
+  require 0 <= count < 64, value >> count == 0
+  require every k in 0..64 { k >= count or has_bit(word, k) == has_bit(value, k) }
+
+  claim word & ((u64(1) << count) - 1) == value
+}

@@ -55,3 +55,53 @@ pub proof fn codes_start_with_themselves(age: Age, tip: Tip, corner: Corner) {
   claim starts_with(corner.code().bits, corner.code())
   claim starts_with(attached_code(age, tip).bits, attached_code(age, tip)) by { cases age }
 }
+
+// Given a word of the stream's bits, each reader finds what the format says is there.
+proof fn attached_is_read(word: u64, bytes: [u8], at: Int) {
+  require is_view(word, 48, bytes, at)
+
+  claim if read_attached(word) is some(found) {
+    found == form_at(bytes, at)
+  } else {
+    form_at(bytes, at).0 is :loose(_, _, _)
+  }
+
+  unfold form_at(bytes, at)
+  if word & 0b1 != 0 and word & 0b10 != 0 {
+    edge_is_read(word, bytes, at)
+    if edge_at(bytes, at) is some((_, size)) {
+      view_moves(word, 48, bytes, at, size)
+      tip_is_read(word >> size, bytes, at + size)
+    }
+  }
+}
+
+proof fn edge_is_read(word: u64, bytes: [u8], at: Int) {
+  require is_view(word, 9, bytes, at), word & 0b1 != 0, word & 0b10 != 0
+
+  claim read_edge(word) == edge_at(bytes, at)
+
+  view_moves(word, 9, bytes, at, 5)
+  format.value_is_low_bits(word >> 5, bytes, at + 5, 4)
+}
+
+proof fn tip_is_read(word: u64, bytes: [u8], at: Int) {
+  require is_view(word, 39, bytes, at)
+
+  claim read_tip(word) == tip_at(bytes, at)
+
+  unfold tip_at(bytes, at)
+  view_moves(word, 39, bytes, at, 1)
+  corner_is_read(word >> 1, bytes, at + 1)
+}
+
+proof fn corner_is_read(word: u64, bytes: [u8], at: Int) {
+  require is_view(word, 38, bytes, at)
+
+  claim read_corner(word) == corner_at(bytes, at)
+
+  unfold corner_at(bytes, at)
+  view_moves(word, 38, bytes, at, 2)
+  format.value_is_low_bits(word >> 2, bytes, at + 2, 4)
+  format.number_is_read(word >> 2, bytes, at + 2)
+}

@@ -1,0 +1,89 @@
+// Lemmas about the format alone.
+part of format
+
+// What's read depends only on the bits that it takes, wherever they are and whatever follows them.
+pub proof fn form_is_local(bytes: [u8], other: [u8], shift: Int, end: Int, at: Int) {
+  require are_shifted(bytes, other, shift, end), at >= 0
+  require at + form_at(bytes, at).1 <= end or at + form_at(other, at + shift).1 <= end
+
+  claim form_at(other, at + shift) == form_at(bytes, at)
+
+  unfold form_at(bytes, at)
+  unfold form_at(other, at + shift)
+  if bit_at(bytes, at) and bit_at(bytes, at + 1) {
+    if at + 9 <= end { value_is_local(bytes, other, shift, end, at + 5, 4) }
+    prove edge_at(other, at + shift) == edge_at(bytes, at)
+    if edge_at(bytes, at) is some((_, edge_size)) {
+      tip_is_local(bytes, other, shift, end, at + edge_size)
+    } else {
+      second = at + 5 + corner_at(bytes, at + 5).1
+      corner_is_local(bytes, other, shift, end, at + 5)
+      corner_is_local(bytes, other, shift, end, second)
+      corner_is_local(bytes, other, shift, end, second + corner_at(bytes, second).1)
+    }
+  }
+}
+
+proof fn tip_is_local(bytes: [u8], other: [u8], shift: Int, end: Int, at: Int) {
+  require are_shifted(bytes, other, shift, end), at >= 0
+  require at + tip_at(bytes, at).1 <= end or at + tip_at(other, at + shift).1 <= end
+
+  claim tip_at(other, at + shift) == tip_at(bytes, at)
+
+  unfold tip_at(bytes, at)
+  unfold tip_at(other, at + shift)
+  if not bit_at(bytes, at) { corner_is_local(bytes, other, shift, end, at + 1) }
+}
+
+proof fn corner_is_local(bytes: [u8], other: [u8], shift: Int, end: Int, at: Int) {
+  require are_shifted(bytes, other, shift, end), at >= 0
+  require at + corner_at(bytes, at).1 <= end or at + corner_at(other, at + shift).1 <= end
+
+  claim corner_at(other, at + shift) == corner_at(bytes, at)
+
+  unfold corner_at(bytes, at)
+  unfold corner_at(other, at + shift)
+  if at + 6 <= end { value_is_local(bytes, other, shift, end, at + 2, 4) }
+  if bit_at(bytes, at) and bit_at(bytes, at + 1) {
+    number_is_local(bytes, other, shift, end, at + 2)
+  }
+}
+
+pub proof fn number_is_local(bytes: [u8], other: [u8], shift: Int, end: Int, at: Int) {
+  require are_shifted(bytes, other, shift, end), at >= 0
+  require at + number_at(bytes, at).1 <= end or at + number_at(other, at + shift).1 <= end
+
+  claim number_at(other, at + shift) == number_at(bytes, at)
+
+  unfold number_at(bytes, at)
+  unfold number_at(other, at + shift)
+  value_is_local(bytes, other, shift, end, at, 4)
+  value_is_local(bytes, other, shift, end, at + 4, 2 * Int(value_at(bytes, at, 4)) + 2)
+}
+
+proof fn value_is_local(bytes: [u8], other: [u8], shift: Int, end: Int, at: Int, width: Int) {
+  require are_shifted(bytes, other, shift, end), at >= 0, 0 <= width < 64, at + width <= end
+
+  claim value_at(other, at + shift, width) == value_at(bytes, at, width)
+
+  value_is_low_bits(value_at(bytes, at, width), other, at + shift, width)
+}
+
+pub proof fn value_is_low_bits(word: u64, bytes: [u8], at: Int, width: Int) {
+  require 0 <= width < 64, is_view(word, width, bytes, at)
+
+  claim value_at(bytes, at, width) == word & ((u64(1) << width) - 1)
+
+  bits.views_agree(word, value_at(bytes, at, width), width, bytes, at)
+}
+
+pub proof fn number_is_read(word: u64, bytes: [u8], at: Int) {
+  require is_view(word, 36, bytes, at)
+
+  claim bits.read_number(word) == number_at(bytes, at)
+
+  unfold number_at(bytes, at)
+  value_is_low_bits(word, bytes, at, 4)
+  bits.view_moves(word, 36, bytes, at, 4)
+  value_is_low_bits(word >> 4, bytes, at + 4, 2 + 2 * Int(word & 0b1111))
+}
