@@ -3,8 +3,8 @@
 part proofs/forms
 
 import ./bits {
-  Code, Writer, bit_at, is_view, view_moves, number_code, number_reads_back, peek, read_number,
-  splits, starts_with,
+  Code, Writer, has_code, share_bits, is_view, view_moves, number_code, number_reads_back, peek,
+  read_number, splits, starts_with,
 }
 import ./format { corner_at, edge_at, form_at, tip_at }
 
@@ -34,6 +34,12 @@ pub inline fn Form.size(self) -> Int {
 pub inline fn Corner.size(self) -> Int { @code().size }
 
 pub inline fn Form.write(self, edit writer: Writer) {
+  claim writer.size() == old writer.size() + @size()
+  claim share_bits((old writer).contents(), writer.contents(), old writer.size())
+  claim form_at(writer.contents(), old writer.size()) == (self, @size()) by {
+    form_is_spelled(self, writer.contents(), old writer.size())
+  }
+
   match self {
     :attached(age, tip) => writer.put(attached_code(age, tip))
     :loose(a, b, c) => {

@@ -120,3 +120,9 @@ proof fn low_bits_agree(word: u64, value: u64, count: Int) {
 
   claim word & ((u64(1) << count) - 1) == value
 }
+
+pub proof fn number_code_is_least(number: u32, pairs: Int) {
+  require 0 <= pairs < 16, u64(number) >> (2 * pairs + 2) == 0
+
+  claim number_code(number).size <= 6 + 2 * pairs
+}

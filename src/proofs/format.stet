@@ -87,3 +87,28 @@ pub proof fn number_is_read(word: u64, bytes: [u8], at: Int) {
   bits.view_moves(word, 36, bytes, at, 4)
   value_is_low_bits(word >> 4, bytes, at + 4, 2 + 2 * Int(word & 0b1111))
 }
+
+pub proof fn word_starts_with(code: bits.Code, bytes: [u8], at: Int) {
+  require code.is_tidy(), bits.has_code(bytes, at, code)
+
+  claim bits.starts_with(value_at(bytes, at, 56), code)
+
+  bits.views_agree(value_at(bytes, at, 56), code.bits, code.size, bytes, at)
+}
+
+pub proof fn number_is_spelled(number: u32, bytes: [u8], at: Int) {
+  require bits.has_code(bytes, at, bits.number_code(number))
+
+  claim number_at(bytes, at) == (number, bits.number_code(number).size)
+
+  word_starts_with(bits.number_code(number), bytes, at)
+  bits.number_reads_back(number, value_at(bytes, at, 56))
+  number_is_read(value_at(bytes, at, 56), bytes, at)
+}
+
+pub proof fn no_number_is_shorter(bytes: [u8], at: Int) {
+  claim bits.number_code(number_at(bytes, at).0).size <= number_at(bytes, at).1
+
+  unfold number_at(bytes, at)
+  bits.number_code_is_least(number_at(bytes, at).0, Int(value_at(bytes, at, 4)))
+}

@@ -105,3 +105,73 @@ proof fn corner_is_read(word: u64, bytes: [u8], at: Int) {
   format.value_is_low_bits(word >> 2, bytes, at + 2, 4)
   format.number_is_read(word >> 2, bytes, at + 2)
 }
+
+// Whether the codes that `write` puts for a form are at this position.
+spec fn has_codes(bytes: [u8], at: Int, form: Form) -> Bool {
+  match form {
+    :attached(age, tip) => has_code(bytes, at, attached_code(age, tip))
+    :loose(a, b, c) => has_code(bytes, at, loose_code.then(a.code()))
+      and has_code(bytes, at + 5 + a.size(), b.code())
+      and has_code(bytes, at + 5 + a.size() + b.size(), c.code())
+  }
+}
+
+proof fn form_is_spelled(form: Form, bytes: [u8], at: Int) {
+  require has_codes(bytes, at, form)
+
+  claim form_at(bytes, at) == (form, form.size())
+
+  word = format.value_at(bytes, at, 56)
+  if form is :attached(age, tip) {
+    format.word_starts_with(attached_code(age, tip), bytes, at)
+    attached_reads_back(age, tip, word)
+    attached_is_read(word, bytes, at)
+  }
+
+  if form is :loose(a, b, c) {
+    format.word_starts_with(loose_code.then(a.code()), bytes, at)
+    splits(word, loose_code, a.code())
+    view_moves(word, 56, bytes, at, 5)
+    corner_reads_back(a, word >> 5)
+    corner_is_read(word >> 5, bytes, at + 5)
+    corner_is_spelled(b, bytes, at + 5 + a.size())
+    corner_is_spelled(c, bytes, at + 5 + a.size() + b.size())
+    unfold form_at(bytes, at)
+  }
+}
+
+proof fn corner_is_spelled(corner: Corner, bytes: [u8], at: Int) {
+  require has_code(bytes, at, corner.code())
+
+  claim corner_at(bytes, at) == (corner, corner.size())
+
+  format.word_starts_with(corner.code(), bytes, at)
+  corner_reads_back(corner, format.value_at(bytes, at, 56))
+  corner_is_read(format.value_at(bytes, at, 56), bytes, at)
+}
+
+// A form may have several spellings, but none is shorter than the one that's written.
+pub proof fn no_spelling_is_shorter(bytes: [u8], at: Int) {
+  claim form_at(bytes, at).0.size() <= form_at(bytes, at).1
+
+  unfold form_at(bytes, at)
+  if edge_at(bytes, at) is some((_, size)) {
+    unfold tip_at(bytes, at + size)
+    no_corner_is_shorter(bytes, at + size + 1)
+  } else {
+    second = at + 5 + corner_at(bytes, at + 5).1
+    no_corner_is_shorter(bytes, at + 5)
+    no_corner_is_shorter(bytes, second)
+    no_corner_is_shorter(bytes, second + corner_at(bytes, second).1)
+  }
+}
+
+proof fn no_corner_is_shorter(bytes: [u8], at: Int) {
+  claim corner_at(bytes, at).0.size() <= corner_at(bytes, at).1
+
+  unfold corner_at(bytes, at)
+  format.no_number_is_shorter(bytes, at + 2)
+  zigzag_undoes(format.number_at(bytes, at + 2).0)
+}
+
+proof fn zigzag_undoes(number: u32) { claim zigzag(format.offset_of(number)) == number }
