@@ -21,7 +21,9 @@ Damaged is Shown {
 
 // The part of a stream that follows its header.
 type Body { header: Header, history: History, decoded_count: TriangleCount = 0 }
-  claim @history.is_valid() and @history.vertex_count == @header.vertex_count
+  claim @history.is_valid()
+    and @history.is_faithful()
+    and @history.vertex_count == @header.vertex_count
   claim @decoded_count <= @header.triangle_count
 
 pub type Decoder {
@@ -108,7 +110,9 @@ fn Body.read(edit self, bytes: [u8], start: Int, edit triangles: List<Triangle>)
 
   var position = start
   while @decoded_count < @header.triangle_count {
-    invariant @history.is_valid() and @history.vertex_count == @header.vertex_count
+    invariant @history.is_valid()
+      and @history.is_faithful()
+      and @history.vertex_count == @header.vertex_count
 
     (form, size) = forms.read(bytes, position)
     if position + size > 8 * bytes.size { break }

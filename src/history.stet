@@ -2,6 +2,7 @@
 // form stands for in the light of it.
 import ./forms { Age, Corner, Form, Tip, recent_count }
 import ./mesh { Triangle, VertexCount }
+import ./surface { Surface, fan, fan_with }
 
 // How many of the last vertices to be numbered keep their neighbors on the rim. It bounds the
 // decoder's memory, and is longer than the rim of a square grid of 500 million triangles.
@@ -28,10 +29,16 @@ pub type History {
   // form one fan, its inner neighbors cancel out and leave just its two neighbors on the rim, so
   // either one gives the other. If they don't, the answer is no use, and the encoder passes it by.
   fans: List<u32> = [],
+  // What FORMAT.md says there is to remember, which the other fields are proved to match.
+  pub readonly surface: ProofOnly<Surface>,
 }
   claim @fans.size == min(@used_count, rim_window)
 
-pub fn History.new(vertex_count: VertexCount) -> History { History { vertex_count } }
+pub fn History.new(vertex_count: VertexCount) -> History {
+  claim result.is_faithful() and result.surface == Surface { vertex_count }
+
+  History { vertex_count, surface: proof_only(Surface { vertex_count }) }
+}
 
 pub inline fn History.edge(self, age: Age) -> Edge? {
   if age < @edge_count { @edges[older(@newest_edge, age)] } else { none }
@@ -43,6 +50,7 @@ pub inline fn History.vertex(self, age: Age) -> u32 { @vertices[older(@newest_ve
 // there.
 pub inline fn History.resolve(self, form: Form) -> Triangle? {
   claim never panics
+  claim if @is_faithful() { result == @surface.meaning(form) } by { unfold @surface.meaning(form) }
 
   match form {
     :attached(age, tip) => {
@@ -60,6 +68,7 @@ pub inline fn History.resolve(self, form: Form) -> Triangle? {
 
 pub inline fn History.resolve_tip(self, tip: Tip, edge: Edge) -> u32? {
   claim never panics
+  claim if @is_faithful() { result == @surface.tip_meaning(tip, edge) }
 
   match tip {
     :right => @beyond(edge.to, edge.from)
@@ -85,6 +94,10 @@ pub inline fn History.resolve_corner(
 
 // Returns the vertex that's next along the rim, on the way from `neighbor` through `vertex`.
 inline fn History.beyond(self, vertex: u32, neighbor: u32) -> u32? {
+  claim if @has_fans(@surface.triangles) and @used_count == @surface.used_count() {
+    result == @surface.across(vertex, neighbor)
+  }
+
   if not @is_in_window(vertex) { return none }
   if_used(@fans[vertex % rim_window] ^ neighbor, @used_count)
 }
@@ -95,10 +108,11 @@ inline fn History.is_in_window(self, vertex: u32) -> Bool {
 
 // Takes in the next triangle, which is the one that the form stands for.
 pub inline fn History.record(edit self, form: Form, triangle: Triangle) {
-  proved require @is_valid() and @resolve(form) == triangle
+  proved require @is_valid() and @is_faithful() and @resolve(form) == triangle
 
   claim @is_valid() and @vertex_count == old @vertex_count
   claim every vertex in triangle { vertex < @vertex_count }
+  claim @is_faithful() and @surface == (old @surface).after(form, triangle)
 
   [a, b, c] = triangle
   match form {
@@ -120,9 +134,16 @@ pub inline fn History.record(edit self, form: Form, triangle: Triangle) {
   }
 
   @push_vertex(c)
+  spec next = @surface.after(form, triangle)
+  prove @has_edges(next.edges) by { unfold @surface.after(form, triangle) }
+  prove @has_vertices(next.vertices) by { unfold @surface.after(form, triangle) }
+  prove @used_count == next.used_count()
+  prove @has_fans(@surface.triangles)
   @add_to_fan(a, b ^ c)
   @add_to_fan(b, c ^ a)
   @add_to_fan(c, a ^ b)
+  prove @has_fans(next.triangles)
+  @surface = proof_only(next)
 }
 
 inline fn History.drop_edges(edit self, count: Int) {
@@ -167,4 +188,32 @@ pub spec fn History.is_valid(self) -> Bool {
   @used_count <= @vertex_count
     and (@used_count > 0 or @edge_count == 0)
     and every edge in @edges { max(edge.from, edge.to) < max(@used_count, 1) }
+}
+
+// Whether the rings and the fans hold just what `surface` says that they should.
+pub spec fn History.is_faithful(self) -> Bool {
+  opaque
+
+  @vertex_count == @surface.vertex_count
+    and @used_count == @surface.used_count()
+    and @has_edges(@surface.edges)
+    and @has_vertices(@surface.vertices)
+    and @has_fans(@surface.triangles)
+}
+
+spec fn History.has_edges(self, edges: [Edge]) -> Bool {
+  edges.size == @edge_count
+    and every age in 0..@edge_count { edges[age] == @edges[older(@newest_edge, age)] }
+}
+
+spec fn History.has_vertices(self, vertices: [u32]) -> Bool {
+  every age in 0..recent_count {
+    (vertices.get(age) else 0) == @vertices[older(@newest_vertex, age)]
+  }
+}
+
+spec fn History.has_fans(self, triangles: [Triangle]) -> Bool {
+  every vertex in max(0, @used_count - rim_window)..@used_count {
+    @fans[vertex % rim_window] == fan(triangles, vertex)
+  }
 }
