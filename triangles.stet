@@ -13,6 +13,7 @@ import ./src/mesh
 import ./src/neighbors
 import ./src/ordering { walk_order }
 import ./src/renumbering { renumber }
+import ./src/stream { header_in, problem_in, triangles_in }
 
 pub type Triangle = mesh.Triangle
 pub type VertexCount = mesh.VertexCount
@@ -83,6 +84,8 @@ pub fn encode(triangles: [Triangle], vertex_count: VertexCount) -> Encoded fails
 pub fn decode(bytes: [u8]) -> List<Triangle> fails Damaged {
   claim never panics
   claim terminates
+  claim if fails problem { problem_in(bytes) == problem }
+  claim if succeeds { problem_in(bytes) is none and result == triangles_in(bytes) }
 
   var reader = Decoder.new(), triangles = List<Triangle>()
   reader.push(bytes, edit triangles)

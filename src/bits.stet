@@ -85,6 +85,7 @@ pub inline fn peek(bytes: [u8], position: Int) -> u64 {
   require position >= 0
 
   claim is_view(result, max_code_size, bytes, position)
+  claim if 8 * bytes.size - position < 8 { result >> 8 == 0 }
 
   start = position >> 3
   word = bytes.le64(start) else { last_word(bytes, start) }

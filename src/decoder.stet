@@ -1,9 +1,13 @@
 // Reads a stream, in pieces of any size.
-import ./bits { peek }
+part proofs/decoder
+
+import ./bits { are_shifted, bit_at, peek }
+import ./format
 import ./forms
 import ./header { Header }
 import ./history { History }
 import ./mesh { Triangle, TriangleCount }
+import ./stream { Reading, damage_in, header_in, is_padded, problem_in, read_up_to, triangles_in }
 
 // `bad_triangle` has the position of the triangle in the stream, counted from 0.
 pub type Damaged = unknown_version(u8) | bad_triangle(Size) | truncated | trailing_data
@@ -26,16 +30,29 @@ type Body { header: Header, history: History, decoded_count: TriangleCount = 0 }
     and @history.vertex_count == @header.vertex_count
   claim @decoded_count <= @header.triangle_count
 
-pub type Decoder {
+// How far a decoder has got.
+type Reader {
   body: Body? = none,
-  damage: Damaged? = none,
   // The bytes that haven't been used up, and how many of their bits have been.
   unread: List<u8> = [],
   position: Int = 0,
 }
   claim 0 <= @position <= 8 * @unread.size
 
-pub fn Decoder.new() -> Decoder { Decoder {} }
+pub type Decoder {
+  reader: Reader = Reader {},
+  damage: Damaged? = none,
+  // All the bytes that have been pushed. They aren't really kept, since only claims read them.
+  pub readonly received: ProofOnly<List<u8>> = proof_only([]),
+}
+  claim @damage == damage_in(@received) and @reader.header() == header_in(@received)
+  claim if @damage is none { @reader.has_caught_up(@received) }
+
+pub fn Decoder.new() -> Decoder {
+  claim result.received.is_empty()
+
+  Decoder {}
+}
 
 // Takes the next bytes of the stream, and appends every triangle that they complete. If they're
 // damaged, it appends the triangles before the damage and fails, and so does every later call.
@@ -50,32 +67,59 @@ pub fn Decoder.push(edit self, bytes: [u8], edit triangles: List<Triangle>) fail
 
   claim if (old self).header() is some(known) { @header() == known }
 
+  // What comes out depends only on the bytes so far, and not on how they were split.
+  claim @received == old @received + bytes
+  claim grew_alike(old triangles, triangles, triangles_in(old @received), triangles_in(@received))
+  claim if fails damage { damage_in(@received) == damage } else { damage_in(@received) is none }
+
+  proof stream.more_bytes_only_add(@received, bytes)
+  proof if @damage is none { place_is_kept(@reader, @received, bytes) }
+  @received = proof_only(@received + bytes)
   if @damage is some(damage) { fail damage }
 
-  @unread.extend(bytes)
-  @advance(edit triangles) catch damage {
+  @reader.unread.extend(bytes)
+  @reader.advance(edit triangles, @received) catch damage {
     @damage = damage
     fail damage
   }
 
-  @unread.remove_range(0, @position / 8)
-  @position %= 8
+  @reader.drop_used_bytes(@received)
 }
 
 // Returns the stream's counts, once its first few bytes have arrived. They're only what the stream
 // says, so check them before you allocate by them.
-pub fn Decoder.header(self) -> Header? { @body?.header }
+pub fn Decoder.header(self) -> Header? {
+  claim result == header_in(@received)
+
+  @reader.header()
+}
 
 // Whether the last triangle has been decoded, and no damage has been found.
-pub fn Decoder.is_done(self) -> Bool { @damage is none and @body is some(body) and body.is_done() }
+pub fn Decoder.is_done(self) -> Bool {
+  claim result == (problem_in(@received) is none)
+
+  @damage is none and @reader.is_done()
+}
 
 // Call this when there are no more bytes. It fails unless they made up a whole stream.
 pub fn Decoder.finish(self) fails Damaged {
+  claim never panics
+  claim if fails problem { problem_in(@received) == problem } else { problem_in(@received) is none }
+
   if @damage is some(damage) { fail damage }
   if not @is_done() { fail :truncated }
 }
 
-fn Decoder.advance(edit self, edit triangles: List<Triangle>) fails Damaged {
+fn Reader.header(self) -> Header? { @body?.header }
+fn Reader.is_done(self) -> Bool { @body is some(body) and body.is_done() }
+
+fn Reader.advance(edit self, edit triangles: List<Triangle>, received: ProofOnly<List<u8>>)
+    fails Damaged {
+  proved require @is_within(received)
+
+  claim @header() == header_in(received) and @yielded() == triangles_in(received)
+  claim grew_alike(old triangles, triangles, (old self).yielded(), @yielded())
+  claim if fails damage { damage_in(received) == damage } else { @has_caught_up(received) }
   claim if @header() is some(found) {
     only_grew_below(old triangles, triangles, found.vertex_count)
   } else {
@@ -84,6 +128,7 @@ fn Decoder.advance(edit self, edit triangles: List<Triangle>) fails Damaged {
 
   claim if (old self).header() is some(known) { @header() == known }
 
+  proof unfold problem_in(received)
   if @body is none {
     version = @unread.first() else return
     if version != header.version { fail :unknown_version(version) }
@@ -93,28 +138,68 @@ fn Decoder.advance(edit self, edit triangles: List<Triangle>) fails Damaged {
   }
 
   if edit @body is some(body) {
-    @position = body.read(@unread, @position, edit triangles)
+    proof tail_is_shifted(@unread, received)
+    @position = body.read(@unread, @position, edit triangles, received)
+    proof padding_is_shifted(@unread, received, @position)
     if body.is_done() and not is_padding(@unread, @position) { fail :trailing_data }
   }
+}
+
+fn Reader.drop_used_bytes(edit self, received: ProofOnly<List<u8>>) {
+  claim if (old self).has_caught_up(received) { @has_caught_up(received) }
+
+  @unread.remove_range(0, @position / 8)
+  @position %= 8
 }
 
 fn Body.is_done(self) -> Bool { @decoded_count == @header.triangle_count }
 
 // Decodes the triangles that are wholly there, and returns the bit position after them.
-fn Body.read(edit self, bytes: [u8], start: Int, edit triangles: List<Triangle>) -> Int
-    fails Damaged {
+fn Body.read(
+  edit self,
+  bytes: [u8],
+  start: Int,
+  edit triangles: List<Triangle>,
+  received: ProofOnly<List<u8>>,
+) -> Int fails Damaged {
+  spec dropped = 8 * (received.size - bytes.size)
+
   proved require 0 <= start <= 8 * bytes.size
+  proved require are_shifted(bytes, received, dropped, 8 * bytes.size)
+    and @is_at(received, dropped + start)
 
   claim @header == old @header and only_grew_below(old triangles, triangles, @header.vertex_count)
   claim if succeeds { start <= result <= 8 * bytes.size }
+  claim @yielded() == triangles_in(received) by {
+    stream.stays_stopped(received, @decoded_count, @header.triangle_count)
+  }
+
+  claim grew_alike(old triangles, triangles, (old self).yielded(), @yielded())
+  claim if fails damage {
+    damage_in(received) == damage
+  } else {
+    succeeds
+      and @is_at(received, dropped + result)
+      and (@is_done() or problem_in(received) == :truncated)
+  } by {
+    stream.stays_stopped(received, @decoded_count, @header.triangle_count)
+    unfold problem_in(received)
+  }
 
   var position = start
   while @decoded_count < @header.triangle_count {
     invariant @history.is_valid()
       and @history.is_faithful()
       and @history.vertex_count == @header.vertex_count
+    invariant start <= position <= 8 * bytes.size and @is_at(received, dropped + position)
+    invariant grew_alike(old triangles, triangles, (old self).yielded(), @yielded())
 
     (form, size) = forms.read(bytes, position)
+    proof if position + min(size, format.form_at(received, dropped + position).1)
+        <= 8 * bytes.size {
+      format.form_is_local(bytes, received, dropped, 8 * bytes.size, position)
+    }
+
     if position + size > 8 * bytes.size { break }
     triangle = @history.resolve(form) else fail :bad_triangle(@decoded_count)
     @history.record(form, triangle)
@@ -130,12 +215,26 @@ fn Body.read(edit self, bytes: [u8], start: Int, edit triangles: List<Triangle>)
 fn is_padding(bytes: [u8], position: Int) -> Bool {
   require position >= 0
 
+  claim result == is_padded(bytes, position)
+
   8 * bytes.size - position < 8 and peek(bytes, position) == 0
 }
+
+// The rest of this file is only for the proofs.
 
 // Whether triangles were only added at the end, and the added ones have no vertex past the count.
 pub spec fn only_grew_below(before: [Triangle], after: [Triangle], vertex_count: Int) -> Bool {
   before.is_prefix_of(after) and every at in before.size..after.size {
     every vertex in after[at] { vertex < vertex_count }
   }
+}
+
+// Whether the caller's list has had the same triangles added to its end as the stream's has.
+pub spec fn grew_alike(
+  before: [Triangle],
+  after: [Triangle],
+  stream_before: [Triangle],
+  stream_after: [Triangle],
+) -> Bool {
+  stream_before.is_prefix_of(stream_after) and after == before + stream_after[stream_before.size..]
 }

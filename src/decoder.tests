@@ -47,7 +47,7 @@ test "the counts are known as soon as the header is there" {
   expect decoder.header() == Header { vertex_count: 1000, triangle_count: sample.size }
   expect not decoder.is_done()
   decoder.push(bytes[4..], edit triangles)
-  expect decoder.is_done() and decoder.unread.size <= 1
+  expect decoder.is_done() and decoder.reader.unread.size <= 1
 }
 
 test "a stream that's cut short anywhere is refused" {
