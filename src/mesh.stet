@@ -16,6 +16,11 @@ pub spec fn is_rotation(turned: Triangle, triangle: Triangle) -> Bool {
   turned == [a, b, c] or turned == [b, c, a] or turned == [c, a, b]
 }
 
+pub spec fn are_rotations(turned: [Triangle], triangles: [Triangle]) -> Bool {
+  turned.size == triangles.size
+    and every at in 0..turned.size { is_rotation(turned[at], triangles[at]) }
+}
+
 // One more than the highest vertex that the triangles name, or 0 if there are none.
 pub spec fn vertex_span(triangles: [Triangle]) -> Int {
   claim 0 <= result <= 1 << 32
@@ -50,4 +55,14 @@ pub proof fn one_more_in_order(earlier: [Triangle], next: Triangle) {
     == max(vertex_span(earlier), Int(max(next[0], max(next[1], next[2]))) + 1)
 
   prove every at in 0..=earlier.size { (earlier + [next])[..at] == earlier[..at] }
+}
+
+pub proof fn rotations_keep_span(turned: [Triangle], triangles: [Triangle]) {
+  require are_rotations(turned, triangles)
+
+  claim vertex_span(turned) == vertex_span(triangles)
+
+  if turned.size > 0 {
+    rotations_keep_span(turned[..turned.size - 1], triangles[..turned.size - 1])
+  }
 }

@@ -1,13 +1,14 @@
 // Finds the shortest form of a triangle.
 import ./forms { Age, Corner, Form, Tip, recent_count }
 import ./history { Edge, History, used_with }
-import ./mesh { Triangle, is_rotation, rotated }
+import ./mesh { Triangle, is_rotation, rotated, skips_no_vertex }
 
 // A form, and the rotation of the triangle that it stands for.
 pub data Choice { form: Form, triangle: Triangle }
 
 // Returns none if the triangle has no form, as when its new vertices aren't the next in order.
 pub inline fn shortest(history: History, triangle: Triangle) -> Choice? {
+  claim if can_come_next(history, triangle) { result is not none }
   claim if result is some(choice) {
     is_sound(history, choice) and is_rotation(choice.triangle, triangle)
   }
@@ -56,6 +57,7 @@ inline fn tip_on(edge: Edge, triangle: Triangle) -> u32? {
 }
 
 fn search(history: History, triangle: Triangle) -> Choice? {
+  claim if can_come_next(history, triangle) { result is not none }
   claim if result is some(choice) {
     is_sound(history, choice) and is_rotation(choice.triangle, triangle)
   }
@@ -107,6 +109,7 @@ fn attached_choice(history: History, triangle: Triangle) -> Choice? {
 
 // Returns the shortest loose form that has the triangle's corners in this order.
 fn loose_choice(history: History, triangle: Triangle) -> Choice? {
+  claim if can_come_next(history, triangle) { result is not none }
   claim if result is some(choice) { is_sound(history, choice) and choice.triangle == triangle }
   claim every form: Form {
     if form is :loose(_, _, _) and history.resolve(form) == triangle { is_no_longer(result, form) }
@@ -138,6 +141,7 @@ fn shortest_tip(history: History, age: Age, edge: Edge, vertex: u32) -> Tip? {
 }
 
 fn shortest_corner(history: History, vertex: u32, previous: u32, used_count: Size) -> Corner? {
+  claim if vertex <= used_count and vertex < history.vertex_count { result is not none }
   claim if result is some(corner) {
     history.resolve_corner(corner, previous, used_count) == vertex
   }
@@ -180,4 +184,10 @@ pub spec fn is_sound(history: History, choice: Choice) -> Bool {
 
 pub spec fn is_no_longer(found: Choice?, other: Form) -> Bool {
   found is some(choice) and choice.form.size() <= other.size()
+}
+
+// Whether the triangle's vertices all exist, and its new ones are the next in order.
+pub spec fn can_come_next(history: History, triangle: Triangle) -> Bool {
+  skips_no_vertex(triangle, history.used_count)
+    and every vertex in triangle { vertex < history.vertex_count }
 }

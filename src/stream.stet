@@ -6,7 +6,7 @@ import ./bits { bit_at, share_bits }
 import ./decoder { Damaged }
 import ./format { counts_in, form_at }
 import ./header { Header }
-import ./mesh { Triangle }
+import ./mesh { Triangle, is_rotation }
 import ./surface { Surface }
 
 // This is none if the version is unknown, or the counts aren't all there.
@@ -71,6 +71,22 @@ pub spec fn read_up_to(bytes: [u8], limit: Int) -> Reading {
 
   before = read_up_to(bytes, limit - 1)
   before.next(bytes) else before
+}
+
+// Whether no shorter bits, in place of the form that follows `count` others, would have stood for
+// this triangle from any of its corners.
+pub spec fn takes_fewest_bits(bytes: [u8], count: Int, triangle: Triangle) -> Bool {
+  before = read_up_to(bytes, count)
+  needs_bits(before.surface, triangle, read_up_to(bytes, count + 1).position - before.position)
+}
+
+pub spec fn needs_bits(surface: Surface, triangle: Triangle, least: Int) -> Bool {
+  opaque
+
+  every other: List<u8> {
+    (form, size) = form_at(other, 0)
+    if surface.meaning(form) is some(turned) and is_rotation(turned, triangle) { size >= least }
+  }
 }
 
 // More bytes never take back a header or a triangle, mend damage, or follow a whole stream.

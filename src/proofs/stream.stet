@@ -40,7 +40,7 @@ pub proof fn reading_is_local(bytes: [u8], other: [u8], end: Int, count: Int) {
   require read_up_to(bytes, count).count() == count, read_up_to(bytes, count).position <= end
 
   claim counts_in(other) == counts_in(bytes)
-    and read_up_to(other, count) == read_up_to(bytes, count)
+  claim every at in 0..=count { read_up_to(other, at) == read_up_to(bytes, at) }
 
   if count > 0 {
     reading_is_local(bytes, other, end, count - 1)

@@ -1,0 +1,65 @@
+// Lemmas about a stream that's partly written.
+part of encoder
+
+// Whether the bytes start with this header and a shortest form for each triangle, up to `end`.
+spec fn has_written(bytes: [u8], counts: Header, triangles: [Triangle], end: Reading) -> Bool {
+  format.value_at(bytes, 0, 8) == 1
+    and counts_in(bytes).0 == counts
+    and read_up_to(bytes, triangles.size) == end
+    and end.count() == triangles.size
+    and every at, triangle in triangles { takes_fewest_bits(bytes, at, triangle) }
+}
+
+proof fn stays_written(
+  bytes: [u8],
+  later: [u8],
+  counts: Header,
+  triangles: [Triangle],
+  end: Reading,
+) {
+  require has_written(bytes, counts, triangles, end)
+  require share_bits(bytes, later, end.position), end.position <= 8 * later.size
+
+  claim has_written(later, counts, triangles, end)
+
+  stream.reading_is_local(bytes, later, end.position, triangles.size)
+  format.value_is_low_bits(format.value_at(bytes, 0, 8), later, 0, 8)
+}
+
+proof fn is_whole(bytes: [u8], counts: Header, triangles: [Triangle], end: Reading) {
+  require has_written(bytes, counts, triangles, end), triangles.size == counts.triangle_count
+  require end.position <= 8 * bytes.size, stream.is_padded(bytes, end.position)
+
+  claim header_in(bytes) == counts and problem_in(bytes) is none
+
+  prove every at in 0..8 { bit_at(bytes, at) == has_bit(bytes[0], at) } by {
+    unfold bit_at(bytes, at)
+  }
+
+  format.value_is_low_bits(bytes[0], bytes, 0, 8)
+  unfold problem_in(bytes)
+}
+
+// What `shortest` claims of the code's forms is true of any bits at all.
+proof fn no_bits_are_fewer(history: History, triangle: Triangle, least: Int) {
+  require history.is_faithful()
+  require every form: forms.Form {
+    if history.resolve(form) is some(turned) and is_rotation(turned, triangle) {
+      form.size() >= least
+    }
+  }
+
+  claim needs_bits(history.surface, triangle, least)
+
+  prove every other: List<u8> {
+    (form, size) = form_at(other, 0)
+    if history.surface.meaning(form) is some(turned) and is_rotation(turned, triangle) {
+      size >= least
+    }
+  } by {
+    forms.no_spelling_is_shorter(other, 0)
+    prove history.resolve(form_at(other, 0).0) == history.surface.meaning(form_at(other, 0).0)
+  }
+
+  unfold needs_bits(history.surface, triangle, least)
+}
