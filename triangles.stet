@@ -9,11 +9,11 @@ pub module
 import ./src/decoder
 import ./src/encoder { write_stream }
 import ./src/header
-import ./src/mesh
+import ./src/mesh { is_in_first_use_order, is_rotation, vertex_span }
 import ./src/neighbors
 import ./src/ordering { walk_order }
 import ./src/renumbering { renumber }
-import ./src/stream { header_in, problem_in, triangles_in }
+import ./src/stream { header_in, problem_in, takes_fewest_bits, triangles_in }
 
 pub type Triangle = mesh.Triangle
 pub type VertexCount = mesh.VertexCount
@@ -63,6 +63,22 @@ pub fn encode(triangles: [Triangle], vertex_count: VertexCount) -> Encoded fails
   claim if succeeds { result.renumbering.new_numbers.size == vertex_count }
   claim if succeeds { result.renumbering.puts_unused_last(triangles) }
 
+  // The bytes decode, and every triangle comes back facing the same way.
+  claim if succeeds { result.gives_back(triangles, decode(result.bytes)) }
+  claim if succeeds {
+    header_in(result.bytes) == Header { vertex_count, triangle_count: triangles.size }
+  }
+
+  // The decoded triangles use the vertices 0, 1, 2… in that order, up to `used_count`.
+  claim if succeeds {
+    decoded = decode(result.bytes)
+    is_in_first_use_order(decoded) and vertex_span(decoded) == result.renumbering.used_count
+  }
+
+  claim if succeeds {
+    every at, triangle in decode(result.bytes) { takes_fewest_bits(result.bytes, at, triangle) }
+  }
+
   if triangles.size > max_triangle_count { fail :too_many_triangles }
   for at, triangle in triangles {
     if max(triangle[0], max(triangle[1], triangle[2])) >= vertex_count { fail :unknown_vertex(at) }
@@ -77,7 +93,10 @@ pub fn encode(triangles: [Triangle], vertex_count: VertexCount) -> Encoded fails
     renumbering.is_renamed(ordered[at], triangles[triangle_order[at]], numbers.old_numbers)
   }
 
-  Encoded { bytes: write_stream(ordered, vertex_count), renumbering: numbers, triangle_order }
+  bytes = write_stream(ordered, vertex_count)
+  proof stream.header_is_kept(bytes)
+  proof mesh.rotations_keep_span(triangles_in(bytes), ordered)
+  Encoded { bytes, renumbering: numbers, triangle_order }
 }
 
 // Decodes a whole stream. The result has at most eight triangles for each byte.
@@ -86,9 +105,24 @@ pub fn decode(bytes: [u8]) -> List<Triangle> fails Damaged {
   claim terminates
   claim if fails problem { problem_in(bytes) == problem }
   claim if succeeds { problem_in(bytes) is none and result == triangles_in(bytes) }
+  claim if succeeds { result.size <= 8 * bytes.size } by { stream.header_is_kept(bytes) }
 
   var reader = Decoder.new(), triangles = List<Triangle>()
   reader.push(bytes, edit triangles)
   reader.finish()
   triangles
+}
+
+// Whether each decoded triangle is the one that `triangle_order` says, with its corners' new
+// numbers and in the same winding direction.
+pub spec fn Encoded.gives_back(self, triangles: [Triangle], decoded: [Triangle]) -> Bool {
+  decoded.size == triangles.size and every at, triangle in decoded {
+    @expected(triangles, at) is some(expected) and is_rotation(triangle, expected)
+  }
+}
+
+pub spec fn Encoded.expected(self, triangles: [Triangle], at: Int) -> Triangle? {
+  [a, b, c] = try triangles.get(try @triangle_order.get(at))
+  numbers = @renumbering.new_numbers
+  [try numbers.get(a), try numbers.get(b), try numbers.get(c)]
 }

@@ -23,7 +23,7 @@ pub fn write_stream(triangles: [Triangle], vertex_count: VertexCount) -> List<u8
   claim terminates
   claim header_in(result) == Header { vertex_count, triangle_count: triangles.size }
   claim problem_in(result) is none and are_rotations(triangles_in(result), triangles)
-  claim every at, triangle in triangles { takes_fewest_bits(result, at, triangle) }
+  claim every at, triangle in triangles_in(result) { takes_fewest_bits(result, at, triangle) }
 
   counts = Header { vertex_count, triangle_count: triangles.size }
   var writer = Writer.new(), history = History.new(vertex_count)
@@ -31,25 +31,20 @@ pub fn write_stream(triangles: [Triangle], vertex_count: VertexCount) -> List<u8
   for at, triangle in triangles {
     invariant history.is_valid() and history.is_faithful() and history.vertex_count == vertex_count
     invariant are_rotations(history.surface.triangles, triangles[..at])
-    invariant has_written(writer.contents(), counts, triangles[..at], Reading {
-      position: writer.size(),
-      surface: history.surface,
-    })
+    invariant has_written(writer.contents(), counts, place_of(writer, history))
 
-    spec (written, before) =
-      (writer.contents(), Reading { position: writer.size(), surface: history.surface })
+    spec (written, before) = (writer.contents(), place_of(writer, history))
     proof mesh.rotations_keep_span(history.surface.triangles, triangles[..at])
     choice = shortest(history, triangle) else panic("a renumbered triangle always has a form")
-    proof no_bits_are_fewer(history, triangle, choice.form.size())
+    proof no_bits_are_fewer(history, choice.triangle, choice.form.size())
     choice.form.write(edit writer)
     history.record(choice.form, choice.triangle)
-    proof stays_written(written, writer.contents(), counts, triangles[..at], before)
+    proof stays_written(written, writer.contents(), counts, before)
   }
 
-  spec (written, end) =
-    (writer.contents(), Reading { position: writer.size(), surface: history.surface })
+  spec (written, end) = (writer.contents(), place_of(writer, history))
   bytes = writer.finish()
-  proof stays_written(written, bytes, counts, triangles, end)
-  proof is_whole(bytes, counts, triangles, end)
+  proof stays_written(written, bytes, counts, end)
+  proof is_whole(bytes, counts, end)
   bytes
 }

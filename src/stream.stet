@@ -6,7 +6,7 @@ import ./bits { bit_at, share_bits }
 import ./decoder { Damaged }
 import ./format { counts_in, form_at }
 import ./header { Header }
-import ./mesh { Triangle, is_rotation }
+import ./mesh { Triangle, is_in_first_use_order, is_rotation, vertex_span }
 import ./surface { Surface }
 
 // This is none if the version is unknown, or the counts aren't all there.
@@ -86,6 +86,27 @@ pub spec fn needs_bits(surface: Surface, triangle: Triangle, least: Int) -> Bool
   every other: List<u8> {
     (form, size) = form_at(other, 0)
     if surface.meaning(form) is some(turned) and is_rotation(turned, triangle) { size >= least }
+  }
+}
+
+// No bytes hold more triangles or vertices than their header counts, and a whole stream has every
+// triangle that it counts.
+pub proof fn header_is_kept(bytes: [u8]) {
+  spec triangles = triangles_in(bytes)
+
+  claim triangles.size <= 8 * bytes.size and is_in_first_use_order(triangles)
+  claim if header_in(bytes) is some(header) {
+    triangles.size <= header.triangle_count and vertex_span(triangles) <= header.vertex_count
+  }
+
+  claim if problem_in(bytes) is none {
+    header_in(bytes) is some(header) and triangles.size == header.triangle_count
+  }
+
+  unfold problem_in(bytes)
+  if header_in(bytes) is some(header) {
+    stays_inside(bytes, header.triangle_count)
+    stays_in_order(bytes, header.triangle_count)
   }
 }
 

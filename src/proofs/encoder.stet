@@ -1,33 +1,30 @@
 // Lemmas about a stream that's partly written.
 part of encoder
 
-// Whether the bytes start with this header and a shortest form for each triangle, up to `end`.
-spec fn has_written(bytes: [u8], counts: Header, triangles: [Triangle], end: Reading) -> Bool {
-  format.value_at(bytes, 0, 8) == 1
-    and counts_in(bytes).0 == counts
-    and read_up_to(bytes, triangles.size) == end
-    and end.count() == triangles.size
-    and every at, triangle in triangles { takes_fewest_bits(bytes, at, triangle) }
+spec fn place_of(writer: Writer, history: History) -> Reading {
+  Reading { position: writer.size(), surface: history.surface }
 }
 
-proof fn stays_written(
-  bytes: [u8],
-  later: [u8],
-  counts: Header,
-  triangles: [Triangle],
-  end: Reading,
-) {
-  require has_written(bytes, counts, triangles, end)
+// Whether the bytes start with this header and a shortest form for each triangle, up to `end`.
+spec fn has_written(bytes: [u8], counts: Header, end: Reading) -> Bool {
+  format.value_at(bytes, 0, 8) == 1
+    and counts_in(bytes).0 == counts
+    and read_up_to(bytes, end.count()) == end
+    and every at, triangle in end.surface.triangles { takes_fewest_bits(bytes, at, triangle) }
+}
+
+proof fn stays_written(bytes: [u8], later: [u8], counts: Header, end: Reading) {
+  require has_written(bytes, counts, end)
   require share_bits(bytes, later, end.position), end.position <= 8 * later.size
 
-  claim has_written(later, counts, triangles, end)
+  claim has_written(later, counts, end)
 
-  stream.reading_is_local(bytes, later, end.position, triangles.size)
+  stream.reading_is_local(bytes, later, end.position, end.count())
   format.value_is_low_bits(format.value_at(bytes, 0, 8), later, 0, 8)
 }
 
-proof fn is_whole(bytes: [u8], counts: Header, triangles: [Triangle], end: Reading) {
-  require has_written(bytes, counts, triangles, end), triangles.size == counts.triangle_count
+proof fn is_whole(bytes: [u8], counts: Header, end: Reading) {
+  require has_written(bytes, counts, end), end.count() == counts.triangle_count
   require end.position <= 8 * bytes.size, stream.is_padded(bytes, end.position)
 
   claim header_in(bytes) == counts and problem_in(bytes) is none

@@ -29,9 +29,28 @@ proof fn triangles_grow(bytes: [u8], count: Int, limit: Int) {
 proof fn stays_inside(bytes: [u8], limit: Int) {
   require header_in(bytes) is not none
 
-  claim read_up_to(bytes, limit).position <= 8 * bytes.size
+  claim read_up_to(bytes, limit).count() <= read_up_to(bytes, limit).position <= 8 * bytes.size
 
   if limit > 0 { stays_inside(bytes, limit - 1) }
+}
+
+proof fn stays_in_order(bytes: [u8], limit: Int) {
+  spec surface = read_up_to(bytes, limit).surface
+
+  claim surface.vertex_count == counts_in(bytes).0.vertex_count
+  claim is_in_first_use_order(surface.triangles) and surface.used_count() <= surface.vertex_count
+  claim every edge in surface.edges { max(edge.from, edge.to) < surface.used_count() }
+
+  if limit > 0 {
+    stays_in_order(bytes, limit - 1)
+    before = read_up_to(bytes, limit - 1)
+    form = form_at(bytes, before.position).0
+    if before.surface.meaning(form) is some(triangle) {
+      unfold before.surface.meaning(form)
+      unfold before.surface.after(form, triangle)
+      mesh.one_more_in_order(before.surface.triangles, triangle)
+    }
+  }
 }
 
 // The first triangles depend only on the bits up to their end.
