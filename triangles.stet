@@ -51,6 +51,8 @@ Unencodable is Shown {
 // order and with new vertex numbers, and each may start from another corner, but faces the same
 // way.
 pub fn encode(triangles: [Triangle], vertex_count: VertexCount) -> Encoded fails Unencodable {
+  claim never panics
+  claim terminates
   claim fails
     == (triangles.size > max_triangle_count or any triangle in triangles {
       any vertex in triangle { vertex >= vertex_count }
@@ -85,6 +87,7 @@ pub fn encode(triangles: [Triangle], vertex_count: VertexCount) -> Encoded fails
   }
 
   triangle_order = walk_order(triangles, vertex_count)
+  prove every at in triangle_order { at < triangles.size }
   var ordered = triangle_order.map(at => triangles[at])
   numbers = renumber(edit ordered, vertex_count)
 

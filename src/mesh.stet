@@ -21,6 +21,12 @@ pub spec fn are_rotations(turned: [Triangle], triangles: [Triangle]) -> Bool {
     and every at in 0..turned.size { is_rotation(turned[at], triangles[at]) }
 }
 
+pub spec fn are_below(triangles: [Triangle], vertex_count: Int) -> Bool {
+  every triangle in triangles {
+    max(triangle[0], max(triangle[1], triangle[2])) < vertex_count
+  }
+}
+
 // One more than the highest vertex that the triangles name, or 0 if there are none.
 pub spec fn vertex_span(triangles: [Triangle]) -> Int {
   claim 0 <= result <= 1 << 32

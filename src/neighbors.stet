@@ -1,5 +1,7 @@
 // Finds which triangles meet at each vertex and across each side, in linear time on any input.
-import ./mesh { Triangle, VertexCount }
+part proofs/neighbors
+
+import ./mesh { Triangle, VertexCount, are_below }
 
 // Side 3t + k belongs to triangle t, and runs from its corner k to the next.
 pub type Side = u32
@@ -27,19 +29,45 @@ pub data Spokes { starts: List<u32>, sides: List<Side> }
 
 pub fn Spokes.new(triangles: [Triangle], vertex_count: VertexCount) -> Spokes {
   require triangles.size <= max_triangle_count
+  proved require are_below(triangles, vertex_count)
+
+  claim never panics
+  claim result.fit(triangles.size, vertex_count)
 
   // This is a counting sort. Each entry first marks the end of its run, which is filled backward.
+  spec side_count = 3 * triangles.size
   var starts = List.filled(vertex_count + 1, u32(0))
-  for triangle in triangles {
-    for vertex in triangle { starts[vertex] += 1 }
+  for at, triangle in triangles {
+    invariant every v in 0..=vertex_count { starts[v] == count_from(triangles, 3 * at, v) }
+
+    for corner, vertex in triangle {
+      invariant every v in 0..=vertex_count {
+        starts[v] == count_from(triangles, 3 * at + corner, v)
+      }
+
+      starts[vertex] += 1
+    }
   }
 
-  for vertex in 0..vertex_count { starts[vertex + 1] += starts[vertex] }
+  for vertex in 0..vertex_count {
+    invariant every v in 0..=vertex_count {
+      starts[v]
+        == count_from(triangles, side_count, v)
+          + if v <= vertex { count_below(triangles, side_count, v) } else { 0 }
+    }
+
+    starts[vertex + 1] += starts[vertex]
+  }
 
   var sides = List.filled(3 * triangles.size, no_side)
   for at, triangle in reverse triangles {
+    invariant are_placed_from(3 * at, triangles, starts, sides)
+
     for corner in reverse 0..3 {
+      invariant are_placed_from(3 * at + corner, triangles, starts, sides)
+
       vertex = triangle[corner]
+      proof count_grows(triangles, 3 * at + corner + 1, side_count, vertex)
       starts[vertex] -= 1
       sides[starts[vertex]] = u32(3 * at + corner)
     }
@@ -51,6 +79,13 @@ pub fn Spokes.new(triangles: [Triangle], vertex_count: VertexCount) -> Spokes {
 // Returns each side's twin, which joins the same two vertices the other way, or else `no_side`.
 // Where more than two triangles share an edge, they're paired in the order that they're listed.
 pub fn find_twins(triangles: [Triangle], spokes: Spokes) -> List<Side> {
+  proved require triangles.size <= max_triangle_count
+  proved require spokes.fit(triangles.size, spokes.starts.size - 1)
+    and are_below(triangles, spokes.starts.size - 1)
+
+  claim never panics
+  claim result.size == 3 * triangles.size and are_sides(result, triangles.size)
+
   vertex_count = spokes.starts.size - 1
   var twins = List.filled(spokes.sides.size, no_side)
 
@@ -58,6 +93,8 @@ pub fn find_twins(triangles: [Triangle], spokes: Spokes) -> List<Side> {
   // twin yet, and until a side gets one, its entry in `twins` links to the next.
   var waiting = List.filled(vertex_count, no_side)
   for vertex in 0..vertex_count {
+    invariant are_sides(twins, triangles.size) and are_sides(waiting, triangles.size)
+
     (start, end) = (Int(spokes.starts[vertex]), Int(spokes.starts[vertex + 1]))
     for at in start..end {
       if spokes.sides.get(at + prefetch_distance) is some(soon) {
@@ -68,11 +105,15 @@ pub fn find_twins(triangles: [Triangle], spokes: Spokes) -> List<Side> {
 
     leaving = spokes.sides[start..end]
     for side in reverse leaving {
+      invariant are_sides(twins, triangles.size) and are_sides(waiting, triangles.size)
+
       to = start_of(next_side(side), triangles)
       if to > vertex { twins[side] = replace(edit waiting[to], side) }
     }
 
     for side in leaving {
+      invariant are_sides(twins, triangles.size) and are_sides(waiting, triangles.size)
+
       arriving = previous_side(side)
       from = start_of(arriving, triangles)
       twin = waiting[from]
@@ -83,10 +124,30 @@ pub fn find_twins(triangles: [Triangle], spokes: Spokes) -> List<Side> {
     }
 
     for side in leaving {
+      invariant are_sides(twins, triangles.size) and are_sides(waiting, triangles.size)
+
       to = start_of(next_side(side), triangles)
       if waiting[to] == side { waiting[to] = replace(edit twins[side], no_side) }
     }
   }
 
   twins
+}
+
+// The rest of this file is only for the proofs.
+
+// Whether each is a side of one of so many triangles, or else `no_side`.
+pub spec fn are_sides(sides: [Side], triangle_count: Int) -> Bool {
+  every side in sides { side == no_side or side < 3 * triangle_count }
+}
+
+// Whether each vertex has a run, and every side in it belongs to one of so many triangles.
+pub spec fn Spokes.fit(self, triangle_count: Int, vertex_count: Int) -> Bool {
+  0 <= vertex_count < 1 << 32
+    and @starts.size == vertex_count + 1
+    and @sides.size == 3 * triangle_count
+    and every vertex in 0..vertex_count {
+      @starts[vertex] <= @starts[vertex + 1] <= @sides.size
+        and every at in Int(@starts[vertex])..Int(@starts[vertex + 1]) { @sides[at] < @sides.size }
+    }
 }

@@ -3,13 +3,16 @@
 // A walk crosses from triangle to triangle and turns right whenever it can, so it spirals along the
 // rim of what it has covered. Nearly every step is then across the newest edge, to a new vertex or
 // to the next one on the rim, and those are the two shortest forms.
-import ./mesh { Triangle, VertexCount }
-import ./neighbors { Side, Spokes, find_twins, next_side, no_side, previous_side }
+import ./mesh { Triangle, VertexCount, are_below }
+import ./neighbors { Side, Spokes, are_sides, find_twins, next_side, no_side, previous_side }
 
 // Returns the position of each triangle, in the order to write them.
 pub fn walk_order(triangles: [Triangle], vertex_count: VertexCount) -> List<u32> {
   require triangles.size <= neighbors.max_triangle_count
+  proved require are_below(triangles, vertex_count)
 
+  claim never panics
+  claim terminates
   claim result.size == triangles.size and lists_each_once(result)
 
   spokes = Spokes(triangles, vertex_count)
@@ -17,6 +20,8 @@ pub fn walk_order(triangles: [Triangle], vertex_count: VertexCount) -> List<u32>
   var walk = Walk { is_visited: List.filled(triangles.size, false) }
   var trail = Trail { cursors: spokes.starts }
   for first in 0..triangles.size {
+    invariant trail.fits(triangles.size, spokes) and walk.passed.is_empty()
+
     if walk.is_visited[first] { continue }
 
     // A patch that only touches the last at a vertex can still refer to that vertex cheaply.
@@ -24,6 +29,9 @@ pub fn walk_order(triangles: [Triangle], vertex_count: VertexCount) -> List<u32>
     while entry is some(side) {
       invariant every earlier in 0..first { walk.is_visited[earlier] }
       invariant walk.is_visited[first] or entry == u32(3 * first)
+      invariant trail.fits(triangles.size, spokes) and walk.passed.is_empty()
+      invariant if entry is some(next) { is_unvisited(next, walk.is_visited) }
+      decreases triangles.size - walk.order.size
 
       patch_start = walk.order.size
       walk.cover_patch(side, twins)
@@ -56,8 +64,14 @@ type Walk {
 // Visits all the unvisited triangles that are joined by edges to the one that has this side.
 fn Walk.cover_patch(edit self, entry: Side, twins: [Side]) {
   require entry != no_side
-  proved require @is_consistent()
+  proved require @is_consistent() and @passed.is_empty() and is_unvisited(entry, @is_visited)
+  proved require twins.size == 3 * @is_visited.size
+    and twins.size <= no_side
+    and are_sides(twins, @is_visited.size)
 
+  claim never panics
+  claim terminates
+  claim @passed.is_empty() and @order.size > old @order.size
   claim @is_consistent() and @has_kept(old @is_visited) and @is_visited[entry / 3]
 
   @passed.push(twins[entry])
@@ -65,11 +79,19 @@ fn Walk.cover_patch(edit self, entry: Side, twins: [Side]) {
   while @passed.pop() is some(resumed) {
     invariant @is_consistent() and @has_kept(old @is_visited)
     invariant (entry / 3 < @is_visited.size and @is_visited[entry / 3]) or @passed.last() == entry
+    invariant are_sides(@passed, @is_visited.size)
+    invariant @order.size >= old @order.size + if @is_visited[entry / 3] { 1 } else { 0 }
+    decreases @work_left()
 
+    spec work_before = @work_left()
     var side = resumed
     while side != no_side and not @is_visited[side / 3] {
       invariant @is_consistent() and @has_kept(old @is_visited)
       invariant (entry / 3 < @is_visited.size and @is_visited[entry / 3]) or side == entry
+      invariant are_sides(@passed, @is_visited.size) and (side == no_side or side < twins.size)
+      invariant @order.size >= old @order.size + if @is_visited[entry / 3] { 1 } else { 0 }
+      invariant @work_left() <= work_before
+      decreases @is_visited.size - @order.size
 
       @is_visited[side / 3] = true
       @order.push(side / 3)
@@ -93,9 +115,26 @@ type Trail {
 
 // Returns a side of an unvisited triangle that touches as recent a triangle as possible.
 fn Trail.next_entry(edit self, triangles: [Triangle], spokes: Spokes, is_visited: [Bool]) -> Side? {
+  proved require @fits(triangles.size, spokes) and is_visited.size == triangles.size
+  proved require spokes.fit(triangles.size, spokes.starts.size - 1)
+    and are_below(triangles, spokes.starts.size - 1)
+
+  claim never panics
+  claim terminates
+  claim @fits(triangles.size, spokes)
+  claim if result is some(side) { is_unvisited(side, is_visited) }
+
   while @triangles.last() is some(last) {
+    invariant @fits(triangles.size, spokes)
+
     for vertex in triangles[last] {
+      invariant @fits(triangles.size, spokes)
+
+      prove vertex < spokes.starts.size - 1
       while @cursors[vertex] < spokes.starts[vertex + 1] {
+        invariant @fits(triangles.size, spokes)
+        decreases Int(spokes.starts[vertex + 1]) - @cursors[vertex]
+
         side = spokes.sides[@cursors[vertex]]
         if not is_visited[side / 3] { return side }
         @cursors[vertex] += 1
@@ -115,6 +154,20 @@ spec fn Walk.is_consistent(self) -> Bool {
   @order.all_distinct(at => Int(at))
     and (every at in @order { at < @is_visited.size and @is_visited[at] })
     and @order.size == @is_visited.count(is_visited => is_visited)
+}
+
+// A visit passes at most one side, so each step of the walk leaves less to do.
+spec fn Walk.work_left(self) -> Int { @is_visited.size - @order.size + @passed.size }
+
+spec fn is_unvisited(side: Side, is_visited: [Bool]) -> Bool {
+  side / 3 < is_visited.size and not is_visited[side / 3]
+}
+
+// Whether the trail's triangles exist, and no cursor is before its vertex's run.
+spec fn Trail.fits(self, triangle_count: Int, spokes: Spokes) -> Bool {
+  (every at in @triangles { at < triangle_count })
+    and @cursors.size == spokes.starts.size
+    and every vertex, cursor in @cursors { cursor >= spokes.starts[vertex] }
 }
 
 spec fn Walk.has_kept(self, was_visited: [Bool]) -> Bool {

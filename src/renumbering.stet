@@ -1,7 +1,5 @@
 // Gives vertices new numbers in the order that triangles first use them.
-import ./mesh {
-  Triangle, VertexCount, is_in_first_use_order, is_used, skips_no_vertex, vertex_span,
-}
+import ./mesh { Triangle, VertexCount, are_below, is_in_first_use_order, is_used, vertex_span }
 
 const unnumbered: u32 = 0xffff_ffff
 
@@ -34,6 +32,9 @@ WrongSize is Shown {
 
 // Rewrites the triangles with their vertices' new numbers, and returns the map that it used.
 pub fn renumber(edit triangles: [Triangle], vertex_count: VertexCount) -> Renumbering {
+  proved require are_below(triangles, vertex_count)
+
+  claim never panics
   claim result.new_numbers.size == vertex_count
   claim every at in 0..triangles.size {
     is_renamed(triangles[at], (old triangles)[at], result.old_numbers)
@@ -83,7 +84,9 @@ pub fn renumber(edit triangles: [Triangle], vertex_count: VertexCount) -> Renumb
 // Returns a vertex's new number, and gives it the next one if it has none yet.
 inline fn number(vertex: u32, edit new_numbers: [u32], edit old_numbers: List<u32>) -> u32 {
   proved require new_numbers.size <= unnumbered and is_partial_map(new_numbers, old_numbers)
+  proved require vertex < new_numbers.size
 
+  claim never panics
   claim is_partial_map(new_numbers, old_numbers)
   claim result < old_numbers.size and old_numbers[result] == vertex
   claim old_numbers.size == max(old old_numbers.size, Int(result) + 1)
