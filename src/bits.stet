@@ -90,7 +90,6 @@ pub inline fn peek(bytes: [u8], position: Int) -> u64 {
   start = position >> 3
   word = bytes.le64(start) else { last_word(bytes, start) }
   proof word_has_bits(word, bytes, start)
-  proof view_moves(word, 64, bytes, 8 * start, position & 7)
   word >> (position & 7)
 }
 

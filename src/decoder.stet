@@ -1,7 +1,7 @@
 // Reads a stream, in pieces of any size.
 part proofs/decoder
 
-import ./bits { are_shifted, bit_at, peek }
+import ./bits { are_shifted, peek }
 import ./format
 import ./forms
 import ./header { Header }
@@ -128,7 +128,6 @@ fn Reader.advance(edit self, edit triangles: List<Triangle>, received: ProofOnly
 
   claim if (old self).header() is some(known) { @header() == known }
 
-  proof unfold problem_in(received)
   if @body is none {
     version = @unread.first() else return
     if version != header.version { fail :unknown_version(version) }
@@ -138,9 +137,7 @@ fn Reader.advance(edit self, edit triangles: List<Triangle>, received: ProofOnly
   }
 
   if edit @body is some(body) {
-    proof tail_is_shifted(@unread, received)
     @position = body.read(@unread, @position, edit triangles, received)
-    proof padding_is_shifted(@unread, received, @position)
     if body.is_done() and not is_padding(@unread, @position) { fail :trailing_data }
   }
 }
@@ -181,9 +178,6 @@ fn Body.read(
     succeeds
       and @is_at(received, dropped + result)
       and (@is_done() or problem_in(received) == :truncated)
-  } by {
-    stream.stays_stopped(received, @decoded_count, @header.triangle_count)
-    unfold problem_in(received)
   }
 
   var position = start
@@ -192,7 +186,6 @@ fn Body.read(
       and @history.is_faithful()
       and @history.vertex_count == @header.vertex_count
     invariant start <= position <= 8 * bytes.size and @is_at(received, dropped + position)
-    invariant grew_alike(old triangles, triangles, (old self).yielded(), @yielded())
 
     (form, size) = forms.read(bytes, position)
     proof if position + min(size, format.form_at(received, dropped + position).1)

@@ -29,7 +29,6 @@ pub fn write_stream(triangles: [Triangle], vertex_count: VertexCount) -> List<u8
   var writer = Writer.new(), history = History.new(vertex_count)
   header.write(counts, edit writer)
   for at, triangle in triangles {
-    invariant history.is_valid() and history.is_faithful() and history.vertex_count == vertex_count
     invariant are_rotations(history.surface.triangles, triangles[..at])
     invariant has_written(writer.contents(), counts, place_of(writer, history))
 
@@ -44,6 +43,8 @@ pub fn write_stream(triangles: [Triangle], vertex_count: VertexCount) -> List<u8
 
   spec (written, end) = (writer.contents(), place_of(writer, history))
   bytes = writer.finish()
+
+  // Padding changes none of the bits that have been written.
   proof stays_written(written, bytes, counts, end)
   proof is_whole(bytes, counts, end)
   bytes

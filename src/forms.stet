@@ -67,8 +67,6 @@ pub inline fn read(bytes: [u8], position: Int) -> (Form, Int) {
   c_start = b_start + b_size
   (c, c_size) = read_corner(peek(bytes, position + c_start))
   proof {
-    unfold form_at(bytes, position)
-    view_moves(word, 56, bytes, position, 5)
     corner_is_read(word >> 5, bytes, position + 5)
     corner_is_read(peek(bytes, position + b_start), bytes, position + b_start)
     corner_is_read(peek(bytes, position + c_start), bytes, position + c_start)

@@ -2,7 +2,7 @@
 // form stands for in the light of it.
 import ./forms { Age, Corner, Form, Tip, recent_count }
 import ./mesh { Triangle, VertexCount }
-import ./surface { Surface, fan, fan_with }
+import ./surface { Surface, fan }
 
 // How many of the last vertices to be numbered keep their neighbors on the rim. It bounds the
 // decoder's memory, and is longer than the rim of a square grid of 500 million triangles.
@@ -50,7 +50,7 @@ pub inline fn History.vertex(self, age: Age) -> u32 { @vertices[older(@newest_ve
 // there.
 pub inline fn History.resolve(self, form: Form) -> Triangle? {
   claim never panics
-  claim if @is_faithful() { result == @surface.meaning(form) } by { unfold @surface.meaning(form) }
+  claim if @is_faithful() { result == @surface.meaning(form) }
 
   match form {
     :attached(age, tip) => {

@@ -53,16 +53,6 @@ pub spec fn is_used(vertex: Int, triangles: [Triangle]) -> Bool {
   }
 }
 
-pub proof fn one_more_in_order(earlier: [Triangle], next: Triangle) {
-  require is_in_first_use_order(earlier), skips_no_vertex(next, vertex_span(earlier))
-
-  claim is_in_first_use_order(earlier + [next])
-  claim vertex_span(earlier + [next])
-    == max(vertex_span(earlier), Int(max(next[0], max(next[1], next[2]))) + 1)
-
-  prove every at in 0..=earlier.size { (earlier + [next])[..at] == earlier[..at] }
-}
-
 pub proof fn rotations_keep_span(turned: [Triangle], triangles: [Triangle]) {
   require are_rotations(turned, triangles)
 

@@ -38,8 +38,6 @@ pub fn Spokes.new(triangles: [Triangle], vertex_count: VertexCount) -> Spokes {
   spec side_count = 3 * triangles.size
   var starts = List.filled(vertex_count + 1, u32(0))
   for at, triangle in triangles {
-    invariant every v in 0..=vertex_count { starts[v] == count_from(triangles, 3 * at, v) }
-
     for corner, vertex in triangle {
       invariant every v in 0..=vertex_count {
         starts[v] == count_from(triangles, 3 * at + corner, v)
@@ -105,15 +103,11 @@ pub fn find_twins(triangles: [Triangle], spokes: Spokes) -> List<Side> {
 
     leaving = spokes.sides[start..end]
     for side in reverse leaving {
-      invariant are_sides(twins, triangles.size) and are_sides(waiting, triangles.size)
-
       to = start_of(next_side(side), triangles)
       if to > vertex { twins[side] = replace(edit waiting[to], side) }
     }
 
     for side in leaving {
-      invariant are_sides(twins, triangles.size) and are_sides(waiting, triangles.size)
-
       arriving = previous_side(side)
       from = start_of(arriving, triangles)
       twin = waiting[from]

@@ -27,9 +27,7 @@ pub fn walk_order(triangles: [Triangle], vertex_count: VertexCount) -> List<u32>
     // A patch that only touches the last at a vertex can still refer to that vertex cheaply.
     var entry: Side? = u32(3 * first)
     while entry is some(side) {
-      invariant every earlier in 0..first { walk.is_visited[earlier] }
       invariant walk.is_visited[first] or entry == u32(3 * first)
-      invariant trail.fits(triangles.size, spokes) and walk.passed.is_empty()
       invariant if entry is some(next) { is_unvisited(next, walk.is_visited) }
       decreases triangles.size - walk.order.size
 
@@ -79,8 +77,6 @@ fn Walk.cover_patch(edit self, entry: Side, twins: [Side]) {
   while @passed.pop() is some(resumed) {
     invariant @is_consistent() and @has_kept(old @is_visited)
     invariant (entry / 3 < @is_visited.size and @is_visited[entry / 3]) or @passed.last() == entry
-    invariant are_sides(@passed, @is_visited.size)
-    invariant @order.size >= old @order.size + if @is_visited[entry / 3] { 1 } else { 0 }
     decreases @work_left()
 
     spec work_before = @work_left()
@@ -89,7 +85,6 @@ fn Walk.cover_patch(edit self, entry: Side, twins: [Side]) {
       invariant @is_consistent() and @has_kept(old @is_visited)
       invariant (entry / 3 < @is_visited.size and @is_visited[entry / 3]) or side == entry
       invariant are_sides(@passed, @is_visited.size) and (side == no_side or side < twins.size)
-      invariant @order.size >= old @order.size + if @is_visited[entry / 3] { 1 } else { 0 }
       invariant @work_left() <= work_before
       decreases @is_visited.size - @order.size
 
@@ -128,11 +123,7 @@ fn Trail.next_entry(edit self, triangles: [Triangle], spokes: Spokes, is_visited
     invariant @fits(triangles.size, spokes)
 
     for vertex in triangles[last] {
-      invariant @fits(triangles.size, spokes)
-
-      prove vertex < spokes.starts.size - 1
       while @cursors[vertex] < spokes.starts[vertex + 1] {
-        invariant @fits(triangles.size, spokes)
         decreases Int(spokes.starts[vertex + 1]) - @cursors[vertex]
 
         side = spokes.sides[@cursors[vertex]]

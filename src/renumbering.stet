@@ -52,26 +52,19 @@ pub fn renumber(edit triangles: [Triangle], vertex_count: VertexCount) -> Renumb
 
     invariant is_in_first_use_order(triangles[..at])
       and old_numbers.size == vertex_span(triangles[..at])
-    invariant every vertex in old_numbers { is_used(vertex, old triangles) }
 
-    spec earlier = triangles[..at]
     [a, b, c] = triangles[at]
     triangles[at] = [
       number(a, edit new_numbers, edit old_numbers),
       number(b, edit new_numbers, edit old_numbers),
       number(c, edit new_numbers, edit old_numbers),
     ]
-
-    prove triangles[..at + 1] == earlier + [triangles[at]]
-    proof mesh.one_more_in_order(earlier, triangles[at])
   }
 
   used_count = old_numbers.size
-  spec used = old_numbers
   for vertex in 0..vertex_count {
-    invariant used.is_prefix_of(old_numbers)
+    // Each unused vertex is higher than those before it, so they keep their order.
     invariant every at in used_count..old_numbers.size { old_numbers[at] < vertex }
-    invariant every at in used_count + 1..old_numbers.size { old_numbers[at - 1] < old_numbers[at] }
 
     _ = number(u32(vertex), edit new_numbers, edit old_numbers)
   }

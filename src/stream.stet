@@ -103,7 +103,6 @@ pub proof fn header_is_kept(bytes: [u8]) {
     header_in(bytes) is some(header) and triangles.size == header.triangle_count
   }
 
-  unfold problem_in(bytes)
   if header_in(bytes) is some(header) {
     stays_inside(bytes, header.triangle_count)
     stays_in_order(bytes, header.triangle_count)
@@ -125,7 +124,6 @@ pub proof fn more_bytes_only_add(bytes: [u8], more: [u8]) {
   }
 
   unfold problem_in(bytes)
-  unfold problem_in(bytes + more)
   if header_in(bytes) is some(header) {
     end = read_up_to(bytes, header.triangle_count)
     bits.bits_of_joined(bytes, more)
@@ -147,5 +145,4 @@ pub proof fn cut_stream_is_truncated(bytes: [u8], size: Int) {
   claim triangles_in(bytes[..size]).is_prefix_of(triangles_in(bytes))
 
   more_bytes_only_add(bytes[..size], bytes[size..])
-  prove bytes[..size] + bytes[size..] == bytes
 }

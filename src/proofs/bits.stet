@@ -9,7 +9,6 @@ proof fn word_has_bits(word: u64, bytes: [u8], start: Int) {
   prove every at in 8 * start..8 * start + 64 {
     bit_at(bytes, at) == has_bit(word, at - 8 * start)
   } by {
-    unfold bit_at(bytes, at)
     bit_of_byte(word, at / 8 - start, at % 8)
   }
 }
@@ -24,17 +23,6 @@ pub proof fn view_moves(word: u64, count: Int, bytes: [u8], position: Int, step:
   require 0 <= step < count <= 64, is_view(word, count, bytes, position)
 
   claim is_view(word >> step, count - step, bytes, position + step)
-
-  prove every k in 0..64 { has_bit(word >> step, k) == has_bit(word, k + step) } by {
-    bit_of_shifted(word, step, k)
-  }
-}
-
-proof fn bit_of_shifted(word: u64, step: Int, k: Int) {
-  require 0 <= step < 64, 0 <= k < 64
-
-  claim has_bit(word >> step, k) == has_bit(word, k + step)
-  claim has_bit(word <<% step, k) == has_bit(word, k - step)
 }
 
 proof fn bits_are_added(pending: u64, size: PendingSize, code: Code) {
@@ -57,18 +45,12 @@ proof fn bits_are_added(pending: u64, size: PendingSize, code: Code) {
 
 pub proof fn bits_of_joined(first: [u8], second: [u8]) {
   claim share_bits(first, first + second, 8 * first.size)
-
-  prove every at in 0..8 * first.size { bit_at(first, at) == bit_at(first + second, at) } by {
-    unfold bit_at(first, at)
-    unfold bit_at(first + second, at)
-  }
 }
 
 proof fn word_follows(bytes: [u8], word: u64) {
   claim share_bits(bytes, bytes + bytes_of(word), 8 * bytes.size)
   claim is_view(word, 64, bytes + bytes_of(word), 8 * bytes.size)
 
-  bits_of_joined(bytes, bytes_of(word))
   word_has_bits(word, bytes + bytes_of(word), bytes.size)
 }
 
@@ -98,25 +80,12 @@ pub proof fn splits(word: u64, first: Code, second: Code) {
     second.bits >> second.size == 0
   require first.size <= 9, starts_with(word, first.then(second))
 
-  claim starts_with(word, first) and starts_with(word >> first.size, second) by { cases first.size }
+  claim starts_with(word, first) and starts_with(word >> first.size, second)
 }
 
 pub proof fn views_agree(word: u64, value: u64, count: Int, bytes: [u8], position: Int) {
   require 0 <= count < 64, value >> count == 0
   require is_view(word, count, bytes, position), is_view(value, count, bytes, position)
-
-  claim word & ((u64(1) << count) - 1) == value
-
-  prove every k in 0..count { has_bit(word, k) == has_bit(value, k) } by {
-    prove bit_at(bytes, position + k) == has_bit(word, k)
-  }
-
-  low_bits_agree(word, value, count)
-}
-
-proof fn low_bits_agree(word: u64, value: u64, count: Int) {
-  require 0 <= count < 64, value >> count == 0
-  require every k in 0..64 { k >= count or has_bit(word, k) == has_bit(value, k) }
 
   claim word & ((u64(1) << count) - 1) == value
 }

@@ -41,27 +41,3 @@ proof fn place_is_kept(reader: Reader, received: [u8], more: [u8]) {
 
   if reader.body is some(body) { stream.reading_is_kept(received, more, body.decoded_count) }
 }
-
-proof fn tail_is_shifted(tail: [u8], bytes: [u8]) {
-  spec dropped = 8 * (bytes.size - tail.size)
-
-  require is_tail(tail, bytes)
-
-  claim are_shifted(tail, bytes, dropped, 8 * tail.size)
-
-  prove every at in 0..8 * tail.size { bit_at(tail, at) == bit_at(bytes, at + dropped) } by {
-    unfold bit_at(tail, at)
-    unfold bit_at(bytes, at + dropped)
-  }
-}
-
-proof fn padding_is_shifted(tail: [u8], bytes: [u8], position: Int) {
-  spec dropped = 8 * (bytes.size - tail.size)
-
-  require is_tail(tail, bytes), position >= 0
-
-  claim is_padded(tail, position) == is_padded(bytes, dropped + position)
-
-  tail_is_shifted(tail, bytes)
-  prove every at in dropped..8 * bytes.size { bit_at(bytes, at) == bit_at(tail, at - dropped) }
-}

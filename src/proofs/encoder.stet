@@ -29,9 +29,7 @@ proof fn is_whole(bytes: [u8], counts: Header, end: Reading) {
 
   claim header_in(bytes) == counts and problem_in(bytes) is none
 
-  prove every at in 0..8 { bit_at(bytes, at) == has_bit(bytes[0], at) } by {
-    unfold bit_at(bytes, at)
-  }
+  prove every at in 0..8 { bit_at(bytes, at) == has_bit(bytes[0], at) }
 
   format.value_is_low_bits(bytes[0], bytes, 0, 8)
   unfold problem_in(bytes)
@@ -55,8 +53,5 @@ proof fn no_bits_are_fewer(history: History, triangle: Triangle, least: Int) {
     }
   } by {
     forms.no_spelling_is_shorter(other, 0)
-    prove history.resolve(form_at(other, 0).0) == history.surface.meaning(form_at(other, 0).0)
   }
-
-  unfold needs_bits(history.surface, triangle, least)
 }

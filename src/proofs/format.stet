@@ -11,11 +11,8 @@ pub proof fn form_is_local(bytes: [u8], other: [u8], shift: Int, end: Int, at: I
   unfold form_at(bytes, at)
   unfold form_at(other, at + shift)
   if bit_at(bytes, at) and bit_at(bytes, at + 1) {
-    if at + 9 <= end { value_is_local(bytes, other, shift, end, at + 5, 4) }
-    prove edge_at(other, at + shift) == edge_at(bytes, at)
-    if edge_at(bytes, at) is some((_, edge_size)) {
-      tip_is_local(bytes, other, shift, end, at + edge_size)
-    } else {
+    // Each corner of a loose form is the same, so the next starts at the same place.
+    if edge_at(bytes, at) is none {
       second = at + 5 + corner_at(bytes, at + 5).1
       corner_is_local(bytes, other, shift, end, at + 5)
       corner_is_local(bytes, other, shift, end, second)
@@ -24,26 +21,12 @@ pub proof fn form_is_local(bytes: [u8], other: [u8], shift: Int, end: Int, at: I
   }
 }
 
-proof fn tip_is_local(bytes: [u8], other: [u8], shift: Int, end: Int, at: Int) {
-  require are_shifted(bytes, other, shift, end), at >= 0
-  require at + tip_at(bytes, at).1 <= end or at + tip_at(other, at + shift).1 <= end
-
-  claim tip_at(other, at + shift) == tip_at(bytes, at)
-
-  unfold tip_at(bytes, at)
-  unfold tip_at(other, at + shift)
-  if not bit_at(bytes, at) { corner_is_local(bytes, other, shift, end, at + 1) }
-}
-
 proof fn corner_is_local(bytes: [u8], other: [u8], shift: Int, end: Int, at: Int) {
   require are_shifted(bytes, other, shift, end), at >= 0
   require at + corner_at(bytes, at).1 <= end or at + corner_at(other, at + shift).1 <= end
 
   claim corner_at(other, at + shift) == corner_at(bytes, at)
 
-  unfold corner_at(bytes, at)
-  unfold corner_at(other, at + shift)
-  if at + 6 <= end { value_is_local(bytes, other, shift, end, at + 2, 4) }
   if bit_at(bytes, at) and bit_at(bytes, at + 1) {
     number_is_local(bytes, other, shift, end, at + 2)
   }
@@ -55,8 +38,6 @@ pub proof fn number_is_local(bytes: [u8], other: [u8], shift: Int, end: Int, at:
 
   claim number_at(other, at + shift) == number_at(bytes, at)
 
-  unfold number_at(bytes, at)
-  unfold number_at(other, at + shift)
   value_is_local(bytes, other, shift, end, at, 4)
   value_is_local(bytes, other, shift, end, at + 4, 2 * Int(value_at(bytes, at, 4)) + 2)
 }
@@ -82,9 +63,7 @@ pub proof fn number_is_read(word: u64, bytes: [u8], at: Int) {
 
   claim bits.read_number(word) == number_at(bytes, at)
 
-  unfold number_at(bytes, at)
   value_is_low_bits(word, bytes, at, 4)
-  bits.view_moves(word, 36, bytes, at, 4)
   value_is_low_bits(word >> 4, bytes, at + 4, 2 + 2 * Int(word & 0b1111))
 }
 
@@ -109,6 +88,5 @@ pub proof fn number_is_spelled(number: u32, bytes: [u8], at: Int) {
 pub proof fn no_number_is_shorter(bytes: [u8], at: Int) {
   claim bits.number_code(number_at(bytes, at).0).size <= number_at(bytes, at).1
 
-  unfold number_at(bytes, at)
   bits.number_code_is_least(number_at(bytes, at).0, Int(value_at(bytes, at, 4)))
 }

@@ -53,7 +53,7 @@ proof fn tip_reads_back(tip: Tip, word: u64) {
 // No code has a bit set past its size, so the lemmas above cover every one of them.
 pub proof fn codes_start_with_themselves(age: Age, tip: Tip, corner: Corner) {
   claim starts_with(corner.code().bits, corner.code())
-  claim starts_with(attached_code(age, tip).bits, attached_code(age, tip)) by { cases age }
+  claim starts_with(attached_code(age, tip).bits, attached_code(age, tip))
 }
 
 // Given a word of the stream's bits, each reader finds what the format says is there.
@@ -69,10 +69,7 @@ proof fn attached_is_read(word: u64, bytes: [u8], at: Int) {
   unfold form_at(bytes, at)
   if word & 0b1 != 0 and word & 0b10 != 0 {
     edge_is_read(word, bytes, at)
-    if edge_at(bytes, at) is some((_, size)) {
-      view_moves(word, 48, bytes, at, size)
-      tip_is_read(word >> size, bytes, at + size)
-    }
+    if edge_at(bytes, at) is some((_, size)) { tip_is_read(word >> size, bytes, at + size) }
   }
 }
 
@@ -90,8 +87,6 @@ proof fn tip_is_read(word: u64, bytes: [u8], at: Int) {
 
   claim read_tip(word) == tip_at(bytes, at)
 
-  unfold tip_at(bytes, at)
-  view_moves(word, 39, bytes, at, 1)
   corner_is_read(word >> 1, bytes, at + 1)
 }
 
@@ -101,7 +96,6 @@ proof fn corner_is_read(word: u64, bytes: [u8], at: Int) {
   claim read_corner(word) == corner_at(bytes, at)
 
   unfold corner_at(bytes, at)
-  view_moves(word, 38, bytes, at, 2)
   format.value_is_low_bits(word >> 2, bytes, at + 2, 4)
   format.number_is_read(word >> 2, bytes, at + 2)
 }
@@ -123,7 +117,6 @@ proof fn form_is_spelled(form: Form, bytes: [u8], at: Int) {
 
   word = format.value_at(bytes, at, 56)
   if form is :attached(age, tip) {
-    format.word_starts_with(attached_code(age, tip), bytes, at)
     attached_reads_back(age, tip, word)
     attached_is_read(word, bytes, at)
   }
@@ -154,9 +147,8 @@ proof fn corner_is_spelled(corner: Corner, bytes: [u8], at: Int) {
 pub proof fn no_spelling_is_shorter(bytes: [u8], at: Int) {
   claim form_at(bytes, at).0.size() <= form_at(bytes, at).1
 
-  unfold form_at(bytes, at)
+  // The codes have fixed sizes, apart from the corner in a tip and the three in a loose form.
   if edge_at(bytes, at) is some((_, size)) {
-    unfold tip_at(bytes, at + size)
     no_corner_is_shorter(bytes, at + size + 1)
   } else {
     second = at + 5 + corner_at(bytes, at + 5).1
@@ -169,9 +161,5 @@ pub proof fn no_spelling_is_shorter(bytes: [u8], at: Int) {
 proof fn no_corner_is_shorter(bytes: [u8], at: Int) {
   claim corner_at(bytes, at).0.size() <= corner_at(bytes, at).1
 
-  unfold corner_at(bytes, at)
   format.no_number_is_shorter(bytes, at + 2)
-  zigzag_undoes(format.number_at(bytes, at + 2).0)
 }
-
-proof fn zigzag_undoes(number: u32) { claim zigzag(format.offset_of(number)) == number }

@@ -46,9 +46,7 @@ proof fn stays_in_order(bytes: [u8], limit: Int) {
     before = read_up_to(bytes, limit - 1)
     form = form_at(bytes, before.position).0
     if before.surface.meaning(form) is some(triangle) {
-      unfold before.surface.meaning(form)
       unfold before.surface.after(form, triangle)
-      mesh.one_more_in_order(before.surface.triangles, triangle)
     }
   }
 }
@@ -66,7 +64,6 @@ pub proof fn reading_is_local(bytes: [u8], other: [u8], end: Int, count: Int) {
     format.form_is_local(bytes, other, 0, end, read_up_to(bytes, count - 1).position)
   } else {
     format.number_is_local(bytes, other, 0, end, 8)
-    format.number_is_local(bytes, other, 0, end, 8 + format.number_at(bytes, 8).1)
   }
 }
 
@@ -76,7 +73,5 @@ pub proof fn reading_is_kept(bytes: [u8], more: [u8], count: Int) {
   claim header_in(bytes + more) == header_in(bytes)
   claim read_up_to(bytes + more, count) == read_up_to(bytes, count)
 
-  bits.bits_of_joined(bytes, more)
-  stays_inside(bytes, count)
   reading_is_local(bytes, bytes + more, 8 * bytes.size, count)
 }
