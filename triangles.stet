@@ -27,6 +27,8 @@ pub type Damaged = decoder.Damaged
 // About 1.4 billion, since the encoder numbers the triangles' sides with 32 bits.
 pub const max_triangle_count = neighbors.max_triangle_count
 
+claim max_triangle_count >= 1_400_000_000
+
 pub data Encoded {
   bytes: List<u8>,
   // Apply this to the data of the vertices, to match the decoded triangles.

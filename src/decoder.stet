@@ -47,6 +47,8 @@ pub type Decoder {
 }
   claim @damage == damage_in(@received) and @reader.header() == header_in(@received)
   claim if @damage is none { @reader.has_caught_up(@received) }
+  // However long the stream is, only the bytes of one unfinished form wait for the next push.
+  claim if @damage is none { @reader.unread.size <= 16 }
 
 pub fn Decoder.new() -> Decoder {
   claim result.received.is_empty()
@@ -143,8 +145,9 @@ fn Reader.advance(edit self, edit triangles: List<Triangle>, received: ProofOnly
 }
 
 fn Reader.drop_used_bytes(edit self, received: ProofOnly<List<u8>>) {
-  claim if (old self).has_caught_up(received) { @has_caught_up(received) }
+  claim if (old self).has_caught_up(received) { @has_caught_up(received) and @unread.size <= 16 }
 
+  proof if @header() is some(found) { stream.stopped_at_count(received, found.triangle_count) }
   @unread.remove_range(0, @position / 8)
   @position %= 8
 }

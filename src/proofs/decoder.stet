@@ -24,6 +24,7 @@ spec fn Reader.is_within(self, received: [u8]) -> Bool {
 // Whether it has also read all that there is, and that has no damage.
 spec fn Reader.has_caught_up(self, received: [u8]) -> Bool {
   @is_within(received)
+    and @header() == header_in(received)
     and @yielded() == triangles_in(received)
     and problem_in(received) == if @is_done() { none } else { :truncated }
 }

@@ -9,7 +9,7 @@ pub proof fn stays_stopped(bytes: [u8], count: Int, limit: Int) {
   if limit > count { stays_stopped(bytes, count, limit - 1) }
 }
 
-proof fn stopped_at_count(bytes: [u8], limit: Int) {
+pub proof fn stopped_at_count(bytes: [u8], limit: Int) {
   spec end = read_up_to(bytes, limit)
 
   claim read_up_to(bytes, end.count()) == end and (end.count() >= limit or end.next(bytes) is none)
