@@ -1,4 +1,6 @@
 # The format
+For the proofs, src/format.stet, src/surface.stet and src/stream.stet say the same as this page.
+
 A stream has these, with nothing between them:
 1. A byte for the format's version, which is 1.
 2. The number of vertices, including unused ones.

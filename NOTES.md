@@ -11,6 +11,7 @@
 4. No triangle takes more bits than another form of it would have, from the same recent edges and vertices.
 5. However the bytes are split as they arrive, the same triangles come out, each as soon as its last bit is there.
 6. No bytes can crash the decoder or make it name a vertex that doesn't exist, and a stream that's cut short is never taken for a whole one.
+7. Bytes that users have stored go on decoding to the same triangles. A change to what they mean needs a new version.
 
 ## Other rules
 - An edge is only shared by triangles that run it in opposite directions. Neighbors that face opposite ways still come back intact, but take more bits.

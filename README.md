@@ -53,14 +53,27 @@ These are for each triangle, in meshes of two million, on one core of a shared s
 Encoding takes linear time on any mesh. However long a stream is, a decoder keeps about 256 KB, and room for the largest piece that it was given.
 
 ## What's proved
-- No bytes can make `push` or `decode` panic or hang, short of running out of memory. `push` never yields a vertex at or past the header's count, even when it then fails.
-- The renumbering is one-to-one and covers every vertex, used or not. `apply` and `apply_in_place` put each item at its vertex's new number, and fail just when there are too few or too many items. Those two proofs are checked for lists of Int.
-- `encode` fails just when a vertex is past the count or there are too many triangles. Otherwise it hands each triangle to the writer exactly once, with the same corners under their new numbers.
-- The form that's chosen for a triangle stands for that triangle, facing the same way, and no other form of it is shorter, given the same recent edges and vertices.
-- The code for an edge and its third vertex, or for one corner of a loose triangle, reads back as what it was written from, whatever bits follow it.
+For any mesh:
+- **Every triangle comes back.** `decode` accepts the bytes from `encode`, and returns each triangle exactly once, facing the same way, with its new numbers, at the place that `triangle_order` gives.
+- **The renumbering is one-to-one,** and covers every vertex. The decoded triangles first use their vertices in the order 0, 1, 2…, `used_count` is how many they use, and the unused ones follow in their original order.
+- **Each triangle takes the fewest bits that it could.** After the forms before it, no shorter bits would decode to it, from any of its corners.
+- `encode` never panics or hangs, and fails just when a vertex is past the count or there are too many triangles.
+- `apply` and `apply_in_place` put each item at its vertex's new number. They fail just when there are too few or too many items, and then change nothing.
+
+For any bytes, however they're split:
+- **A decoder has yielded just the triangles whose last bits have arrived,** up to the header's count or the first bad one. That's at most eight for each byte, and none has a vertex at or past the header's count.
+- **A stream that's cut short anywhere is refused** as truncated. `is_done`, `finish` and `decode` accept just the whole streams, and those have as many triangles as their header counts.
+- `push` fails just when the bytes so far are damaged, and names the damage. Every later `push` or `finish` fails in the same way.
+- `push`, `finish` and `decode` never panic, and `push` and `decode` never hang. Until there's damage, at most 16 bytes wait for the next push.
+
+### Where the proofs stop
+- What bytes mean is defined by src/format.stet, src/surface.stet and src/stream.stet, which restate FORMAT.md and take only types from the real code. So a slip that the encoder and the decoder share fails a proof, at any size of mesh. That those three files agree with FORMAT.md is only tested.
+- `apply` and `apply_in_place` are proved for lists of Int, and for the calls that return. Their indexes are checked at run time.
+- No proof covers running out of memory.
+
+The claims are in triangles.stet, src/decoder.stet, src/renumbering.stet and src/stream.stet, and those about several calls are in proofs/promises.stet. `stet prove --list-claims` lists them.
 
 ## What's only tested
-- The round trip of a whole stream: packing the codes into bytes, the header, and the decoder's keeping step with the encoder. It's tested on generated tangles and on twelve shapes of up to two million triangles.
-- That the forms' meanings and sizes, which the proofs take from the code, are the ones in FORMAT.md. A slow reader that shares no code checks them, on meshes too small for a vertex to lose its fan. One example and the large round trips cover that case.
-- That vertices are numbered by first use, that each triangle comes out with its last bit however the bytes are split, and that a stream that's cut short is refused.
-- That the order keeps the stream small, and that `encode` doesn't panic. Its indexes are checked at run time, as is its finding a form for each triangle.
+- That the format is the one in FORMAT.md. A slow reader that shares no code checks it on generated and damaged streams, and on meshes and random forms that go past 65,536 vertices, where fans are lost.
+- That stored bytes go on decoding to the same triangles, even if the code and its definition are changed together. tests/stored.tests has a stream of each of twelve shapes, one with every code, and two at the limit of the fans.
+- That the order keeps the stream small, and that encoding takes linear time. Twelve shapes of two million triangles go through an optimized build. The times above are only measured.
