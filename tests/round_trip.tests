@@ -56,6 +56,16 @@ test "a surface takes few bits, in whatever order it's listed" {
   expect F64(bits) / F64(mesh.triangles.size) <= most_bits
 }
 
+test "a triangle with two new vertices is as short, whichever corner it's listed from" {
+  wheel: List<Triangle> = List.filled_by(1000, n => [u32(n + 1), 0, u32((n + 1) % 1000 + 1)])
+  faces = wheel + [each([2, 1001, 1002], [1001, 1002, 2], [1002, 2, 1001])]
+
+  // The header takes 36 bits, and the wheel 1008. The last triangle takes 17 if it starts at vertex
+  // 2, which is close to where the wheel ended, and 25 if that follows a new vertex.
+  expect encode(faces, 1003).bytes.size == (36 + 1008 + 17).ceil_div(8)
+  expect_round_trip(faces, 1003)
+}
+
 test "a vertex past the count is refused" {
   expect encode(
     [[0, 1, 2], each([3, 1, 0], [0, 3, 1], [0, 1, 3]), [9, 9, 9]],
