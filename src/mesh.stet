@@ -16,6 +16,23 @@ pub spec fn is_rotation(turned: Triangle, triangle: Triangle) -> Bool {
   turned == [a, b, c] or turned == [b, c, a] or turned == [c, a, b]
 }
 
+// Whether two triangles are the same once so many vertices have been used. Either may start from
+// any corner, and a vertex that hasn't been used may have any number that's still free.
+pub spec fn is_same_face(other: Triangle, triangle: Triangle, used_count: Int) -> Bool {
+  [a, b, c] = triangle
+  has_same_corners(other, [a, b, c], used_count)
+    or has_same_corners(other, [b, c, a], used_count)
+    or has_same_corners(other, [c, a, b], used_count)
+}
+
+// Whether they have the same used vertices at the same corners, and repeat a vertex alike.
+pub spec fn has_same_corners(other: Triangle, triangle: Triangle, used_count: Int) -> Bool {
+  every k in 0..3 {
+    min(Int(other[k]), used_count) == min(Int(triangle[k]), used_count)
+      and (other[k] == other[(k + 1) % 3]) == (triangle[k] == triangle[(k + 1) % 3])
+  }
+}
+
 pub spec fn are_rotations(turned: [Triangle], triangles: [Triangle]) -> Bool {
   turned.size == triangles.size
     and every at in 0..turned.size { is_rotation(turned[at], triangles[at]) }

@@ -6,7 +6,7 @@ import ./bits { bit_at, share_bits }
 import ./decoder { Damaged }
 import ./format { counts_in, form_at }
 import ./header { Header }
-import ./mesh { Triangle, is_in_first_use_order, is_rotation, vertex_span }
+import ./mesh { Triangle, is_in_first_use_order, is_same_face, vertex_span }
 import ./surface { Surface }
 
 // This is none if the version is unknown, or the counts aren't all there.
@@ -74,7 +74,7 @@ pub spec fn read_up_to(bytes: [u8], limit: Int) -> Reading {
 }
 
 // Whether no shorter bits, in place of the form that follows `count` others, would have stood for
-// this triangle from any of its corners.
+// this triangle, from any of its corners and however its new vertices were numbered.
 pub spec fn takes_fewest_bits(bytes: [u8], count: Int, triangle: Triangle) -> Bool {
   before = read_up_to(bytes, count)
   needs_bits(before.surface, triangle, read_up_to(bytes, count + 1).position - before.position)
@@ -85,7 +85,9 @@ pub spec fn needs_bits(surface: Surface, triangle: Triangle, least: Int) -> Bool
 
   every other: List<u8> {
     (form, size) = form_at(other, 0)
-    if surface.meaning(form) is some(turned) and is_rotation(turned, triangle) { size >= least }
+    if surface.meaning(form) is some(face) and is_same_face(face, triangle, surface.used_count()) {
+      size >= least
+    }
   }
 }
 

@@ -140,11 +140,24 @@ fn Model.triangles(self) -> List<Triangle> {
   @faces.map(face => [u32(face[0]), u32(face[1]), u32(face[2])])
 }
 
+// Returns the face from one of its corners, with its new vertices numbered in that order.
+fn Model.starting_from(self, face: [Int; 3], first: Int) -> [Int; 3] {
+  var corners = [face[first], face[(first + 1) % 3], face[(first + 2) % 3]]
+  var new_vertices = List<Int>()
+  for edit vertex in corners {
+    if vertex < @used { continue }
+    new_vertices.push_unique(vertex)
+    vertex = @used + (new_vertices.find(vertex) else panic("it was just added"))
+  }
+
+  corners
+}
+
 // Returns the fewest bits that any form would take, for any rotation of the face.
 fn Model.fewest_bits(self, face: [Int; 3]) -> Int {
   var sizes = List<Int>()
   for k in 0..3 {
-    (a, b, c) = (face[k], face[(k + 1) % 3], face[(k + 2) % 3])
+    [a, b, c] = @starting_from(face, k)
     for first in @corner_sizes(a, @vertices[0], @used) {
       for second in @corner_sizes(b, a, max(@used, a + 1)) {
         for third in @corner_sizes(c, b, max(@used, max(a, b) + 1)) {
@@ -225,6 +238,17 @@ test "any triangles take their shortest forms, and arrive with their last bit" (
 
 test "every sample shape takes its shortest forms, and arrives with its last bits" {
   mesh = each(Shape.all).mesh(each(2, 9))
+  expect_model_agrees(mesh.triangles, mesh.vertex_count)
+}
+
+test "scraps that touch at their corners take their shortest forms" {
+  // Many of these triangles have two new vertices, and a third that's no longer recent.
+  var mesh = Shape.terrain.mesh(40), rng = random.new(each(1, 2, 3))
+  mesh.triangles.retain(_ => rng.below(100) < 40)
+  for edit face in mesh.triangles {
+    if rng.below(2) == 0 { face = [face[1], face[2], face[0]] }
+  }
+
   expect_model_agrees(mesh.triangles, mesh.vertex_count)
 }
 
