@@ -2,13 +2,13 @@
 
 ## Open questions
 - **May a triangle come back starting from another corner?** The spec only asks for its winding, so `[a, b, c]` may return as `[b, c, a]` or `[c, a, b]`. A caller who gives the first corner a meaning, as flat shading does, has to find it again.
-- **What does "shortest" compare?** Here it's the bits of one triangle, among all the forms of all three of its rotations, given the triangles before it. It isn't the shortest possible stream, which would need a search over orders.
+- **What does "shortest" compare?** Here it's the bits of one triangle, among all the forms of all three of its rotations, with its new vertices numbered to suit each, given the triangles before it. It isn't the shortest possible stream, which would need a search over orders.
 
 ## Rules that must always hold
 1. Every triangle comes back exactly once and faces the same way, even a duplicate or a degenerate one.
 2. The renumbering gives each vertex one number of its own, so no vertex's data is lost or mixed up, even if no triangle uses it.
 3. Vertices are numbered in the order that the decoded triangles first use them.
-4. No triangle takes more bits than another form of it would have, from the same recent edges and vertices.
+4. No triangle takes more bits than another form of it would have, from the same recent edges and vertices, whichever corner the caller listed first.
 5. However the bytes are split as they arrive, the same triangles come out, each as soon as its last bit is there.
 6. No bytes can crash the decoder or make it name a vertex that doesn't exist, and a stream that's cut short is never taken for a whole one.
 7. Bytes that users have stored go on decoding to the same triangles. A change to what they mean needs a new version.

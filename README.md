@@ -56,7 +56,7 @@ Encoding takes linear time on any mesh. However long a stream is, a decoder keep
 For any mesh:
 - **Every triangle comes back.** `decode` accepts the bytes from `encode`, and returns each triangle exactly once, facing the same way, with its new numbers, at the place that `triangle_order` gives.
 - **The renumbering is one-to-one,** and covers every vertex. The decoded triangles first use their vertices in the order 0, 1, 2…, `used_count` is how many they use, and the unused ones follow in their original order.
-- **Each triangle takes the fewest bits that it could.** After the forms before it, no shorter bits would decode to it, from any of its corners.
+- **Each triangle takes the fewest bits that it could.** After the forms before it, no shorter bits would decode to it, from any of its corners, however its new vertices were numbered.
 - `encode` never panics or hangs, and fails just when a vertex is past the count or there are too many triangles.
 - `apply` and `apply_in_place` put each item at its vertex's new number. They fail just when there are too few or too many items, and then change nothing.
 

@@ -12,7 +12,7 @@ import ./src/header
 import ./src/mesh { is_in_first_use_order, is_rotation, vertex_span }
 import ./src/neighbors
 import ./src/ordering { walk_order }
-import ./src/renumbering { renumber }
+import ./src/renumbering
 import ./src/stream { header_in, problem_in, takes_fewest_bits, triangles_in }
 
 pub type Triangle = mesh.Triangle
@@ -90,17 +90,9 @@ pub fn encode(triangles: [Triangle], vertex_count: VertexCount) -> Encoded fails
 
   triangle_order = walk_order(triangles, vertex_count)
   prove every at in triangle_order { at < triangles.size }
-  var ordered = triangle_order.map(at => triangles[at])
-  numbers = renumber(edit ordered, vertex_count)
-
-  // What's written is the caller's triangles, in the order and with the numbers that are returned.
-  prove ordered.size == triangles.size and every at in 0..ordered.size {
-    renumbering.is_renamed(ordered[at], triangles[triangle_order[at]], numbers.old_numbers)
-  }
-
-  bytes = write_stream(ordered, vertex_count)
+  ordered = triangle_order.map(at => triangles[at])
+  (bytes, numbers) = write_stream(ordered, vertex_count)
   proof stream.header_is_kept(bytes)
-  proof mesh.rotations_keep_span(triangles_in(bytes), ordered)
   Encoded { bytes, renumbering: numbers, triangle_order }
 }
 

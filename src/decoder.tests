@@ -26,12 +26,12 @@ test "a square, worked by hand" {
   // After the version come 1000 0010 for four vertices, 0000 01 for two triangles, 11111 0 0 0 for
   // the first of them, 0 for the second, and one bit of padding.
   bytes: List<u8> = [1, 0b0100_0001, 0b11_10_0000, 0b0_0_000_111]
-  expect write_stream([[0, 1, 2], [2, 1, 3]], 4) == bytes
+  expect write_stream([[0, 1, 2], [2, 1, 3]], 4).0 == bytes
   expect decode_pieces([bytes]) == [[0, 1, 2], [2, 1, 3]]
 }
 
 test "pieces of any size give the same triangles" {
-  bytes = write_stream(sample, 13)
+  bytes = write_stream(sample, 13).0
   size = each(1..=bytes.size)
   var pieces: List<[u8]> = [bytes[..0]]
   for piece in bytes.chunks(size) { pieces.push(piece) }
@@ -39,7 +39,7 @@ test "pieces of any size give the same triangles" {
 }
 
 test "the counts are known as soon as the header is there" {
-  bytes = write_stream(sample, 1000)
+  bytes = write_stream(sample, 1000).0
   var decoder = Decoder.new(), triangles = List<Triangle>()
   decoder.push(bytes[..3], edit triangles)
   expect decoder.header() is none
@@ -51,7 +51,7 @@ test "the counts are known as soon as the header is there" {
 }
 
 test "a stream that's cut short anywhere is refused" {
-  bytes = write_stream(sample, 13)
+  bytes = write_stream(sample, 13).0
   for size in 0..bytes.size { expect decode_pieces([bytes[..size]]) fails :truncated }
 }
 

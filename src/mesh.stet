@@ -33,11 +33,6 @@ pub spec fn has_same_corners(other: Triangle, triangle: Triangle, used_count: In
   }
 }
 
-pub spec fn are_rotations(turned: [Triangle], triangles: [Triangle]) -> Bool {
-  turned.size == triangles.size
-    and every at in 0..turned.size { is_rotation(turned[at], triangles[at]) }
-}
-
 pub spec fn are_below(triangles: [Triangle], vertex_count: Int) -> Bool {
   every triangle in triangles {
     max(triangle[0], max(triangle[1], triangle[2])) < vertex_count
@@ -67,15 +62,5 @@ pub spec fn skips_no_vertex(triangle: Triangle, used_count: Int) -> Bool {
 pub spec fn is_used(vertex: Int, triangles: [Triangle]) -> Bool {
   any triangle in triangles {
     triangle[0] == vertex or triangle[1] == vertex or triangle[2] == vertex
-  }
-}
-
-pub proof fn rotations_keep_span(turned: [Triangle], triangles: [Triangle]) {
-  require are_rotations(turned, triangles)
-
-  claim vertex_span(turned) == vertex_span(triangles)
-
-  if turned.size > 0 {
-    rotations_keep_span(turned[..turned.size - 1], triangles[..turned.size - 1])
   }
 }

@@ -1,5 +1,5 @@
 // Gives vertices new numbers in the order that triangles first use them.
-import ./mesh { Triangle, VertexCount, are_below, is_in_first_use_order, is_used, vertex_span }
+import ./mesh { Triangle, VertexCount, is_rotation, is_used, skips_no_vertex }
 
 const unnumbered: u32 = 0xffff_ffff
 
@@ -30,39 +30,68 @@ WrongSize is Shown {
   }
 }
 
-// Rewrites the triangles with their vertices' new numbers, and returns the map that it used.
-pub fn renumber(edit triangles: [Triangle], vertex_count: VertexCount) -> Renumbering {
-  proved require are_below(triangles, vertex_count)
+// The numbers that have been given out so far.
+pub type Numbering { pub readonly new_numbers: List<u32>, pub readonly old_numbers: List<u32> }
+  claim @new_numbers.size <= unnumbered and is_partial_map(@new_numbers, @old_numbers)
+
+pub fn Numbering.new(vertex_count: VertexCount) -> Numbering {
+  claim result.new_numbers.size == vertex_count and result.old_numbers.is_empty()
+
+  var old_numbers = List<u32>()
+  old_numbers.reserve(vertex_count)
+  Numbering { new_numbers: List.filled(vertex_count, unnumbered), old_numbers }
+}
+
+// Returns the triangle with its new numbers, and gives the next ones to corners that have none yet.
+pub inline fn Numbering.add(edit self, triangle: Triangle) -> Triangle {
+  proved require max(triangle[0], max(triangle[1], triangle[2])) < @new_numbers.size
 
   claim never panics
-  claim result.new_numbers.size == vertex_count
-  claim every at in 0..triangles.size {
-    is_renamed(triangles[at], (old triangles)[at], result.old_numbers)
+  claim @new_numbers.size == old @new_numbers.size and @old_numbers.size <= @new_numbers.size
+  claim (old @old_numbers).is_prefix_of(@old_numbers)
+  claim is_renamed(result, triangle, @old_numbers)
+  claim skips_no_vertex(result, old @old_numbers.size)
+  claim @old_numbers.size
+    == max(old @old_numbers.size, Int(max(result[0], max(result[1], result[2]))) + 1)
+
+  [a, b, c] = triangle
+  numbered: Triangle = [
+    number(a, edit @new_numbers, edit @old_numbers),
+    number(b, edit @new_numbers, edit @old_numbers),
+    number(c, edit @new_numbers, edit @old_numbers),
+  ]
+
+  proof no_longer(@new_numbers, @old_numbers)
+  numbered
+}
+
+// Exchanges the numbers of the last two vertices that got one.
+pub fn Numbering.swap_last_two(edit self) {
+  proved require @old_numbers.size >= 2
+
+  claim never panics
+  claim @new_numbers.size == old @new_numbers.size and @old_numbers.size == old @old_numbers.size
+  claim every at, vertex in @old_numbers {
+    first = @old_numbers.size - 2
+    vertex == (old @old_numbers)[if at < first { at } else { 2 * first + 1 - at }]
   }
 
-  claim is_in_first_use_order(triangles) and result.used_count == vertex_span(triangles)
-  claim result.puts_unused_last(old triangles)
+  last = @old_numbers.size - 1
+  @new_numbers.swap(@old_numbers[last - 1], @old_numbers[last])
+  @old_numbers.swap(last - 1, last)
+}
 
-  var new_numbers = List.filled(vertex_count, unnumbered), old_numbers = List<u32>()
-  old_numbers.reserve(vertex_count)
-  for at in 0..triangles.size {
-    invariant every done in 0..at {
-      is_renamed(triangles[done], (old triangles)[done], old_numbers)
-    }
+// Gives the remaining numbers to the vertices that no triangle used.
+pub fn Numbering.finish(take self) -> Renumbering {
+  claim never panics
+  claim result.new_numbers.size == old @new_numbers.size
+  claim result.used_count == old @old_numbers.size
+  claim (old @old_numbers).is_prefix_of(result.old_numbers)
+  claim result.keeps_unused_in_order()
 
-    invariant is_in_first_use_order(triangles[..at])
-      and old_numbers.size == vertex_span(triangles[..at])
-
-    [a, b, c] = triangles[at]
-    triangles[at] = [
-      number(a, edit new_numbers, edit old_numbers),
-      number(b, edit new_numbers, edit old_numbers),
-      number(c, edit new_numbers, edit old_numbers),
-    ]
-  }
-
+  var new_numbers = take @new_numbers, old_numbers = take @old_numbers
   used_count = old_numbers.size
-  for vertex in 0..vertex_count {
+  for vertex in 0..new_numbers.size {
     // Each unused vertex is higher than those before it, so they keep their order.
     invariant every at in used_count..old_numbers.size { old_numbers[at] < vertex }
 
@@ -140,7 +169,23 @@ fn Renumbering.check_size(self, item_count: Size) fails WrongSize {
 pub spec fn Renumbering.puts_unused_last(self, original: [Triangle]) -> Bool {
   @used_count <= @old_numbers.size
     and (every at, vertex in @old_numbers { (at < @used_count) == is_used(vertex, original) })
-    and every at in @used_count + 1..@old_numbers.size { @old_numbers[at - 1] < @old_numbers[at] }
+    and @keeps_unused_in_order()
+}
+
+pub spec fn Renumbering.keeps_unused_in_order(self) -> Bool {
+  every at in @used_count + 1..@old_numbers.size { @old_numbers[at - 1] < @old_numbers[at] }
+}
+
+// Whether each of `renamed` stands for the same triangle of `original`, from one of its corners.
+pub spec fn stand_for(renamed: [Triangle], original: [Triangle], old_numbers: [u32]) -> Bool {
+  renamed.size == original.size
+    and every at in 0..renamed.size { stands_for(renamed[at], original[at], old_numbers) }
+}
+
+pub spec fn stands_for(renamed: Triangle, original: Triangle, old_numbers: [u32]) -> Bool {
+  [a, b, c] = renamed
+  max(a, max(b, c)) < old_numbers.size
+    and is_rotation([old_numbers[a], old_numbers[b], old_numbers[c]], original)
 }
 
 // Whether each corner of `renamed` stands for the same corner of `original`.

@@ -1,5 +1,11 @@
 type Vertex = u32 where it < 8
 
+fn renumber(edit triangles: [Triangle], vertex_count: VertexCount) -> Renumbering {
+  var numbering = Numbering.new(vertex_count)
+  for edit triangle in triangles { triangle = numbering.add(triangle) }
+  numbering.finish()
+}
+
 fn example() -> Renumbering {
   var triangles: List<Triangle> = [[4, 2, 5], [5, 2, 0]]
   renumber(edit triangles, 6)
@@ -12,6 +18,14 @@ test "vertices are numbered by first use, and the unused ones follow in their ow
   expect renumbering.old_numbers == [4, 2, 5, 0, 1, 3]
   expect renumbering.new_numbers == [3, 4, 1, 5, 0, 2]
   expect renumbering.used_count == 4
+}
+
+test "the last two vertices can exchange their numbers" {
+  var numbering = Numbering.new(6)
+  expect numbering.add([4, 2, 5]) == [0, 1, 2]
+  numbering.swap_last_two()
+  expect numbering.add([5, 2, 0]) == [1, 2, 3]
+  expect numbering.finish().old_numbers == [4, 5, 2, 0, 1, 3]
 }
 
 test "every corner still finds its own data" (corners: List<(Vertex, Vertex, Vertex)>) {

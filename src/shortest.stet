@@ -1,7 +1,7 @@
 // Finds the shortest form of a triangle.
 import ./forms { Age, Corner, Form, Tip, recent_count }
 import ./history { Edge, History, used_with }
-import ./mesh { Triangle, is_rotation, rotated, skips_no_vertex }
+import ./mesh { Triangle, is_rotation, is_same_face, rotated, skips_no_vertex }
 
 // A form, and the rotation of the triangle that it stands for.
 pub data Choice { form: Form, triangle: Triangle }
@@ -20,6 +20,44 @@ pub inline fn shortest(history: History, triangle: Triangle) -> Choice? {
   }
 
   common_choice(history, triangle) else search(history, triangle)
+}
+
+// A form can only bring in new vertices in order, so having two rules out some rotations. This
+// returns the choice with their numbers exchanged, if that saves bits. With three new vertices,
+// every rotation takes the same bits.
+pub inline fn shorter_if_swapped(history: History, choice: Choice) -> Choice? {
+  proved require history.is_valid() and is_sound(history, choice)
+
+  claim if result is some(other) {
+    swapped(choice.triangle, history.used_count) is some(triangle)
+      and is_sound(history, other)
+      and is_rotation(other.triangle, triangle)
+      and other.form.size() < choice.form.size()
+  }
+
+  // With the rotations that `shortest` has tried, this covers every numbering.
+  claim every form: Form {
+    if history.resolve(form) is some(face)
+        and is_same_face(face, choice.triangle, history.used_count) {
+      is_rotation(face, choice.triangle) or is_no_longer(result else choice, form)
+    }
+  }
+
+  other = try search(history, try swapped(choice.triangle, history.used_count))
+  if other.form.size() < choice.form.size() { other } else { none }
+}
+
+// Exchanges the triangle's new vertices, or returns none unless it has just two.
+inline fn swapped(triangle: Triangle, used_count: Size) -> Triangle? {
+  [a, b, c] = triangle
+  second = max(a, max(b, c))
+  if second != used_count + 1 { return none }
+  first = second - 1
+  [exchanged(a, first, second), exchanged(b, first, second), exchanged(c, first, second)]
+}
+
+inline fn exchanged(vertex: u32, first: u32, second: u32) -> u32 {
+  if vertex == first { second } else if vertex == second { first } else { vertex }
 }
 
 // Most triangles take one of the two shortest forms there are, so those are tried first.

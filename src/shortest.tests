@@ -1,4 +1,4 @@
-import ./renumbering { renumber }
+import ./renumbering { Numbering }
 
 // With so few vertices, triangles often share edges, repeat and have two corners the same.
 type Vertex = u32 where it < 6
@@ -31,6 +31,14 @@ test "a loose form is chosen over a recent edge, if it saves a long offset" {
   expect choose_all(triangles + [[1, 0, 3]]).last() == :attached(5, :corner(:offset(3)))
 }
 
+test "two new vertices exchange their numbers only if that saves bits" {
+  best = Choice { form: :loose(:new, :recent(0), :new), triangle: [0, 0, 1] }
+  other = Choice { form: :loose(:new, :new, :offset(0)), triangle: [0, 1, 1] }
+  expect shortest(History.new(2), other.triangle) == other
+  expect shorter_if_swapped(History.new(2), other) == best
+  expect shorter_if_swapped(History.new(2), best) is none
+}
+
 test "a triangle whose new vertices are out of order has no form" {
   expect shortest(History.new(9), [0, 2, 1]) is none
   expect shortest(History.new(2), [0, 1, 2]) is none
@@ -38,17 +46,15 @@ test "a triangle whose new vertices are out of order has no form" {
 }
 
 test "no form on any recent edge is shorter" (corners: List<(Vertex, Vertex, Vertex)>) {
-  var triangles: List<Triangle> = corners.map(((a, b, c)) => [a, b, c])
-  _ = renumber(edit triangles, 6)
-
   var tips: List<Tip> = [:right, :second_right, :left, :corner(:new)]
   for age in 0..recent_count { tips.push(:corner(:recent(age))) }
   for offset in -5..=5 { tips.push(:corner(:offset(i32(offset)))) }
 
-  var history = History.new(6)
-  for triangle in triangles {
+  var history = History.new(6), numbering = Numbering.new(6)
+  for (a, b, c) in corners {
+    triangle = numbering.add([a, b, c])
     rotations = [triangle, rotated(triangle), rotated(rotated(triangle))]
-    choice = shortest(history, triangle) else panic("a renumbered triangle has a form")
+    choice = shortest(history, triangle) else panic("a numbered triangle has a form")
     expect history.resolve(choice.form) == choice.triangle and rotations.has(choice.triangle)
 
     for age in 0..history.edge_count {

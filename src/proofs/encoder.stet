@@ -39,7 +39,7 @@ proof fn is_whole(bytes: [u8], counts: Header, end: Reading) {
 proof fn no_bits_are_fewer(history: History, triangle: Triangle, least: Int) {
   require history.is_faithful()
   require every form: forms.Form {
-    if history.resolve(form) is some(turned) and is_rotation(turned, triangle) {
+    if history.resolve(form) is some(face) and is_same_face(face, triangle, history.used_count) {
       form.size() >= least
     }
   }
@@ -48,7 +48,8 @@ proof fn no_bits_are_fewer(history: History, triangle: Triangle, least: Int) {
 
   prove every other: List<u8> {
     (form, size) = form_at(other, 0)
-    if history.surface.meaning(form) is some(turned) and is_rotation(turned, triangle) {
+    if history.surface.meaning(form) is some(face)
+        and is_same_face(face, triangle, history.used_count) {
       size >= least
     }
   } by {
