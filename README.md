@@ -57,8 +57,8 @@ For any mesh:
 - **Every triangle comes back.** `decode` accepts the bytes from `encode`, and returns each triangle exactly once, facing the same way, with its new numbers, at the place that `triangle_order` gives.
 - **The renumbering is one-to-one,** and covers every vertex. The decoded triangles first use their vertices in the order 0, 1, 2…, `used_count` is how many they use, and the unused ones follow in their original order.
 - **Each triangle takes the fewest bits that it could.** After the forms before it, no shorter bits would decode to it, from any of its corners, however its new vertices were numbered.
-- `encode` never panics or hangs, and fails just when a vertex is past the count or there are too many triangles.
-- `apply` and `apply_in_place` put each item at its vertex's new number. They fail just when there are too few or too many items, and then change nothing.
+- `encode` never panics or hangs, and fails just when a vertex is past the count or there are too many triangles. It says which, and names the first triangle with such a vertex.
+- `apply` and `apply_in_place` put each item at its vertex's new number. They never panic or hang. They fail just when there are too few or too many items, and then change nothing.
 
 For any bytes, however they're split:
 - **A decoder has yielded just the triangles whose last bits have arrived,** up to the header's count or the first bad one. That's at most eight for each byte, and none has a vertex at or past the header's count.
@@ -68,7 +68,7 @@ For any bytes, however they're split:
 
 ### Where the proofs stop
 - What bytes mean is defined by src/format.stet, src/surface.stet and src/stream.stet, which restate FORMAT.md and take only types from the real code. So a slip that the encoder and the decoder share fails a proof, at any size of mesh. That those three files agree with FORMAT.md is only tested.
-- `apply` and `apply_in_place` are proved for lists of Int, and for the calls that return. Their indexes are checked at run time.
+- `apply` and `apply_in_place` are proved for lists of Int. Other types go through the same code, and are only tested.
 - No proof covers running out of memory.
 
 The claims are in triangles.stet, src/decoder.stet, src/renumbering.stet and src/stream.stet, and those about several calls are in proofs/promises.stet. `stet prove --list-claims` lists them.

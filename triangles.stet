@@ -9,7 +9,7 @@ pub module
 import ./src/decoder
 import ./src/encoder { write_stream }
 import ./src/header
-import ./src/mesh { is_in_first_use_order, is_rotation, vertex_span }
+import ./src/mesh { are_below, is_in_first_use_order, is_rotation, vertex_span }
 import ./src/neighbors
 import ./src/ordering { walk_order }
 import ./src/renumbering
@@ -59,6 +59,16 @@ pub fn encode(triangles: [Triangle], vertex_count: VertexCount) -> Encoded fails
     == (triangles.size > max_triangle_count or any triangle in triangles {
       any vertex in triangle { vertex >= vertex_count }
     })
+
+  claim if fails problem {
+    if problem is :unknown_vertex(at) {
+      at < triangles.size
+        and are_below(triangles[..at], vertex_count)
+        and not are_below(triangles[..=at], vertex_count)
+    } else {
+      triangles.size > max_triangle_count
+    }
+  }
 
   claim if succeeds {
     result.triangle_order.size == triangles.size and ordering.lists_each_once(result.triangle_order)

@@ -127,6 +127,8 @@ inline fn number(vertex: u32, edit new_numbers: [u32], edit old_numbers: List<u3
 // Takes one item for each of the caller's vertices, and returns them in the order that the decoded
 // triangles expect.
 pub fn Renumbering.apply<T: Owned + Copy>(self, items: [T]) -> List<T> fails WrongSize {
+  claim never panics
+  claim terminates
   claim fails == (items.size != @old_numbers.size)
   claim if succeeds { is_moved(result, items, @new_numbers) }
 
@@ -136,6 +138,8 @@ pub fn Renumbering.apply<T: Owned + Copy>(self, items: [T]) -> List<T> fails Wro
 
 // Does what `apply` does without copying any item, so it also works for types that can't be copied.
 pub fn Renumbering.apply_in_place<T>(self, edit items: [T]) fails WrongSize {
+  claim never panics
+  claim terminates
   claim fails == (items.size != @old_numbers.size)
   claim if succeeds { is_moved(items, old items, @new_numbers) }
   claim if fails { identical(items, old items) }
@@ -144,15 +148,22 @@ pub fn Renumbering.apply_in_place<T>(self, edit items: [T]) fails WrongSize {
 
   // Each swap sends one item to its final place.
   var destinations = copy @new_numbers
+  spec var is_filled = List.filled(items.size, false)
   for at in 0..items.size {
     invariant are_bound_for(items, destinations, old items, @old_numbers)
 
     while destinations[at] != at {
       invariant every done in 0..at { destinations[done] == done }
+      invariant is_filled.size == items.size and every place in 0..items.size {
+        if is_filled[place] { destinations[place] == place }
+      }
+
+      decreases is_filled.count(filled => not filled)
 
       destination = destinations[at]
       items.swap(at, destination)
       destinations.swap(at, destination)
+      spec is_filled = is_filled.with_item_at(destination, true)
     }
   }
 }
