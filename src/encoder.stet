@@ -35,8 +35,6 @@ pub fn write_stream(triangles: [Triangle], vertex_count: VertexCount) -> (List<u
   var numbering = Numbering.new(vertex_count)
   header.write(counts, edit writer)
   for at, triangle in triangles {
-    invariant history.is_valid() and history.is_faithful() and history.vertex_count == vertex_count
-    invariant numbering.new_numbers.size == vertex_count
     invariant numbering.old_numbers.size == history.used_count
     invariant stand_for(history.surface.triangles, triangles[..at], numbering.old_numbers)
     invariant every vertex in numbering.old_numbers { is_used(vertex, triangles[..at]) }
