@@ -1,5 +1,5 @@
 # triangles
-Encodes a list of triangles in few bits, about two each on a tidy surface, and decodes it as the bytes arrive. It reorders the triangles so that neighbors follow one another, and writes most of them as a recent edge plus a new or recent vertex. The surface needn't be closed or tidy.
+Encodes a list of triangles in few bits, about two each on a broad, tidy surface, and decodes it as the bytes arrive. It reorders the triangles so that neighbors follow one another, and writes most of them as a recent edge plus a new or recent vertex. The surface needn't be closed or tidy.
 
 Add it to a project with `stet add PATH_TO_THIS_FOLDER mesh/triangles`.
 
@@ -50,7 +50,9 @@ These are for each triangle, in meshes of two million, on one core of a shared s
 | A grid with half its triangles flipped | 13.2 | 230 ns | 25 ns |
 | Vertices picked at random | 39.9 | 750 ns | 35 ns |
 
-Encoding takes linear time on any mesh. However long a stream is, a decoder keeps about 256 KB, and room for the largest piece that it was given.
+Some tidy surfaces take more. The order follows the rim, and only the last 65,536 vertices are remembered, so a ribbon that's four squares wide takes about 5 bits when it's 20,000 long, and 9 when it's 250,000. A surface that has each triangle facing both ways takes 6 to 11.
+
+Encoding takes linear time on any mesh, and needs eight bytes for each vertex, even an unused one. However long a stream is, a decoder keeps about 256 KB, and room for the largest piece that it was given.
 
 ## What's proved
 For any mesh:
@@ -76,4 +78,4 @@ The claims are in triangles.stet, src/decoder.stet, src/renumbering.stet and src
 ## What's only tested
 - That the format is the one in FORMAT.md. A slow reader that shares no code checks it on generated and damaged streams, and on meshes and random forms that go past 65,536 vertices, where fans are lost.
 - That stored bytes go on decoding to the same triangles, even if the code and its definition are changed together. tests/stored.tests has a stream of each of twelve shapes, one with every code, and two at the limit of the fans.
-- That the order keeps the stream small, and that encoding takes linear time. Twelve shapes of two million triangles go through an optimized build. The times above are only measured.
+- That the order keeps the stream small, and that encoding takes linear time. Thirteen shapes of two million triangles go through an optimized build. The times above are only measured.

@@ -9,6 +9,7 @@ pub table Shape | title: Str {
   terrain       | "grid with random diagonals"
   torus         | "the same, closed into a torus"
   shuffled      | "that torus, shuffled"
+  ribbon        | "grid that's four squares wide"
   holes         | "grid with 3% of its triangles missing"
   mixed_winding | "grid with half its triangles flipped"
   doubled       | "grid with every triangle twice"
@@ -28,6 +29,10 @@ pub fn Shape.mesh(self, side: Size) -> Mesh {
     :terrain => terrain(side)
     :torus => torus(side)
     :shuffled => shuffled(torus(side), edit rng)
+    :ribbon => listed(count, 5 * (count / 8 + 2), n => {
+      corner = n / 8 * 5 + n / 2 % 4
+      if n % 2 == 0 { [corner, corner + 1, corner + 6] } else { [corner, corner + 6, corner + 5] }
+    })
     :holes => {
       var mesh = terrain(side)
       mesh.triangles.retain(_ => rng.below(100) >= 3)
