@@ -47,5 +47,5 @@ A triangle on the edge (a, b) is [a, b, c], where c is its tip. The vertex to th
 An offset is added modulo 2^32. For a tip it's from b, and for the first corner of a loose triangle it's from the newest recent vertex.
 
 After a triangle [a, b, c]:
-- If it was on an edge, that edge and all the newer ones are dropped. The edge (a, c) is added unless c was to the left, and then (c, b) unless c was to the right. Then c is added to the recent vertices.
+- If it was on an edge, that edge and all the newer ones are dropped. The edge (a, c) is added unless c was the vertex to the left, and then (c, b) unless c was the one to the right, whichever code named it. Then c is added to the recent vertices.
 - If it was loose, the edges (b, a), (a, c) and (c, b) are added, and so are the vertices a, b and c.
