@@ -1,26 +1,28 @@
 # Notes
 
 ## Open questions
-- **May a triangle come back starting from another corner?** The spec only asks for its winding, so `[a, b, c]` may return as `[b, c, a]` or `[c, a, b]`. A caller who gives the first corner a meaning, as flat shading does, has to find it again.
-- **What does "shortest" compare?** Here it's the bits of one triangle, among all the forms of all three of its rotations, with its new vertices numbered to suit each, given the triangles before it. It isn't the shortest possible stream, which would need a search over orders.
-- **Should a long, narrow surface take as few bits as a broad one?** The spec gives no size. The order follows the rim, so a road or a river with tens of thousands of vertices along it takes 5 to 9 bits a triangle, where a square takes 1.5. An order that sweeps across it should do better, and would need no new version.
-- **Should a stream have a checksum?** The spec asks for none. In a small grid's stream, about one flipped bit in 40 decodes to other triangles with no error. A checksum would need a new version, and could only be judged after the triangles had been yielded.
-- **Should neighbors that face opposite ways share an edge?** They don't, so a grid with half its triangles flipped takes 13 bits a triangle. A code for a reversed edge would need a new version.
+None.
 
 ## Rules that must always hold
-1. Every triangle comes back exactly once and faces the same way, even a duplicate or a degenerate one.
+These hold for every stream, with groups or without.
+1. Every triangle comes back exactly once, facing the same way and in the group that it was given, even a duplicate or a degenerate one. It may start from another corner.
 2. The renumbering gives each vertex one number of its own, so no vertex's data is lost or mixed up, even if no triangle uses it.
 3. Vertices are numbered in the order that the decoded triangles first use them.
-4. No triangle takes more bits than another form of it would have, from the same recent edges and vertices, whichever corner the caller listed first.
+4. No triangle takes more bits than another form of it would have, from the same recent edges and vertices, whichever corner the caller listed first. Bits that describe groups don't count.
 5. However the bytes are split as they arrive, the same triangles come out, each as soon as its last bit is there.
 6. No bytes can crash the decoder or make it name a vertex that doesn't exist, and a stream that's cut short is never taken for a whole one.
 7. Bytes that users have stored go on decoding to the same triangles. A change to what they mean needs a new version.
+8. The table's rows cover the decoded triangles in order, with no gap or overlap. No bytes yield an empty group, a number that repeats, falls or passes 2^32 - 1, or a group that runs past the header's count.
+9. However the bytes are split, the receiver gets the sender's table, each row once and with its group's last triangle. No triangle names a vertex at or past its row's vertices needed.
+10. A decoder's memory doesn't grow with the number of triangles or groups.
 
 ## Other rules
 - An edge is only shared by triangles that run it in opposite directions.
 - Unused vertices keep their order among themselves.
 - The same input always gives the same bytes and renumbering. Another release of the package may choose others, so stored bytes have to be kept with their vertex data.
 - A decoder refuses an unknown version, a reference to an edge or a vertex that isn't there, padding that isn't zero, and bytes after the last triangle. It accepts a form that's longer than it needs to be.
-- A form is only judged once all of its bits have arrived, so a stream that ends inside a bad one counts as cut short.
-- After damage, the caller keeps the triangles that came before it, and every later `push` or `finish` fails in the same way.
+- A form or a group's label is only judged once all of its bits have arrived, so a stream that ends inside a bad one counts as cut short.
+- After damage, the caller keeps the triangles and the complete rows that came before it, and every later `push` or `finish` fails in the same way.
+- A bad group is named by the position that its first triangle would have had.
+- Encoding with groups always writes version 2, even for one group or none, so a release from before groups refuses those bytes.
 - Vertex data of the wrong size is refused, and left as it was.
