@@ -8,6 +8,7 @@ pub module
 
 import ./src/decoder
 import ./src/encoder { write_stream }
+import ./src/groups
 import ./src/header
 import ./src/mesh { are_below, is_in_first_use_order, is_rotation, vertex_span }
 import ./src/neighbors
@@ -23,6 +24,8 @@ pub type WrongSize = renumbering.WrongSize
 pub type Decoder = decoder.Decoder
 pub type Header = header.Header
 pub type Damaged = decoder.Damaged
+pub type Group = groups.Group
+pub type GroupLabel = groups.GroupLabel
 
 // About 1.4 billion, since the encoder numbers the triangles' sides with 32 bits.
 pub const max_triangle_count = neighbors.max_triangle_count
@@ -36,6 +39,8 @@ pub data Encoded {
   // For each decoded triangle, its position in the list that was encoded.
   triangle_order: List<u32>,
 }
+
+pub data Decoded { header: Header, triangles: List<Triangle>, groups: List<Group> }
 
 // `unknown_vertex` has the position of the first triangle that names a vertex past the count.
 pub type Unencodable = unknown_vertex(Size) | too_many_triangles
@@ -118,6 +123,16 @@ pub fn decode(bytes: [u8]) -> List<Triangle> fails Damaged {
   reader.push(bytes, edit triangles)
   reader.finish()
   triangles
+}
+
+// Decodes a whole stream, with its counts and its table. One that was encoded without groups has a
+// single group numbered 0, or none if it has no triangles.
+pub fn decode_grouped(bytes: [u8]) -> Decoded fails Damaged {
+  var reader = Decoder.new(), triangles = List<Triangle>(), rows = List<Group>()
+  reader.push_grouped(bytes, edit triangles, edit rows)
+  reader.finish()
+  counts = reader.header() else panic("a whole stream has a header")
+  Decoded { header: counts, triangles, groups: rows }
 }
 
 // Whether each decoded triangle is the one that `triangle_order` says, with its corners' new

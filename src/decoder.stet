@@ -4,6 +4,7 @@ part proofs/decoder
 import ./bits { are_shifted, peek }
 import ./format
 import ./forms
+import ./groups { Group, GroupLabel, row_of }
 import ./header { Header }
 import ./history { History }
 import ./mesh { Triangle, TriangleCount }
@@ -24,7 +25,13 @@ Damaged is Shown {
 }
 
 // The part of a stream that follows its header.
-type Body { header: Header, history: History, decoded_count: TriangleCount = 0 }
+type Body {
+  header: Header,
+  history: History,
+  decoded_count: TriangleCount = 0,
+  // The label of the latest group to have started, which may be complete.
+  label: GroupLabel?,
+}
   claim @history.is_valid()
     and @history.is_faithful()
     and @history.vertex_count == @header.vertex_count
@@ -74,13 +81,36 @@ pub fn Decoder.push(edit self, bytes: [u8], edit triangles: List<Triangle>) fail
   claim grew_alike(old triangles, triangles, triangles_in(old @received), triangles_in(@received))
   claim if fails damage { damage_in(@received) == damage } else { damage_in(@received) is none }
 
+  var no_rows = List<Group>()
+  @take_in(bytes, edit triangles, edit no_rows, wants_rows: false)
+}
+
+// Does what `push` does, and also appends the row of every group that the bytes complete, even if
+// there's damage after it.
+pub fn Decoder.push_grouped(
+  edit self,
+  bytes: [u8],
+  edit triangles: List<Triangle>,
+  edit rows: List<Group>,
+) fails Damaged {
+  @take_in(bytes, edit triangles, edit rows, wants_rows: true)
+}
+
+// Unwanted rows aren't made at all, since one piece may complete millions of groups.
+fn Decoder.take_in(
+  edit self,
+  bytes: [u8],
+  edit triangles: List<Triangle>,
+  edit rows: List<Group>,
+  wants_rows: Bool,
+) fails Damaged {
   proof stream.more_bytes_only_add(@received, bytes)
   proof if @damage is none { place_is_kept(@reader, @received, bytes) }
   @received = proof_only(@received + bytes)
   if @damage is some(damage) { fail damage }
 
   @reader.unread.extend(bytes)
-  @reader.advance(edit triangles, @received) catch damage {
+  @reader.advance(edit triangles, edit rows, wants_rows, @received) catch damage {
     @damage = damage
     fail damage
   }
@@ -94,6 +124,15 @@ pub fn Decoder.header(self) -> Header? {
   claim result == header_in(@received)
 
   @reader.header()
+}
+
+// Returns the group that has started but isn't complete, if there is one. Any triangles that no row
+// covers yet belong to it. Its count is only what the stream says, as the header's are.
+pub fn Decoder.open_group(self) -> GroupLabel? { (try @reader.body).open_group() }
+
+// Returns how many vertices the triangles so far use. They name none at or past that number.
+pub fn Decoder.vertices_needed(self) -> Size {
+  if @reader.body is some(body) { body.history.used_count } else { 0 }
 }
 
 // Whether the last triangle has been decoded, and no damage has been found.
@@ -115,8 +154,13 @@ pub fn Decoder.finish(self) fails Damaged {
 fn Reader.header(self) -> Header? { @body?.header }
 fn Reader.is_done(self) -> Bool { @body is some(body) and body.is_done() }
 
-fn Reader.advance(edit self, edit triangles: List<Triangle>, received: ProofOnly<List<u8>>)
-    fails Damaged {
+fn Reader.advance(
+  edit self,
+  edit triangles: List<Triangle>,
+  edit rows: List<Group>,
+  wants_rows: Bool,
+  received: ProofOnly<List<u8>>,
+) fails Damaged {
   proved require @is_within(received)
 
   claim @header() == header_in(received) and @yielded() == triangles_in(received)
@@ -134,12 +178,13 @@ fn Reader.advance(edit self, edit triangles: List<Triangle>, received: ProofOnly
     version = @unread.first() else return
     if version != header.version { fail :unknown_version(version) }
     (found, size) = header.read(@unread) else return
-    @body = Body { header: found, history: History.new(found.vertex_count) }
+    label = groups.only_label(found.triangle_count)
+    @body = Body { header: found, history: History.new(found.vertex_count), label }
     @position = size
   }
 
   if edit @body is some(body) {
-    @position = body.read(@unread, @position, edit triangles, received)
+    @position = body.read(@unread, @position, edit triangles, edit rows, wants_rows, received)
     if body.is_done() and not is_padding(@unread, @position) { fail :trailing_data }
   }
 }
@@ -154,11 +199,32 @@ fn Reader.drop_used_bytes(edit self, received: ProofOnly<List<u8>>) {
 
 fn Body.is_done(self) -> Bool { @decoded_count == @header.triangle_count }
 
-// Decodes the triangles that are wholly there, and returns the bit position after them.
+fn Body.open_group(self) -> GroupLabel? {
+  if @label is some(label) and @decoded_count < label.end() { label } else { none }
+}
+
+// Decodes all that's wholly there, and returns the bit position after it.
 fn Body.read(
   edit self,
   bytes: [u8],
   start: Int,
+  edit triangles: List<Triangle>,
+  edit rows: List<Group>,
+  wants_rows: Bool,
+  received: ProofOnly<List<u8>>,
+) -> Int fails Damaged {
+  label = @open_group() else return start
+  position = @read_triangles(bytes, start, label.end(), edit triangles, received)
+  if wants_rows and @decoded_count == label.end() { rows.push(row_of(label, @history.used_count)) }
+  position
+}
+
+// Decodes as much of the open group as is there, and returns the bit position after that.
+fn Body.read_triangles(
+  edit self,
+  bytes: [u8],
+  start: Int,
+  group_end: Size,
   edit triangles: List<Triangle>,
   received: ProofOnly<List<u8>>,
 ) -> Int fails Damaged {
@@ -184,7 +250,7 @@ fn Body.read(
   }
 
   var position = start
-  while @decoded_count < @header.triangle_count {
+  while @decoded_count < group_end {
     invariant @history.is_valid()
       and @history.is_faithful()
       and @history.vertex_count == @header.vertex_count
