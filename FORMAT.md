@@ -2,10 +2,10 @@
 For the proofs, src/format.stet, src/surface.stet and src/stream.stet say the same as this page.
 
 A stream has these, with nothing between them:
-1. A byte for the format's version, which is 1.
+1. A byte for the format's version, which is 2 if it has groups, and otherwise 1.
 2. The number of vertices, including unused ones.
 3. The number of triangles.
-4. A form for each triangle.
+4. A form for each triangle. In version 2, each group's label comes just before its first form.
 5. Zero bits to the end of the byte.
 
 ## Bits
@@ -49,3 +49,31 @@ An offset is added modulo 2^32. For a tip it's from b, and for the first corner 
 After a triangle [a, b, c]:
 - If it was on an edge, that edge and all the newer ones are dropped. The edge (a, c) is added unless c was the vertex to the left, and then (c, b) unless c was the one to the right, whichever code named it. Then c is added to the recent vertices.
 - If it was loose, the edges (b, a), (a, c) and (c, b) are added, and so are the vertices a, b and c.
+
+## Groups
+A group is one or more triangles in a row. The first group starts at triangle 0, each other starts where the one before it ends, and the last ends at the stream's count of triangles. So the number of groups isn't written, and a stream with no triangles has none.
+
+Version 1 has no labels, and all of its triangles are in group 0. In version 2, a label is two numbers:
+
+| Number | Meaning |
+|-|-|
+| Skipped | The first group's number is this. Each other group's is this, plus 1, plus the number of the group before it. |
+| Extra | The group has this many triangles, plus 1. |
+
+These sums don't wrap. A label is a bad group if its group's number would pass 2^32 - 1, or if its triangles would run past the stream's count. No label can stand for an empty group, or for a number that repeats or falls.
+
+A label isn't aligned to a byte, and changes nothing that a form depends on. The used vertices, the recent edges and vertices, and the fans all carry on from group to group.
+
+A group's *vertices needed* isn't written. It's the number of used vertices after the group's last triangle.
+
+For example, this has four vertices, with [0, 1, 2] in group 2 and [2, 1, 3] in group 7. Its bytes are `02 41 20 08 7c 04 01 00`.
+
+| Bits | Meaning |
+|-|-|
+| `01000000` | Version 2 |
+| `1000 0010`, `0000 01` | Four vertices, and two triangles |
+| `0000 01`, `0000 00` | Skip 2 numbers, to group 2, which has one triangle |
+| `11111 0 0 0` | [0, 1, 2], after which 3 vertices are needed |
+| `1000 0010`, `0000 00` | Skip 4 numbers, to group 7, which has one triangle |
+| `0` | [2, 1, 3], after which 4 vertices are needed |
+| `0000000` | Padding |

@@ -10,16 +10,23 @@ import ./history { History }
 import ./mesh { Triangle, TriangleCount }
 import ./stream { Reading, damage_in, header_in, is_padded, problem_in, read_up_to, triangles_in }
 
-// `bad_triangle` has the position of the triangle in the stream, counted from 0.
-pub type Damaged = unknown_version(u8) | bad_triangle(Size) | truncated | trailing_data
+// `bad_triangle` has the position of the triangle in the stream, counted from 0, and `bad_group`
+// has the position that the group's first triangle would have had.
+pub type Damaged =
+  | unknown_version(u8)
+  | bad_triangle(Size)
+  | truncated
+  | trailing_data
+  | bad_group(Size)
 
 Damaged is Shown {
   fn text(self) -> Text {
     match self {
-      :unknown_version(version) => "the stream's version is {version}, and not {header.version}"
+      :unknown_version(version) => "the stream's version is {version}, and not 1 or 2"
       :bad_triangle(at) => "triangle {at} refers to an edge or a vertex that isn't there"
       :truncated => "the stream ends before all of its triangles"
       :trailing_data => "there's more data after the last triangle"
+      :bad_group(at) => "the group at triangle {at} has too high a number or too many triangles"
     }
   }
 }
@@ -54,7 +61,7 @@ pub type Decoder {
 }
   claim @damage == damage_in(@received) and @reader.header() == header_in(@received)
   claim if @damage is none { @reader.has_caught_up(@received) }
-  // However long the stream is, only the bytes of one unfinished form wait for the next push.
+  // However long the stream is, only one unfinished form or label waits for the next push.
   claim if @damage is none { @reader.unread.size <= 16 }
 
 pub fn Decoder.new() -> Decoder {
@@ -176,9 +183,10 @@ fn Reader.advance(
 
   if @body is none {
     version = @unread.first() else return
-    if version != header.version { fail :unknown_version(version) }
+    is_plain = version == header.plain_version
+    if not is_plain and version != header.grouped_version { fail :unknown_version(version) }
     (found, size) = header.read(@unread) else return
-    label = groups.only_label(found.triangle_count)
+    label = if is_plain { groups.only_label(found.triangle_count) } else { none }
     @body = Body { header: found, history: History.new(found.vertex_count), label }
     @position = size
   }
@@ -213,10 +221,25 @@ fn Body.read(
   wants_rows: Bool,
   received: ProofOnly<List<u8>>,
 ) -> Int fails Damaged {
-  label = @open_group() else return start
-  position = @read_triangles(bytes, start, label.end(), edit triangles, received)
-  if wants_rows and @decoded_count == label.end() { rows.push(row_of(label, @history.used_count)) }
+  var position = start
+  while not @is_done() {
+    if @open_group() is none { position = @read_label(bytes, position) }
+    label = @open_group() else break
+    position = @read_triangles(bytes, position, label.end(), edit triangles, received)
+    if @decoded_count < label.end() { break }
+    if wants_rows { rows.push(row_of(label, @history.used_count)) }
+  }
+
   position
+}
+
+// Opens the next group if its label is wholly there, and returns the bit position to go on from.
+fn Body.read_label(edit self, bytes: [u8], start: Int) -> Int fails Damaged {
+  (code, size) = groups.read(bytes, start)
+  if start + size > 8 * bytes.size { return start }
+  label = code.resolve(@label, @header.triangle_count) else fail :bad_group(@decoded_count)
+  @label = label
+  start + size
 }
 
 // Decodes as much of the open group as is there, and returns the bit position after that.

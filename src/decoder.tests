@@ -56,7 +56,8 @@ test "a stream that's cut short anywhere is refused" {
 }
 
 test "other damage is named" {
-  expect decode_pieces([[2]]) fails :unknown_version(2)
+  expect decode_pieces([[0]]) fails :unknown_version(0)
+  expect decode_pieces([[3]]) fails :unknown_version(3)
 
   // These are the square with only three vertices, with its padding set, and with a byte too many.
   expect decode_pieces([[1, 0b00_11_0000, 0b1111_1000, 0b000_0_000_1]]) fails :bad_triangle(1)

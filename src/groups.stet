@@ -1,4 +1,5 @@
 // Groups of triangles, each of which is one range of a stream.
+import ./bits { peek, read_number }
 import ./mesh { TriangleCount }
 
 // What's known of a group before its triangles. `first` is the position of the first of them among
@@ -25,4 +26,31 @@ pub inline fn row_of(label: GroupLabel, vertices_needed: Size) -> Group {
 // A stream without labels is one group, unless it has no triangles.
 pub fn only_label(triangle_count: TriangleCount) -> GroupLabel? {
   if triangle_count > 0 { GroupLabel { number: 0, first: 0, triangle_count } } else { none }
+}
+
+// A label as it's written. Each part is how far it is above the least that it could be, so no bits
+// stand for an empty group, or for a number that repeats or falls.
+pub data LabelCode { skipped_numbers: u32, extra_triangles: u32 }
+
+// Returns the code that starts at a bit position, and its size. It may end past the last byte.
+pub fn read(bytes: [u8], position: Int) -> (LabelCode, Int) {
+  require position >= 0
+
+  (skipped_numbers, first_size) = read_number(peek(bytes, position))
+  (extra_triangles, second_size) = read_number(peek(bytes, position + first_size))
+  (LabelCode { skipped_numbers, extra_triangles }, first_size + second_size)
+}
+
+// Returns the label that follows the previous one, or none if its number is too high or its
+// triangles run past the stream's count.
+pub fn LabelCode.resolve(self, previous: GroupLabel?, stream_count: TriangleCount) -> GroupLabel? {
+  number = try u32.of(least_number_after(previous) + @skipped_numbers)
+  first = previous?.end() else 0
+  triangle_count = Int(@extra_triangles) + 1
+  if first + triangle_count > stream_count { return none }
+  GroupLabel { number, first, triangle_count }
+}
+
+inline fn least_number_after(previous: GroupLabel?) -> Int {
+  if previous is some(label) { Int(label.number) + 1 } else { 0 }
 }

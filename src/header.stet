@@ -3,8 +3,9 @@ import ./bits { Code, Writer, number_code, peek, read_number }
 import ./format { counts_in }
 import ./mesh { TriangleCount, VertexCount }
 
-// The first byte of every stream.
-pub const version: u8 = 1
+// The first byte of a stream, which says whether it has labels for groups.
+pub const plain_version: u8 = 1
+pub const grouped_version: u8 = 2
 
 pub data Header { vertex_count: VertexCount, triangle_count: TriangleCount }
 
@@ -14,12 +15,12 @@ pub fn write(header: Header, edit writer: Writer) {
   claim format.value_at(writer.contents(), 0, 8) == 1
   claim counts_in(writer.contents()) == (header, writer.size())
 
-  writer.put(Code { bits: version, size: 8 })
+  writer.put(Code { bits: plain_version, size: 8 })
   writer.put(number_code(u32(header.vertex_count)))
   spec second_start = writer.size()
   writer.put(number_code(u32(header.triangle_count)))
   proof {
-    format.value_is_low_bits(version, writer.contents(), 0, 8)
+    format.value_is_low_bits(plain_version, writer.contents(), 0, 8)
     format.number_is_spelled(u32(header.vertex_count), writer.contents(), 8)
     format.number_is_spelled(u32(header.triangle_count), writer.contents(), second_start)
   }

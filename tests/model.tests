@@ -1,13 +1,14 @@
 // Checks the package against a slow reader that was written from FORMAT.md, and shares no code
 // with it. The reader keeps every triangle, and works on bits spelled as text.
 import random
-import triangles { Damaged, Decoder, Triangle, decode, encode }
+import triangles { Damaged, Decoder, Group, GroupLabel, Triangle, decode, encode }
 import ../samples/shapes { Shape }
 
 type Few = u32 where it < 7
 
 data OutOfBits {}
 data NamesNothing {}
+data BadGroup {}
 
 type Bits { text: Text, at: Int = 0 }
 
@@ -79,6 +80,7 @@ type Model {
   used: Int = 0,
   // There's one for every vertex, however old, so no two ever share a place.
   fans: List<Int> = [],
+  labels: List<GroupLabel> = [],
 }
 
 // Returns fan(vertex) XOR other, if the vertex still has its fan and that's a used vertex.
@@ -138,6 +140,33 @@ fn Model.add(edit self, face: [Int; 3], edges: [(Int, Int)], vertices: [Int]) {
 
 fn Model.triangles(self) -> List<Triangle> {
   @faces.map(face => [u32(face[0]), u32(face[1]), u32(face[2])])
+}
+
+// Reads a label, if the next triangle is in no group yet. Version 1 has one that takes no bits.
+fn Model.enter_group(edit self, edit bits: Bits, version: Int, total: Int) {
+  if @open_group() is not none { return }
+  (skipped, extra) = if version == 1 { (0, total - 1) } else { (bits.number(), bits.number()) }
+  number = if @labels.last() is some(last) { skipped + 1 + last.number } else { skipped }
+  if number >= 1 << 32 or @faces.size + extra >= total { fail BadGroup {} }
+  @labels.push(GroupLabel { number: u32(number), first: @faces.size, triangle_count: extra + 1 })
+}
+
+fn Model.open_group(self) -> GroupLabel? {
+  last = try @labels.last()
+  if last.first + last.triangle_count > @faces.size { last } else { none }
+}
+
+// Counts the different vertices in the first faces.
+fn Model.vertices_needed(self, face_count: Int) -> Int {
+  Set.of(@faces[..face_count].flat_map(face => face)).size
+}
+
+fn Model.rows(self) -> List<Group> {
+  @labels.filter(label => label != @open_group()).map(label => {
+    GroupLabel { number, first, triangle_count } = label
+    vertices_needed = @vertices_needed(first + triangle_count)
+    Group { number, first, triangle_count, vertices_needed }
+  })
 }
 
 // Returns the face from one of its corners, with its new vertices numbered in that order.
@@ -357,24 +386,30 @@ test "forms mean the same to both readers, as vertices lose their fans" {
   expect refused_count > 100 and model.used > laps * fan_limit + 100
 }
 
-// Returns the triangles in any bytes, and what keeps those bytes from being a whole stream.
-fn read_slowly(bytes: [u8]) -> (List<Triangle>, Damaged?) {
+// Returns what any bytes hold, and what keeps them from being a whole stream.
+fn read_slowly(bytes: [u8]) -> (Model, Damaged?) {
   var bits = Bits.new(bytes), model = Model { vertex_count: 0 }
   problem: Damaged? = {
     version = bits.fixed(8)
-    if version != 1 { return ([], :unknown_version(u8(version))) }
+    if version is not 1..=2 { return (model, :unknown_version(u8(version))) }
     model.vertex_count = bits.number()
-    for _ in 0..bits.number() { model.read(edit bits) }
+    total = bits.number()
+    for _ in 0..total {
+      model.enter_group(edit bits, version, total)
+      model.read(edit bits)
+    }
+
     rest = bits.text[bits.at..]
     if rest.size >= 8 or rest.has('1') { :trailing_data } else { none }
   } catch failure {
     match failure {
       OutOfBits(_) => :truncated
       NamesNothing(_) => :bad_triangle(model.faces.size)
+      BadGroup(_) => :bad_group(model.faces.size)
     }
   }
 
-  (model.triangles(), problem)
+  (model, problem)
 }
 
 fn problem_of(decoder: Decoder) -> Damaged? {
@@ -385,26 +420,76 @@ fn problem_of(decoder: Decoder) -> Damaged? {
 type Harm = flip(u16) | add(u8) | nothing
 type PieceSize = Int where 1 <= it <= 12
 
-test "after each piece of a damaged stream, both readers have the same triangles and verdict" (
-  corners: List<(Few, Few, Few)>,
-  harm: Harm,
-  piece_size: PieceSize,
-) {
-  var bytes = encode(corners.map(((a, b, c)) => [a, b, c]), 8).bytes
+fn harmed(take bytes: List<u8>, harm: Harm) -> List<u8> {
   match harm {
     :flip(bit) => bytes[Int(bit) / 8 % bytes.size] ^= u8(1) << (bit % 8)
     :add(byte) => bytes.push(byte)
     :nothing => {}
   }
 
+  bytes
+}
+
+fn expect_readers_agree(bytes: [u8], piece_size: PieceSize) {
   var decoder = Decoder.new(), arrived = List<Triangle>(), size = 0
+  var grouped = Decoder.new(), grouped_faces = List<Triangle>(), rows = List<Group>()
   for piece in bytes.chunks(piece_size) {
     size += piece.size
-    (faces, problem) = read_slowly(bytes[..size])
-    var damage: Damaged? = none
+    (model, problem) = read_slowly(bytes[..size])
+    var damage: Damaged? = none, grouped_damage: Damaged? = none
     decoder.push(piece, edit arrived) catch found { damage = found }
     expect damage == if problem == :truncated { none } else { problem }
-    expect arrived == faces and problem_of(decoder) == problem
+    expect arrived == model.triangles() and problem_of(decoder) == problem
     expect decoder.is_done() == (problem is none)
+
+    grouped.push_grouped(piece, edit grouped_faces, edit rows) catch found {
+      grouped_damage = found
+    }
+
+    expect grouped_damage == damage and grouped_faces == arrived and problem_of(grouped) == problem
+    expect rows == model.rows() and grouped.open_group() == model.open_group()
+    expect grouped.vertices_needed() == model.vertices_needed(arrived.size)
+  }
+}
+
+test "after each piece of a damaged stream, both readers have the same triangles and verdict" (
+  corners: List<(Few, Few, Few)>,
+  harm: Harm,
+  piece_size: PieceSize,
+) {
+  bytes = encode(corners.map(((a, b, c)) => [a, b, c]), 8).bytes
+  expect_readers_agree(harmed(bytes, harm), piece_size)
+}
+
+// Spells a stream of version 2 from its labels' numbers, with up to three triangles after each.
+fn labeled(total: Int, labels: [(Int, Int)]) -> List<u8> {
+  var text = spell(2, 8) + spell_number(100) + spell_number(total)
+  for (skipped, extra) in labels {
+    text.add(spell_number(skipped) + spell_number(extra) + "11111000".repeat(min(extra + 1, 3)))
+  }
+
+  packed(text)
+}
+
+test "a group is bad just when its number is too high, or it runs past the count" {
+  most = 0xffff_ffff
+  cases: List<(List<u8>, Damaged?)> = [
+    (labeled(0, []), none),
+    (labeled(0, [(0, 0)]), :trailing_data),
+    (labeled(2, [(most, 1)]), none),
+    (labeled(2, [(most - 1, 0), (0, 0)]), none),
+    (labeled(2, [(most, 0), (0, 0)]), :bad_group(1)),
+    (labeled(3, [(0, 1), (most, 0)]), :bad_group(2)),
+    (labeled(2, [(0, 2)]), :bad_group(0)),
+    (labeled(3, [(5, 1), (0, 1)]), :bad_group(2)),
+    (labeled(most, [(0, most - 1)]), :truncated),
+    (labeled(most, [(0, most)]), :bad_group(0)),
+    (labeled(most, [(0, 0), (0, most - 1)]), :bad_group(1)),
+  ]
+
+  for (bytes, problem) in cases {
+    expect read_slowly(bytes).1 == problem
+    expect_readers_agree(bytes, 1)
+    expect_readers_agree(bytes, 12)
   }
 }

@@ -1,7 +1,7 @@
 // Bytes that users have stored have to go on decoding to the same triangles. Nothing here calls the
 // encoder, which is free to change. If one of these tests fails, mend the decoder and not the test.
 import codec
-import triangles { Triangle, decode }
+import triangles { Group, Triangle, decode, decode_grouped }
 
 // What the first encoder wrote for each sample shape: a name, the bytes in hex, and the triangles.
 const stored: [u8] = embed "stored.txt"
@@ -42,6 +42,15 @@ test "a stream with every code, worked by hand from FORMAT.md" {
   var bytes = List.filled(digits.size.ceil_div(8), u8(0))
   for at, digit in digits.bytes { bytes[at / 8] |= (digit - '0') << (at % 8) }
   expect decode(bytes) == forms.map(form => form.1)
+}
+
+test "the stream with two groups that FORMAT.md works by hand" {
+  decoded = decode_grouped([0x02, 0x41, 0x20, 0x08, 0x7c, 0x04, 0x01, 0x00])
+  expect decoded.triangles == [[0, 1, 2], [2, 1, 3]]
+  expect decoded.groups == [
+    Group { number: 2, first: 0, triangle_count: 1, vertices_needed: 3 },
+    Group { number: 7, first: 1, triangle_count: 1, vertices_needed: 4 },
+  ]
 }
 
 // Each triangle has vertex 1 as its hub, and the last one comes round to vertex 0.
