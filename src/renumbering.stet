@@ -81,6 +81,12 @@ pub fn Numbering.swap_last_two(edit self) {
   @old_numbers.swap(last - 1, last)
 }
 
+// Takes back every number, without visiting the vertices that have none.
+pub fn Numbering.clear(edit self) {
+  for vertex in @old_numbers { @new_numbers[vertex] = unnumbered }
+  @old_numbers.clear()
+}
+
 // Gives the remaining numbers to the vertices that no triangle used.
 pub fn Numbering.finish(take self) -> Renumbering {
   claim never panics
