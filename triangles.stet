@@ -7,7 +7,8 @@
 pub module
 
 import ./src/decoder
-import ./src/encoder { write_stream }
+import ./src/encoder { write_grouped_stream, write_stream }
+import ./src/group_order { group_order }
 import ./src/groups
 import ./src/header
 import ./src/mesh { are_below, is_in_first_use_order, is_rotation, vertex_span }
@@ -51,6 +52,15 @@ Unencodable is Shown {
       :unknown_vertex(at) => "triangle {at} names a vertex that isn't below the vertex count"
       :too_many_triangles => "a stream can't have more than {max_triangle_count} triangles"
     }
+  }
+}
+
+// There isn't one group number for each triangle.
+pub data WrongGroupCount { triangle_count: Size, number_count: Size }
+
+WrongGroupCount is Shown {
+  fn text(self) -> Text {
+    "expected a group number for each of {@triangle_count} triangles, but got {@number_count}"
   }
 }
 
@@ -98,17 +108,38 @@ pub fn encode(triangles: [Triangle], vertex_count: VertexCount) -> Encoded fails
     every at, triangle in decode(result.bytes) { takes_fewest_bits(result.bytes, at, triangle) }
   }
 
-  if triangles.size > max_triangle_count { fail :too_many_triangles }
-  for at, triangle in triangles {
-    if max(triangle[0], max(triangle[1], triangle[2])) >= vertex_count { fail :unknown_vertex(at) }
-  }
-
+  check_mesh(triangles, vertex_count)
   triangle_order = walk_order(triangles, vertex_count)
   prove every at in triangle_order { at < triangles.size }
   ordered = triangle_order.map(at => triangles[at])
   (bytes, numbers) = write_stream(ordered, vertex_count)
   proof stream.header_is_kept(bytes)
   Encoded { bytes, renumbering: numbers, triangle_order }
+}
+
+// Does what `encode` does, given a group number for each triangle. Groups will be decoded whole, in
+// rising order of number. It also returns the table, with a row for each group that has triangles.
+pub fn encode_grouped(
+  triangles: [Triangle],
+  vertex_count: VertexCount,
+  group_numbers: [u32],
+) -> (Encoded, List<Group>) fails WrongGroupCount | Unencodable {
+  if group_numbers.size != triangles.size {
+    fail WrongGroupCount { triangle_count: triangles.size, number_count: group_numbers.size }
+  }
+
+  check_mesh(triangles, vertex_count)
+  (triangle_order, labels) = group_order(triangles, vertex_count, group_numbers)
+  ordered = triangle_order.map(at => triangles[at])
+  (bytes, numbers, rows) = write_grouped_stream(ordered, vertex_count, labels)
+  (Encoded { bytes, renumbering: numbers, triangle_order }, rows)
+}
+
+fn check_mesh(triangles: [Triangle], vertex_count: VertexCount) fails Unencodable {
+  if triangles.size > max_triangle_count { fail :too_many_triangles }
+  for at, triangle in triangles {
+    if max(triangle[0], max(triangle[1], triangle[2])) >= vertex_count { fail :unknown_vertex(at) }
+  }
 }
 
 // Decodes a whole stream. The result has at most eight triangles for each byte.

@@ -4,6 +4,7 @@ part proofs/encoder
 import ./bits { Writer, bit_at, share_bits }
 import ./format { counts_in, form_at }
 import ./forms
+import ./groups { Group, GroupLabel, code_of, row_of }
 import ./header { Header }
 import ./history { History }
 import ./mesh { Triangle, VertexCount, are_below, is_same_face, is_used, vertex_span }
@@ -16,8 +17,7 @@ import ./stream {
 // How many triangles ahead to start loading their vertices' numbers.
 const prefetch_distance = 16
 
-// Writes the triangles in this order. It numbers their vertices as it goes, since the shortest form
-// can depend on which of two new vertices comes first.
+// Writes the triangles in this order, with no labels.
 pub fn write_stream(triangles: [Triangle], vertex_count: VertexCount) -> (List<u8>, Renumbering) {
   proved require are_below(triangles, vertex_count) and triangles.size < 1 << 32
 
@@ -31,38 +31,62 @@ pub fn write_stream(triangles: [Triangle], vertex_count: VertexCount) -> (List<u
   claim result.1.used_count == vertex_span(triangles_in(result.0))
 
   counts = Header { vertex_count, triangle_count: triangles.size }
-  var writer = Writer.new(), history = History.new(vertex_count)
-  var numbering = Numbering.new(vertex_count)
-  header.write(counts, edit writer)
-  for at, triangle in triangles {
-    invariant numbering.old_numbers.size == history.used_count
-    invariant stand_for(history.surface.triangles, triangles[..at], numbering.old_numbers)
-    invariant every vertex in numbering.old_numbers { is_used(vertex, triangles[..at]) }
-    invariant has_written(writer.contents(), counts, place_of(writer, history))
+  var encoder = Encoder.new(header.plain_version, counts)
+  encoder.write_triangles(triangles, 0, triangles.size)
+  encoder.finish()
+}
 
-    if triangles.get(at + prefetch_distance) is some(soon) {
-      for vertex in soon { numbering.new_numbers.prefetch(vertex) }
-    }
-
-    spec (written, before) = (writer.contents(), place_of(writer, history))
-    numbered = numbering.add(triangle)
-    var choice = shortest(history, numbered) else panic("a numbered triangle always has a form")
-    if shorter_if_swapped(history, choice) is some(shorter) {
-      choice = shorter
-      numbering.swap_last_two()
-    }
-
-    proof no_bits_are_fewer(history, choice.triangle, choice.form.size())
-    choice.form.write(edit writer)
-    history.record(choice.form, choice.triangle)
-    proof stays_written(written, writer.contents(), counts, before)
+// Writes the triangles in this order, with each label before its group, and also returns the table.
+pub fn write_grouped_stream(
+  triangles: [Triangle],
+  vertex_count: VertexCount,
+  labels: [GroupLabel],
+) -> (List<u8>, Renumbering, List<Group>) {
+  counts = Header { vertex_count, triangle_count: triangles.size }
+  var encoder = Encoder.new(header.grouped_version, counts), rows = List<Group>()
+  for at, label in labels {
+    code_of(label, labels.get(at - 1)).write(edit encoder.writer)
+    encoder.write_triangles(triangles, label.first, label.end())
+    rows.push(row_of(label, encoder.history.used_count))
   }
 
-  spec (written, end) = (writer.contents(), place_of(writer, history))
-  bytes = writer.finish()
+  (bytes, numbers) = encoder.finish()
+  (bytes, numbers, rows)
+}
 
-  // Padding changes none of the bits that have been written.
-  proof stays_written(written, bytes, counts, end)
-  proof is_whole(bytes, counts, end)
-  (bytes, numbering.finish())
+// All that carries on from one triangle to the next, whatever their groups.
+type Encoder { writer: Writer, history: History, numbering: Numbering }
+
+inline fn Encoder.new(version: u8, counts: Header) -> Encoder {
+  var writer = Writer.new()
+  header.write(version, counts, edit writer)
+  Encoder {
+    writer,
+    history: History.new(counts.vertex_count),
+    numbering: Numbering.new(counts.vertex_count),
+  }
+}
+
+// Writes triangles[start..end]. It numbers their vertices as it goes, since the shortest form can
+// depend on which of two new vertices comes first.
+inline fn Encoder.write_triangles(edit self, triangles: [Triangle], start: Size, end: Size) {
+  for at in start..end {
+    if triangles.get(at + prefetch_distance) is some(soon) {
+      for vertex in soon { @numbering.new_numbers.prefetch(vertex) }
+    }
+
+    numbered = @numbering.add(triangles[at])
+    var choice = shortest(@history, numbered) else panic("a numbered triangle always has a form")
+    if shorter_if_swapped(@history, choice) is some(shorter) {
+      choice = shorter
+      @numbering.swap_last_two()
+    }
+
+    choice.form.write(edit @writer)
+    @history.record(choice.form, choice.triangle)
+  }
+}
+
+inline fn Encoder.finish(take self) -> (List<u8>, Renumbering) {
+  (@writer.finish(), @numbering.finish())
 }

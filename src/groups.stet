@@ -1,5 +1,5 @@
 // Groups of triangles, each of which is one range of a stream.
-import ./bits { peek, read_number }
+import ./bits { Writer, number_code, peek, read_number }
 import ./mesh { TriangleCount }
 
 // What's known of a group before its triangles. `first` is the position of the first of them among
@@ -31,6 +31,19 @@ pub fn only_label(triangle_count: TriangleCount) -> GroupLabel? {
 // A label as it's written. Each part is how far it is above the least that it could be, so no bits
 // stand for an empty group, or for a number that repeats or falls.
 pub data LabelCode { skipped_numbers: u32, extra_triangles: u32 }
+
+// Returns the code for a label that follows the previous one.
+pub fn code_of(label: GroupLabel, previous: GroupLabel?) -> LabelCode {
+  LabelCode {
+    skipped_numbers: u32(label.number - least_number_after(previous)),
+    extra_triangles: u32(label.triangle_count - 1),
+  }
+}
+
+pub fn LabelCode.write(self, edit writer: Writer) {
+  writer.put(number_code(@skipped_numbers))
+  writer.put(number_code(@extra_triangles))
+}
 
 // Returns the code that starts at a bit position, and its size. It may end past the last byte.
 pub fn read(bytes: [u8], position: Int) -> (LabelCode, Int) {

@@ -9,18 +9,18 @@ pub const grouped_version: u8 = 2
 
 pub data Header { vertex_count: VertexCount, triangle_count: TriangleCount }
 
-pub fn write(header: Header, edit writer: Writer) {
+pub fn write(version: u8, header: Header, edit writer: Writer) {
   proved require writer.size() == 0
 
-  claim format.value_at(writer.contents(), 0, 8) == 1
+  claim format.value_at(writer.contents(), 0, 8) == version
   claim counts_in(writer.contents()) == (header, writer.size())
 
-  writer.put(Code { bits: plain_version, size: 8 })
+  writer.put(Code { bits: version, size: 8 })
   writer.put(number_code(u32(header.vertex_count)))
   spec second_start = writer.size()
   writer.put(number_code(u32(header.triangle_count)))
   proof {
-    format.value_is_low_bits(plain_version, writer.contents(), 0, 8)
+    format.value_is_low_bits(version, writer.contents(), 0, 8)
     format.number_is_spelled(u32(header.vertex_count), writer.contents(), 8)
     format.number_is_spelled(u32(header.triangle_count), writer.contents(), second_start)
   }

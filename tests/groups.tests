@@ -1,5 +1,9 @@
 // Groups, as a user sees them.
-import triangles { Decoder, Group, GroupLabel, Header, Triangle, decode, decode_grouped, encode }
+import triangles {
+  Decoder, Group, GroupLabel, Header, Triangle, Unencodable, WrongGroupCount, decode,
+  decode_grouped, encode, encode_grouped,
+}
+import ../samples/shapes { Shape }
 
 const strip: List<Triangle> = [[1, 2, 3], [3, 2, 4], [3, 4, 5], [5, 4, 6]]
 
@@ -35,4 +39,90 @@ test "the one group is open from the header until its last triangle" {
   expect decoder.push_grouped([0x0e, 0], edit faces, edit rows) fails :trailing_data
   expect tuples(rows) == [(0, 0, 4, 6)]
   expect decoder.open_group() is none and decoder.vertices_needed() == 6
+}
+
+test "groups come back whole, in rising order, and share their vertices" {
+  (encoded, rows) = encode_grouped(strip, 8, [7, 2, 7, 2])
+  expect tuples(rows) == [(2, 0, 2, 5), (7, 2, 2, 6)]
+  expect decode_grouped(encoded.bytes).groups == rows
+  expect encoded.triangle_order[..2].sorted() == [1, 3]
+
+  numbers = encoded.renumbering.new_numbers
+  expect (numbers[1], numbers[0], numbers[7]) == (5, 6, 7)
+}
+
+test "duplicates stay in their own groups, up to the highest number" {
+  faces: List<Triangle> = [[0, 1, 2], [0, 1, 2], [2, 1, 0], [3, 3, 3], [0, 1, 2]]
+  (encoded, rows) = encode_grouped(faces, 4, [4_294_967_295, 0, 5, 5, 0])
+  expect tuples(rows) == [(0, 0, 2, 3), (5, 2, 2, 4), (4_294_967_295, 4, 1, 4)]
+  expect decode_grouped(encoded.bytes).groups == rows
+}
+
+test "a recent edge carries on into the next group" {
+  (encoded, rows) = encode_grouped([[0, 1, 2], [2, 1, 3]], 4, [0, 1])
+  expect tuples(rows) == [(0, 0, 1, 3), (1, 1, 1, 4)]
+
+  // After the counts come twelve zeros for a label, 11111 0 0 0, twelve more, and the form 0.
+  expect encoded.bytes == [2, 0b0100_0001, 0b00_10_0000, 0, 0b0_11111_00, 0, 0]
+}
+
+test "each row comes with the byte that completes its group, and a cut stream has no others" {
+  (encoded, sent) = encode_grouped(strip, 8, [7, 2, 7, 2])
+  var decoder = Decoder.new(), faces = List<Triangle>(), rows = List<Group>(), counts = List<Int>()
+  for at, byte in encoded.bytes {
+    expect decoder.finish() fails :truncated
+    expect decode_grouped(encoded.bytes[..at]) fails :truncated
+    decoder.push_grouped([byte], edit faces, edit rows)
+    expect rows == sent[..faces.size / 2]
+    expect decoder.vertices_needed() == [0, 3, 5, 6, 6][faces.size]
+    if faces.size == 1 {
+      expect decoder.open_group() == GroupLabel { number: 2, first: 0, triangle_count: 2 }
+    }
+
+    counts.push_unique(faces.size)
+  }
+
+  expect counts == [0, 1, 2, 3, 4] and decoder.is_done()
+}
+
+test "a row that was completed by a plain push isn't kept for later" {
+  (encoded, sent) = encode_grouped(strip, 8, [7, 2, 7, 2])
+  last = encoded.bytes.size - 1
+  var decoder = Decoder.new(), faces = List<Triangle>(), rows = List<Group>()
+  decoder.push(encoded.bytes[..last], edit faces)
+  decoder.push_grouped(encoded.bytes[last..], edit faces, edit rows)
+  expect rows == sent[1..] and faces == decode(encoded.bytes)
+}
+
+test "the wrong count of numbers is refused, before a vertex past the count" {
+  faces: List<Triangle> = [[0, 1, 2], [2, 1, 3]]
+  vertex_count = each(3, 4)
+  expect encode_grouped(faces, vertex_count, [0]) fails WrongGroupCount {
+    triangle_count: 2,
+    number_count: 1,
+  }
+
+  expect encode_grouped(faces, vertex_count, [0, 1, 2]) fails WrongGroupCount {
+    triangle_count: 2,
+    number_count: 3,
+  }
+
+  expect encode_grouped(faces, 3, [1, 0]) fails Unencodable.unknown_vertex(1)
+}
+
+test "no triangles have no groups" {
+  (encoded, rows) = encode_grouped([], 5, [])
+  decoded = decode_grouped(encoded.bytes)
+  expect rows.is_empty() and decoded.groups.is_empty() and decoded.triangles.is_empty()
+  expect decoded.header == Header { vertex_count: 5, triangle_count: 0 }
+}
+
+test "a grid in 64 blocks takes at most 2.5 bits a triangle" {
+  mesh = Shape.grid.mesh(128)
+  blocks = List.filled_by(32_768, at => u32(at / 2 / 128 / 16 * 8 + at / 2 % 128 / 16))
+  (encoded, rows) = encode_grouped(mesh.triangles, mesh.vertex_count, blocks)
+  expect rows.size == 64 and decode_grouped(encoded.bytes).groups == rows
+  expect tuples([rows[0], rows[1], rows[8], rows[63]])
+    == [(0, 0, 512, 289), (1, 512, 512, 561), (8, 4096, 512, 2465), (63, 32_256, 512, 16_641)]
+  expect encoded.bytes.size <= 10_240
 }
