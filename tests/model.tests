@@ -1,7 +1,7 @@
 // Checks the package against a slow reader that was written from FORMAT.md, and shares no code
 // with it. The reader keeps every triangle, and works on bits spelled as text.
 import random
-import triangles { Damaged, Decoder, Group, GroupLabel, Triangle, decode, encode }
+import triangles { Damaged, Decoder, Group, GroupLabel, Triangle, decode, encode, encode_grouped }
 import ../samples/shapes { Shape }
 
 type Few = u32 where it < 7
@@ -226,10 +226,15 @@ fn Model.corner_sizes(self, vertex: Int, previous: Int, used: Int) -> List<Int> 
 }
 
 // Reads an encoded mesh with the model, and gives the real decoder one byte at a time beside it.
-fn expect_model_agrees(faces: [Triangle], vertex_count: Int) {
-  bytes = encode(faces, vertex_count).bytes
+fn expect_model_agrees(faces: [Triangle], vertex_count: Int, group_numbers: [u32]? = none) {
+  (version, bytes) = if group_numbers is some(numbers) {
+    (2, encode_grouped(faces, vertex_count, numbers).0.bytes)
+  } else {
+    (1, encode(faces, vertex_count).bytes)
+  }
+
   var bits = Bits.new(bytes)
-  expect bits.fixed(8) == 1
+  expect bits.fixed(8) == version
   expect bits.number() == vertex_count
   expect bits.number() == faces.size
 
@@ -238,6 +243,7 @@ fn expect_model_agrees(faces: [Triangle], vertex_count: Int) {
 
   var model = Model { vertex_count }, ends = List<Int>()
   for [a, b, c] in decoded {
+    model.enter_group(edit bits, version, faces.size)
     earliest_end = bits.at + model.fewest_bits([a, b, c])
     model.read(edit bits)
     expect bits.at == earliest_end
@@ -268,6 +274,18 @@ test "any triangles take their shortest forms, and arrive with their last bit" (
 test "every sample shape takes its shortest forms, and arrives with its last bits" {
   mesh = each(Shape.all).mesh(each(2, 9))
   expect_model_agrees(mesh.triangles, mesh.vertex_count)
+}
+
+test "triangles in any groups take their shortest forms, and arrive with their last bit" (
+  drawn: List<(Few, Few, Few, Few)>,
+) {
+  expect_model_agrees(drawn.map(((a, b, c, _)) => [a, b, c]), 8, drawn.map(each => each.3))
+}
+
+test "every sample shape takes its shortest forms from group to group" {
+  mesh = each(Shape.all).mesh(9)
+  numbers = List.filled_by(mesh.triangles.size, at => u32(at / 7 % 5))
+  expect_model_agrees(mesh.triangles, mesh.vertex_count, numbers)
 }
 
 test "scraps that touch at their corners take their shortest forms" {
@@ -459,6 +477,18 @@ test "after each piece of a damaged stream, both readers have the same triangles
 ) {
   bytes = encode(corners.map(((a, b, c)) => [a, b, c]), 8).bytes
   expect_readers_agree(harmed(bytes, harm), piece_size)
+}
+
+test "after each piece of a damaged stream with groups, both readers have the same rows" (
+  drawn: List<(Few, Few, Few, Few)>,
+  harm: Harm,
+  piece_size: PieceSize,
+) {
+  // Some numbers are so near the limit that one flipped bit can take a later one past it.
+  numbers: [u32; 7] = [0, 1, 9, 70_000, 0xffff_fff0, 0xffff_fffe, 0xffff_ffff]
+  faces: List<Triangle> = drawn.map(((a, b, c, _)) => [a, b, c])
+  (encoded, _) = encode_grouped(faces, 8, drawn.map(each => numbers[each.3]))
+  expect_readers_agree(harmed(encoded.bytes, harm), piece_size)
 }
 
 // Spells a stream of version 2 from its labels' numbers, with up to three triangles after each.

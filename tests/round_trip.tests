@@ -1,5 +1,7 @@
 // The package's promises, as a user sees them.
-import triangles { Decoder, Triangle, decode, encode }
+import triangles {
+  Decoder, Encoded, Header, Triangle, decode, decode_grouped, encode, encode_grouped,
+}
 import ../samples/shapes { Shape }
 
 type Few = u32 where it < 5
@@ -11,7 +13,10 @@ fn least_rotation(a: u32, b: u32, c: u32) -> (u32, u32, u32) {
 }
 
 fn expect_round_trip(faces: [Triangle], vertex_count: Int) {
-  encoded = encode(faces, vertex_count)
+  expect_triangles_back(faces, vertex_count, encode(faces, vertex_count))
+}
+
+fn expect_triangles_back(faces: [Triangle], vertex_count: Int, encoded: Encoded) {
   decoded = decode(encoded.bytes)
 
   // Each vertex's data is its original number.
@@ -35,6 +40,32 @@ fn expect_round_trip(faces: [Triangle], vertex_count: Int) {
   expect used_count == encoded.renumbering.used_count
 }
 
+fn expect_groups_back(faces: [Triangle], vertex_count: Int, numbers: [u32]) {
+  (encoded, rows) = encode_grouped(faces, vertex_count, numbers)
+  expect_triangles_back(faces, vertex_count, encoded)
+
+  decoded = decode_grouped(encoded.bytes)
+  expect decoded.header == Header { vertex_count, triangle_count: faces.size }
+  expect decoded.triangles == decode(encoded.bytes) and decoded.groups == rows
+  expect rows.map(row => row.number) == Set.of(numbers).keys().sorted()
+
+  var end = 0, used = Set<u32>()
+  for row in rows {
+    expect row.first == end
+    end += row.triangle_count
+    for at in row.first..end {
+      source = encoded.triangle_order[at]
+      expect numbers[source] == row.number
+      expect decoded.triangles[at].all(vertex => vertex < row.vertices_needed)
+      used.extend(faces[source])
+    }
+
+    expect row.vertices_needed == used.size
+  }
+
+  expect end == faces.size
+}
+
 test "a tangle of a few vertices comes back" (corners: List<(Few, Few, Few)>) {
   expect_round_trip(corners.map(((a, b, c)) => [a, b, c]), 6)
 }
@@ -46,6 +77,20 @@ test "scattered triangles come back" (corners: List<(Many, Many, Many)>) {
 test "every sample shape comes back" {
   mesh = each(Shape.all).mesh(each(0, 1, 2, 3, 16))
   expect_round_trip(mesh.triangles, mesh.vertex_count)
+}
+
+test "triangles come back in their groups, whatever the numbers" (
+  drawn: List<(Many, Few, Few, Few)>,
+  numbers: [u32; 5],
+) {
+  expect_groups_back(drawn.map(((a, b, c, _)) => [a, b, c]), 40, drawn.map(each => numbers[each.3]))
+}
+
+test "every sample shape comes back in its groups" {
+  mesh = each(Shape.all).mesh(each(0, 1, 12))
+  (run, group_count) = each((1, 1), (1, 3), (50, 4), (1, 1000))
+  numbers = List.filled_by(mesh.triangles.size, at => u32(at / run % group_count) *% 0x9e37_79b9)
+  expect_groups_back(mesh.triangles, mesh.vertex_count, numbers)
 }
 
 test "a surface takes few bits, in whatever order it's listed" {
