@@ -1,12 +1,13 @@
 // Measures size and speed on each sample shape, and fails if a triangle doesn't come back.
 // Its argument is the number of squares along a grid's side, and 1000 gives two million triangles.
-import triangles { Decoder, Encoded, Triangle, encode }
-import ../samples/shapes { Mesh, Shape }
+import random
+import triangles { Decoder, Encoded, Group, Triangle, encode, encode_grouped }
+import ../samples/shapes { Mesh, Shape, blocks }
 
 // The size of a packet, to decode the way that a download would.
 const piece_size = 1400
 
-data Mismatch { shape: Shape }
+data Mismatch { title: Text }
 
 fn measure(shape: Shape, side: Size) {
   mesh = shape.mesh(side)
@@ -15,15 +16,48 @@ fn measure(shape: Shape, side: Size) {
   encoded_at = Clock.monotonic()
   decoded = decode_in_pieces(encoded.bytes)
   decoded_at = Clock.monotonic()
-  if not came_back(mesh, encoded, decoded) { fail Mismatch { shape } }
+  if not came_back(mesh, encoded, decoded) { fail Mismatch { title: shape.title } }
+  report(shape.title, encoded, encoded_at - start, decoded_at - encoded_at)
+}
 
-  count = F64(mesh.triangles.size)
-  print_row(
-    shape.title,
-    (8.0 * F64(encoded.bytes.size) / count).to_fixed(2),
-    ((encoded_at - start).float_seconds() * 1e9 / count).to_fixed(0),
-    ((decoded_at - encoded_at).float_seconds() * 1e9 / count).to_fixed(0),
-  )
+// Returns the table that arrived.
+fn measure_grouped(title: Str, mesh: Mesh, numbers: [u32]) -> List<Group> {
+  start = Clock.monotonic()
+  (encoded, sent) = encode_grouped(mesh.triangles, mesh.vertex_count, numbers)
+  encoded_at = Clock.monotonic()
+  (decoded, rows) = decode_groups_in_pieces(encoded.bytes)
+  decoded_at = Clock.monotonic()
+
+  kept_groups = rows.flat_map(row => List.filled(row.triangle_count, row.number))
+    == encoded.triangle_order.map(at => numbers[at])
+  if not (came_back(mesh, encoded, decoded) and kept_groups and rows == sent) {
+    fail Mismatch { title }
+  }
+
+  report(title, encoded, encoded_at - start, decoded_at - encoded_at)
+  rows
+}
+
+fn measure_grouped_grids(side: Size) {
+  grid = Shape.grid.mesh(side)
+  var rng = random.new(1)
+  scattered = grid.triangles.map(_ => u32(rng.below(40)))
+  _ = measure_grouped("grid in groups of 16 by 16 squares", grid, blocks(side))
+  _ = measure_grouped("grid dealt at random into 40 groups", grid, scattered)
+}
+
+// The groups are numbered against the order of the list, over most of the range of a u32.
+fn measure_fan_of_groups(count: Size) {
+  title = "fan with a group for each triangle"
+  step = 4_000_000_000 / count
+  faces: List<Triangle> = List.filled_by(count, n => [0, u32(n + 1), u32(n + 2)])
+  numbers = List.filled_by(count, n => u32(step * (count - 1 - n)))
+  rows = measure_grouped(title, Mesh { triangles: faces, vertex_count: count + 2 }, numbers)
+  expected = List.filled_by(count, n => {
+    Group { number: u32(step * n), first: n, triangle_count: 1, vertices_needed: n + 3 }
+  })
+
+  if rows != expected { fail Mismatch { title } }
 }
 
 fn decode_in_pieces(bytes: [u8]) -> List<Triangle> {
@@ -31,6 +65,13 @@ fn decode_in_pieces(bytes: [u8]) -> List<Triangle> {
   for piece in bytes.chunks(piece_size) { decoder.push(piece, edit faces) }
   decoder.finish()
   faces
+}
+
+fn decode_groups_in_pieces(bytes: [u8]) -> (List<Triangle>, List<Group>) {
+  var decoder = Decoder.new(), faces = List<Triangle>(), rows = List<Group>()
+  for piece in bytes.chunks(piece_size) { decoder.push_grouped(piece, edit faces, edit rows) }
+  decoder.finish()
+  (faces, rows)
 }
 
 fn came_back(mesh: Mesh, encoded: Encoded, decoded: [Triangle]) -> Bool {
@@ -51,6 +92,16 @@ fn came_back(mesh: Mesh, encoded: Encoded, decoded: [Triangle]) -> Bool {
   true
 }
 
+fn report(title: Str, encoded: Encoded, encoding: Duration, decoding: Duration) {
+  count = F64(encoded.triangle_order.size)
+  print_row(
+    title,
+    (8.0 * F64(encoded.bytes.size) / count).to_fixed(2),
+    (encoding.float_seconds() * 1e9 / count).to_fixed(0),
+    (decoding.float_seconds() * 1e9 / count).to_fixed(0),
+  )
+}
+
 fn print_row(title: Str, bits: Str, encoding: Str, decoding: Str) {
   Console.print(
     "{title.pad_end(40)}{bits.pad_start(8)}{encoding.pad_start(12)}{decoding.pad_start(12)}"
@@ -66,5 +117,7 @@ fn main() -> u8 {
 
   print_row("For each triangle", "bits", "encode ns", "decode ns")
   for shape in Shape.all { measure(shape, side) }
+  measure_grouped_grids(side)
+  measure_fan_of_groups(side * side)
   0
 }

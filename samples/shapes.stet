@@ -58,6 +58,14 @@ pub fn Shape.mesh(self, side: Size) -> Mesh {
   }
 }
 
+// Returns a group number for each triangle of a grid, in blocks of 16 by 16 squares, row by row.
+pub fn blocks(side: Size) -> List<u32> {
+  List.filled_by(2 * side * side, at => {
+    (x, y) = (at / 2 % side, at / 2 / side)
+    u32(y / 16 * side.ceil_div(16) + x / 16)
+  })
+}
+
 fn terrain(side: Size) -> Mesh { random_squares(side, side + 1) }
 fn torus(side: Size) -> Mesh { random_squares(side, side) }
 

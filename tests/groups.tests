@@ -3,7 +3,7 @@ import triangles {
   Decoder, Group, GroupLabel, Header, Triangle, Unencodable, WrongGroupCount, decode,
   decode_grouped, encode, encode_grouped,
 }
-import ../samples/shapes { Shape }
+import ../samples/shapes { Shape, blocks }
 
 const strip: List<Triangle> = [[1, 2, 3], [3, 2, 4], [3, 4, 5], [5, 4, 6]]
 
@@ -119,8 +119,7 @@ test "no triangles have no groups" {
 
 test "a grid in 64 blocks takes at most 2.5 bits a triangle" {
   mesh = Shape.grid.mesh(128)
-  blocks = List.filled_by(32_768, at => u32(at / 2 / 128 / 16 * 8 + at / 2 % 128 / 16))
-  (encoded, rows) = encode_grouped(mesh.triangles, mesh.vertex_count, blocks)
+  (encoded, rows) = encode_grouped(mesh.triangles, mesh.vertex_count, blocks(128))
   expect rows.size == 64 and decode_grouped(encoded.bytes).groups == rows
   expect tuples([rows[0], rows[1], rows[8], rows[63]])
     == [(0, 0, 512, 289), (1, 512, 512, 561), (8, 4096, 512, 2465), (63, 32_256, 512, 16_641)]
