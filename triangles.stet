@@ -15,7 +15,9 @@ import ./src/mesh { are_below, is_in_first_use_order, is_rotation, vertex_span }
 import ./src/neighbors
 import ./src/ordering { walk_order }
 import ./src/renumbering
-import ./src/stream { header_in, problem_in, takes_fewest_bits, triangles_in }
+import ./src/stream {
+  header_in, is_whole_table, problem_in, rows_in, takes_fewest_bits, triangles_in,
+}
 
 pub type Triangle = mesh.Triangle
 pub type VertexCount = mesh.VertexCount
@@ -159,6 +161,22 @@ pub fn decode(bytes: [u8]) -> List<Triangle> fails Damaged {
 // Decodes a whole stream, with its counts and its table. One that was encoded without groups has a
 // single group numbered 0, or none if it has no triangles.
 pub fn decode_grouped(bytes: [u8]) -> Decoded fails Damaged {
+  claim never panics
+  claim terminates
+  claim if fails problem { problem_in(bytes) == problem }
+  claim if succeeds {
+    problem_in(bytes) is none and header_in(bytes) == result.header
+  }
+
+  claim if succeeds {
+    result.triangles == triangles_in(bytes) and result.groups == rows_in(bytes)
+  }
+
+  claim if succeeds { is_whole_table(result.groups, result.triangles) } by {
+    stream.header_is_kept(bytes)
+    stream.groups_are_sound(bytes)
+  }
+
   var reader = Decoder.new(), triangles = List<Triangle>(), rows = List<Group>()
   reader.push_grouped(bytes, edit triangles, edit rows)
   reader.finish()

@@ -7,8 +7,11 @@ import ./forms
 import ./groups { Group, GroupLabel, row_of }
 import ./header { Header }
 import ./history { History }
-import ./mesh { Triangle, TriangleCount }
-import ./stream { Reading, damage_in, header_in, is_padded, problem_in, read_up_to, triangles_in }
+import ./mesh { Triangle, TriangleCount, vertex_span }
+import ./stream {
+  Reading, before_form, damage_in, header_in, is_padded, open_group_in, problem_in, rows_in,
+  triangles_in,
+}
 
 // `bad_triangle` has the position of the triangle in the stream, counted from 0, and `bad_group`
 // has the position that the group's first triangle would have had.
@@ -38,11 +41,14 @@ type Body {
   decoded_count: TriangleCount = 0,
   // The label of the latest group to have started, which may be complete.
   label: GroupLabel?,
+  // The rows before that group's. They aren't really kept, since only claims read them.
+  earlier_rows: ProofOnly<List<Group>> = proof_only([]),
 }
   claim @history.is_valid()
     and @history.is_faithful()
     and @history.vertex_count == @header.vertex_count
-  claim @decoded_count <= @header.triangle_count
+  claim @decoded_count <= (@label?.end() else 0) <= @header.triangle_count
+  claim @decoded_count == @history.surface.triangles.size
 
 // How far a decoder has got.
 type Reader {
@@ -60,6 +66,7 @@ pub type Decoder {
   pub readonly received: ProofOnly<List<u8>> = proof_only([]),
 }
   claim @damage == damage_in(@received) and @reader.header() == header_in(@received)
+  claim @reader.has_read_all(@received)
   claim if @damage is none { @reader.has_caught_up(@received) }
   // However long the stream is, only one unfinished form or label waits for the next push.
   claim if @damage is none { @reader.unread.size <= 16 }
@@ -88,6 +95,8 @@ pub fn Decoder.push(edit self, bytes: [u8], edit triangles: List<Triangle>) fail
   claim grew_alike(old triangles, triangles, triangles_in(old @received), triangles_in(@received))
   claim if fails damage { damage_in(@received) == damage } else { damage_in(@received) is none }
 
+  proof stream.more_bytes_only_add(@received, bytes)
+  proof stream.header_is_kept(@received + bytes)
   var no_rows = List<Group>()
   @take_in(bytes, edit triangles, edit no_rows, wants_rows: false)
 }
@@ -100,6 +109,13 @@ pub fn Decoder.push_grouped(
   edit triangles: List<Triangle>,
   edit rows: List<Group>,
 ) fails Damaged {
+  claim never panics
+  claim terminates
+  claim @received == old @received + bytes
+  claim grew_alike(old triangles, triangles, triangles_in(old @received), triangles_in(@received))
+  claim grew_alike(old rows, rows, rows_in(old @received), rows_in(@received))
+  claim if fails damage { damage_in(@received) == damage } else { damage_in(@received) is none }
+
   @take_in(bytes, edit triangles, edit rows, wants_rows: true)
 }
 
@@ -111,6 +127,16 @@ fn Decoder.take_in(
   edit rows: List<Group>,
   wants_rows: Bool,
 ) fails Damaged {
+  claim never panics
+  claim terminates
+  claim @received == old @received + bytes
+  claim grew_alike(old triangles, triangles, triangles_in(old @received), triangles_in(@received))
+  claim if wants_rows {
+    grew_alike(old rows, rows, rows_in(old @received), rows_in(@received))
+  }
+
+  claim if fails damage { damage_in(@received) == damage } else { damage_in(@received) is none }
+
   proof stream.more_bytes_only_add(@received, bytes)
   proof if @damage is none { place_is_kept(@reader, @received, bytes) }
   @received = proof_only(@received + bytes)
@@ -135,10 +161,16 @@ pub fn Decoder.header(self) -> Header? {
 
 // Returns the group that has started but isn't complete, if there is one. Any triangles that no row
 // covers yet belong to it. Its count is only what the stream says, as the header's are.
-pub fn Decoder.open_group(self) -> GroupLabel? { (try @reader.body).open_group() }
+pub fn Decoder.open_group(self) -> GroupLabel? {
+  claim result == open_group_in(@received)
+
+  (try @reader.body).open_group()
+}
 
 // Returns how many vertices the triangles so far use. They name none at or past that number.
 pub fn Decoder.vertices_needed(self) -> Size {
+  claim result == vertex_span(triangles_in(@received))
+
   if @reader.body is some(body) { body.history.used_count } else { 0 }
 }
 
@@ -170,16 +202,10 @@ fn Reader.advance(
 ) fails Damaged {
   proved require @is_within(received)
 
-  claim @header() == header_in(received) and @yielded() == triangles_in(received)
+  claim @has_read_all(received)
   claim grew_alike(old triangles, triangles, (old self).yielded(), @yielded())
+  claim if wants_rows { grew_alike(old rows, rows, (old self).rows(), @rows()) }
   claim if fails damage { damage_in(received) == damage } else { @has_caught_up(received) }
-  claim if @header() is some(found) {
-    only_grew_below(old triangles, triangles, found.vertex_count)
-  } else {
-    triangles == old triangles
-  }
-
-  claim if (old self).header() is some(known) { @header() == known }
 
   if @body is none {
     version = @unread.first() else return
@@ -200,7 +226,6 @@ fn Reader.advance(
 fn Reader.drop_used_bytes(edit self, received: ProofOnly<List<u8>>) {
   claim if (old self).has_caught_up(received) { @has_caught_up(received) and @unread.size <= 16 }
 
-  proof if @header() is some(found) { stream.stopped_at_count(received, found.triangle_count) }
   @unread.remove_range(0, @position / 8)
   @position %= 8
 }
@@ -221,23 +246,76 @@ fn Body.read(
   wants_rows: Bool,
   received: ProofOnly<List<u8>>,
 ) -> Int fails Damaged {
+  spec dropped = 8 * (received.size - bytes.size)
+
+  proved require 0 <= start <= 8 * bytes.size
+  proved require are_shifted(bytes, received, dropped, 8 * bytes.size)
+    and @is_at(received, dropped + start)
+
+  claim never panics
+  claim terminates
+  claim @header == old @header and @has_read_all(received)
+  claim grew_alike(old triangles, triangles, (old self).yielded(), @yielded())
+  claim if wants_rows { grew_alike(old rows, rows, (old self).rows(), @rows()) }
+  claim if fails damage {
+    damage_in(received) == damage
+  } else {
+    succeeds and start <= result <= 8 * bytes.size and @waits_at(received, dropped + result)
+  }
+
   var position = start
   while not @is_done() {
-    if @open_group() is none { position = @read_label(bytes, position) }
+    invariant @header == old @header
+    invariant start <= position <= 8 * bytes.size and @is_at(received, dropped + position)
+    invariant grew_alike(old triangles, triangles, (old self).yielded(), @yielded())
+    invariant if wants_rows { grew_alike(old rows, rows, (old self).rows(), @rows()) }
+    decreases @header.triangle_count - @decoded_count
+
+    if @open_group() is none { position = @read_label(bytes, position, received) }
     label = @open_group() else break
     position = @read_triangles(bytes, position, label.end(), edit triangles, received)
     if @decoded_count < label.end() { break }
     if wants_rows { rows.push(row_of(label, @history.used_count)) }
   }
 
+  proof stream.stops_at(received, @place(dropped + position), @header.triangle_count)
   position
 }
 
 // Opens the next group if its label is wholly there, and returns the bit position to go on from.
-fn Body.read_label(edit self, bytes: [u8], start: Int) -> Int fails Damaged {
+fn Body.read_label(edit self, bytes: [u8], start: Int, received: ProofOnly<List<u8>>) -> Int
+    fails Damaged {
+  spec dropped = 8 * (received.size - bytes.size)
+
+  proved require 0 <= start <= 8 * bytes.size and @open_group() is none and not @is_done()
+  proved require are_shifted(bytes, received, dropped, 8 * bytes.size)
+    and @is_at(received, dropped + start)
+
+  claim never panics
+  claim @header == old @header and @decoded_count == old @decoded_count
+  claim @yielded() == (old self).yielded() and @rows() == (old self).rows()
+  claim if fails damage {
+    damage_in(received) == damage and @has_read_all(received)
+  } else {
+    succeeds
+      and start <= result <= 8 * bytes.size
+      and @is_at(received, dropped + result)
+      and (@open_group() is not none or @waits_at(received, dropped + result))
+  }
+
   (code, size) = groups.read(bytes, start)
+  proof {
+    stream.moves_on(received, @place(dropped + start))
+    stream.stops_at(received, @place(dropped + start), @header.triangle_count)
+    unfold @place(dropped + start).after_label(received)
+    if start + min(size, format.label_at(received, dropped + start).1) <= 8 * bytes.size {
+      format.label_is_local(bytes, received, dropped, 8 * bytes.size, start)
+    }
+  }
+
   if start + size > 8 * bytes.size { return start }
   label = code.resolve(@label, @header.triangle_count) else fail :bad_group(@decoded_count)
+  @earlier_rows = proof_only(@rows())
   @label = label
   start + size
 }
@@ -253,23 +331,21 @@ fn Body.read_triangles(
 ) -> Int fails Damaged {
   spec dropped = 8 * (received.size - bytes.size)
 
-  proved require 0 <= start <= 8 * bytes.size
+  proved require 0 <= start <= 8 * bytes.size and @open_group()?.end() == group_end
   proved require are_shifted(bytes, received, dropped, 8 * bytes.size)
     and @is_at(received, dropped + start)
 
-  claim @header == old @header and only_grew_below(old triangles, triangles, @header.vertex_count)
-  claim if succeeds { start <= result <= 8 * bytes.size }
-  claim @yielded() == triangles_in(received) by {
-    stream.stays_stopped(received, @decoded_count, @header.triangle_count)
-  }
-
+  claim never panics
+  claim terminates
+  claim @header == old @header and @label == old @label and @earlier_rows == old @earlier_rows
   claim grew_alike(old triangles, triangles, (old self).yielded(), @yielded())
   claim if fails damage {
-    damage_in(received) == damage
+    damage_in(received) == damage and @has_read_all(received) and @decoded_count < group_end
   } else {
     succeeds
+      and start <= result <= 8 * bytes.size
       and @is_at(received, dropped + result)
-      and (@is_done() or problem_in(received) == :truncated)
+      and (@decoded_count == group_end or @waits_at(received, dropped + result))
   }
 
   var position = start
@@ -277,12 +353,17 @@ fn Body.read_triangles(
     invariant @history.is_valid()
       and @history.is_faithful()
       and @history.vertex_count == @header.vertex_count
+    invariant @yielded().size == @decoded_count and @decoded_count <= group_end
     invariant start <= position <= 8 * bytes.size and @is_at(received, dropped + position)
+    invariant grew_alike(old triangles, triangles, (old self).yielded(), @yielded())
 
     (form, size) = forms.read(bytes, position)
-    proof if position + min(size, format.form_at(received, dropped + position).1)
-        <= 8 * bytes.size {
-      format.form_is_local(bytes, received, dropped, 8 * bytes.size, position)
+    proof {
+      stream.moves_on(received, @place(dropped + position))
+      stream.stops_at(received, @place(dropped + position), @header.triangle_count)
+      if position + min(size, format.form_at(received, dropped + position).1) <= 8 * bytes.size {
+        format.form_is_local(bytes, received, dropped, 8 * bytes.size, position)
+      }
     }
 
     if position + size > 8 * bytes.size { break }
@@ -314,12 +395,12 @@ pub spec fn only_grew_below(before: [Triangle], after: [Triangle], vertex_count:
   }
 }
 
-// Whether the caller's list has had the same triangles added to its end as the stream's has.
-pub spec fn grew_alike(
-  before: [Triangle],
-  after: [Triangle],
-  stream_before: [Triangle],
-  stream_after: [Triangle],
+// Whether the caller's list has had the same items added to its end as the stream's has.
+pub spec fn grew_alike<T: Exact + Equal>(
+  before: [T],
+  after: [T],
+  stream_before: [T],
+  stream_after: [T],
 ) -> Bool {
   stream_before.is_prefix_of(stream_after) and after == before + stream_after[stream_before.size..]
 }

@@ -5,6 +5,7 @@ part proofs/format
 
 import ./bits { are_shifted, bit_at, is_view }
 import ./forms { Corner, Form, Tip }
+import ./groups { LabelCode }
 import ./header { Header }
 
 // The number in some bits, whose lowest comes first.
@@ -22,7 +23,7 @@ pub spec fn value_at(bytes: [u8], at: Int, width: Int) -> u64 {
 
 pub spec fn age_at(bytes: [u8], at: Int) -> Int { Int(value_at(bytes, at, 4)) }
 
-// This and the next four return what starts at a bit position, and how many bits it takes.
+// This and the next five return what starts at a bit position, and how many bits it takes.
 pub spec fn number_at(bytes: [u8], at: Int) -> (u32, Int) {
   opaque
 
@@ -73,6 +74,16 @@ pub spec fn form_at(bytes: [u8], at: Int) -> (Form, Int) {
   (b, b_size) = corner_at(bytes, at + 5 + a_size)
   (c, c_size) = corner_at(bytes, at + 5 + a_size + b_size)
   (:loose(a, b, c), 5 + a_size + b_size + c_size)
+}
+
+pub spec fn label_at(bytes: [u8], at: Int) -> (LabelCode, Int) {
+  opaque
+
+  claim 12 <= result.1 <= 72
+
+  (skipped_numbers, first_size) = number_at(bytes, at)
+  (extra_triangles, second_size) = number_at(bytes, at + first_size)
+  (LabelCode { skipped_numbers, extra_triangles }, first_size + second_size)
 }
 
 // For a form that starts with two ones, the age of its edge, or none if it's loose.

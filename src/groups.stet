@@ -1,5 +1,6 @@
 // Groups of triangles, each of which is one range of a stream.
 import ./bits { Writer, number_code, peek, read_number }
+import ./format { label_at }
 import ./mesh { TriangleCount }
 
 // What's known of a group before its triangles. `first` is the position of the first of them among
@@ -49,8 +50,12 @@ pub fn LabelCode.write(self, edit writer: Writer) {
 pub fn read(bytes: [u8], position: Int) -> (LabelCode, Int) {
   require position >= 0
 
+  claim result == label_at(bytes, position)
+
   (skipped_numbers, first_size) = read_number(peek(bytes, position))
   (extra_triangles, second_size) = read_number(peek(bytes, position + first_size))
+  proof format.number_is_read(peek(bytes, position), bytes, position)
+  proof format.number_is_read(peek(bytes, position + first_size), bytes, position + first_size)
   (LabelCode { skipped_numbers, extra_triangles }, first_size + second_size)
 }
 

@@ -4,31 +4,47 @@ part proofs/stream
 
 import ./bits { bit_at, share_bits }
 import ./decoder { Damaged }
-import ./format { counts_in, form_at }
+import ./format { counts_in, form_at, label_at }
+import ./groups { Group, GroupLabel }
 import ./header { Header }
-import ./mesh { Triangle, is_in_first_use_order, is_same_face, vertex_span }
+import ./mesh { Triangle, are_below, is_in_first_use_order, is_same_face, vertex_span }
 import ./surface { Surface }
 
 // This is none if the version is unknown, or the counts aren't all there.
 pub spec fn header_in(bytes: [u8]) -> Header? {
   (header, size) = counts_in(bytes)
-  if bytes.first() == 1 and size <= 8 * bytes.size { header } else { none }
+  if bytes.first() is some(1..=2) and size <= 8 * bytes.size { header } else { none }
 }
 
 // The triangles whose last bits are there, up to the header's count or the first bad one.
 pub spec fn triangles_in(bytes: [u8]) -> [Triangle] {
   header = header_in(bytes) else return []
-  read_up_to(bytes, header.triangle_count).surface.triangles
+  before_form(bytes, header.triangle_count).surface.triangles
+}
+
+// The rows of the groups whose triangles are all among those.
+pub spec fn rows_in(bytes: [u8]) -> [Group] {
+  header = header_in(bytes) else return []
+  before_form(bytes, header.triangle_count).rows()
+}
+
+// The group after those, if its label is there and isn't bad.
+pub spec fn open_group_in(bytes: [u8]) -> GroupLabel? {
+  before_form(bytes, (try header_in(bytes)).triangle_count).open_group()
 }
 
 // What keeps the bytes from being a whole stream, or none if they are one.
 pub spec fn problem_in(bytes: [u8]) -> Damaged? {
   opaque
 
-  if bytes.first() is some(version) and version != 1 { return :unknown_version(version) }
+  if bytes.first() is some(version) and version is not 1..=2 { return :unknown_version(version) }
   header = header_in(bytes) else return :truncated
-  end = read_up_to(bytes, header.triangle_count)
+  end = before_form(bytes, header.triangle_count)
   if end.count() < header.triangle_count {
+    if end.open_group() is none {
+      return if end.has_label(bytes) { :bad_group(end.count()) } else { :truncated }
+    }
+
     return if end.has_form(bytes) { :bad_triangle(end.count()) } else { :truncated }
   }
 
@@ -44,39 +60,105 @@ pub spec fn is_padded(bytes: [u8], position: Int) -> Bool {
   8 * bytes.size - position < 8 and every at in position..8 * bytes.size { not bit_at(bytes, at) }
 }
 
-// A bit position between two forms, and what the forms before it have said.
-pub spec data Reading { position: Int, surface: Surface }
+// A bit position where a form or a label could start, and what the bits before it have said.
+pub spec data Reading {
+  position: Int,
+  surface: Surface,
+  // The latest group to have started, which may be complete, and the groups before it.
+  label: GroupLabel?,
+  earlier_rows: List<Group> = [],
+}
 
 pub spec fn Reading.count(self) -> Int { @surface.triangles.size }
+
+pub spec fn Reading.open_group(self) -> GroupLabel? {
+  label = try @label
+  if @count() < label.first + label.triangle_count { label } else { none }
+}
+
+// The rows of the complete groups.
+pub spec fn Reading.rows(self) -> [Group] {
+  if @open_group() is not none { return @earlier_rows }
+  GroupLabel { number, first, triangle_count } = @label else return @earlier_rows
+  @earlier_rows + [Group { number, first, triangle_count, vertices_needed: @surface.used_count() }]
+}
 
 pub spec fn Reading.has_form(self, bytes: [u8]) -> Bool {
   @position + form_at(bytes, @position).1 <= 8 * bytes.size
 }
 
-// This is none if the next form is cut short or names nothing.
-pub spec fn Reading.next(self, bytes: [u8]) -> Reading? {
+pub spec fn Reading.has_label(self, bytes: [u8]) -> Bool {
+  @position + label_at(bytes, @position).1 <= 8 * bytes.size
+}
+
+// This is none if the form is cut short or names nothing.
+pub spec fn Reading.after_form(self, bytes: [u8]) -> Reading? {
   if not @has_form(bytes) { return none }
   (form, size) = form_at(bytes, @position)
-  Reading { position: @position + size, surface: @surface.after(form, try @surface.meaning(form)) }
+  Reading {
+    ..self,
+    position: @position + size,
+    surface: @surface.after(form, try @surface.meaning(form)),
+  }
+}
+
+// This is none if the label is cut short or its group is bad.
+pub spec fn Reading.after_label(self, bytes: [u8]) -> Reading? {
+  opaque
+
+  claim if result is some(next) {
+    next.surface == @surface
+      and @position < next.position <= 8 * bytes.size
+      and next.earlier_rows == @rows()
+      and next.open_group() is not none
+      and @count() < counts_in(bytes).0.triangle_count
+  }
+
+  (code, size) = label_at(bytes, @position)
+  least_number = if @label is some(previous) { Int(previous.number) + 1 } else { 0 }
+  number = least_number + code.skipped_numbers
+  triangle_count = Int(code.extra_triangles) + 1
+  is_bad = number >= 1 << 32 or @count() + triangle_count > counts_in(bytes).0.triangle_count
+  if not @has_label(bytes) or is_bad { return none }
+
+  label = GroupLabel { number: u32(number), first: @count(), triangle_count }
+  Reading { position: @position + size, surface: @surface, label, earlier_rows: @rows() }
+}
+
+// Reads a label if the next triangle needs one.
+pub spec fn Reading.in_group(self, bytes: [u8]) -> Reading? {
+  if @open_group() is none { @after_label(bytes) } else { self }
+}
+
+pub spec fn Reading.next(self, bytes: [u8]) -> Reading? { (try @in_group(bytes)).after_form(bytes) }
+
+// In version 1, all of the triangles are in group 0, which is open from the start.
+pub spec fn after_header(bytes: [u8]) -> Reading {
+  (header, position) = counts_in(bytes)
+  whole = GroupLabel { number: 0, first: 0, triangle_count: header.triangle_count }
+  label = if bytes.first() == 1 and header.triangle_count > 0 { whole } else { none }
+  Reading { position, surface: Surface { vertex_count: header.vertex_count }, label }
 }
 
 // Reads `limit` triangles, or as many as it can.
 pub spec fn read_up_to(bytes: [u8], limit: Int) -> Reading {
   claim result.count() <= max(limit, 0) and result.position >= counts_in(bytes).1
 
-  if limit <= 0 {
-    (header, position) = counts_in(bytes)
-    return Reading { position, surface: Surface { vertex_count: header.vertex_count } }
-  }
-
+  if limit <= 0 { return after_header(bytes) }
   before = read_up_to(bytes, limit - 1)
   before.next(bytes) else before
+}
+
+// Reads those triangles, and then the next group's label if it's due and can be read.
+pub spec fn before_form(bytes: [u8], limit: Int) -> Reading {
+  reading = read_up_to(bytes, limit)
+  reading.in_group(bytes) else reading
 }
 
 // Whether no shorter bits, in place of the form that follows `count` others, would have stood for
 // this triangle, from any of its corners and however its new vertices were numbered.
 pub spec fn takes_fewest_bits(bytes: [u8], count: Int, triangle: Triangle) -> Bool {
-  before = read_up_to(bytes, count)
+  before = before_form(bytes, count)
   needs_bits(before.surface, triangle, read_up_to(bytes, count + 1).position - before.position)
 }
 
@@ -88,6 +170,51 @@ pub spec fn needs_bits(surface: Surface, triangle: Triangle, least: Int) -> Bool
     if surface.meaning(form) is some(face) and is_same_face(face, triangle, surface.used_count()) {
       size >= least
     }
+  }
+}
+
+// How many triangles the first rows of a table cover.
+pub spec fn covered_by(rows: [Group], row_count: Int) -> Int {
+  if rows.get(row_count - 1) is some(row) { row.first + row.triangle_count } else { 0 }
+}
+
+// Whether the rows cover the first triangles with no gap or overlap, have rising numbers and no
+// empty group, and each need just the vertices up to the highest that has been used.
+pub spec fn is_table_for(rows: [Group], triangles: [Triangle]) -> Bool {
+  every at, row in rows {
+    end = row.first + row.triangle_count
+    row.first == covered_by(rows, at)
+      and row.first < end <= triangles.size
+      and (at == 0 or rows[at - 1].number < row.number)
+      and row.vertices_needed == vertex_span(triangles[..end])
+  }
+}
+
+pub spec fn is_whole_table(rows: [Group], triangles: [Triangle]) -> Bool {
+  is_table_for(rows, triangles) and covered_by(rows, rows.size) == triangles.size
+}
+
+// Any bytes hold a sound table, and each of their triangles is in a row or in the open group.
+pub proof fn groups_are_sound(bytes: [u8]) {
+  spec (rows, triangles) = (rows_in(bytes), triangles_in(bytes))
+
+  claim is_table_for(rows, triangles)
+  claim every row in rows {
+    are_below(triangles[..row.first + row.triangle_count], row.vertices_needed)
+  }
+
+  claim if open_group_in(bytes) is some(open) {
+    header_in(bytes) is some(header)
+      and open.first == covered_by(rows, rows.size)
+      and open.first <= triangles.size < open.first + open.triangle_count <= header.triangle_count
+      and (rows.size == 0 or rows[rows.size - 1].number < open.number)
+  } else {
+    covered_by(rows, rows.size) == triangles.size
+  }
+
+  if header_in(bytes) is some(header) {
+    table_stays_sound(bytes, header.triangle_count)
+    label_keeps_table(bytes, read_up_to(bytes, header.triangle_count))
   }
 }
 
@@ -111,14 +238,17 @@ pub proof fn header_is_kept(bytes: [u8]) {
   }
 }
 
-// More bytes never take back a header or a triangle, mend damage, or follow a whole stream.
+// More bytes never take back a header, a triangle or a row, mend damage, or follow a whole stream.
 pub proof fn more_bytes_only_add(bytes: [u8], more: [u8]) {
   claim if header_in(bytes) is some(header) { header_in(bytes + more) == header }
   claim triangles_in(bytes).is_prefix_of(triangles_in(bytes + more))
+  claim rows_in(bytes).is_prefix_of(rows_in(bytes + more))
   claim if damage_in(bytes) is some(damage) {
     problem_in(bytes + more) == damage
       and triangles_in(bytes + more) == triangles_in(bytes)
       and header_in(bytes + more) == header_in(bytes)
+      and rows_in(bytes + more) == rows_in(bytes)
+      and open_group_in(bytes + more) == open_group_in(bytes)
   }
 
   claim if problem_in(bytes) is none and more.size > 0 {
@@ -127,24 +257,35 @@ pub proof fn more_bytes_only_add(bytes: [u8], more: [u8]) {
 
   unfold problem_in(bytes)
   if header_in(bytes) is some(header) {
-    end = read_up_to(bytes, header.triangle_count)
+    end = before_form(bytes, header.triangle_count)
     bits.bits_of_joined(bytes, more)
-    stopped_at_count(bytes, header.triangle_count)
-    reading_is_kept(bytes, more, end.count())
-    triangles_grow(bytes + more, end.count(), header.triangle_count)
-    if end.count() < header.triangle_count and end.has_form(bytes) {
+    end_is_reached(bytes, header.triangle_count)
+    place_is_kept(bytes, more, end)
+    reading_grows(bytes + more, end.count(), header.triangle_count)
+    if end.has_form(bytes) {
       format.form_is_local(bytes, bytes + more, 0, 8 * bytes.size, end.position)
-      stays_stopped(bytes + more, end.count(), header.triangle_count)
+    }
+
+    if end.has_label(bytes) {
+      format.label_is_local(bytes, bytes + more, 0, 8 * bytes.size, end.position)
+    }
+
+    if problem_in(bytes) != :truncated {
+      unfold end.after_label(bytes)
+      unfold end.after_label(bytes + more)
+      stops_at(bytes + more, end, header.triangle_count)
+      unfold problem_in(bytes + more)
     }
   }
 }
 
-// Wherever a whole stream is cut, what's left is truncated, and has only its first triangles.
+// Wherever a whole stream is cut, it's truncated, and has only its first triangles and rows.
 pub proof fn cut_stream_is_truncated(bytes: [u8], size: Int) {
   require problem_in(bytes) is none, 0 <= size < bytes.size
 
   claim problem_in(bytes[..size]) == :truncated
   claim triangles_in(bytes[..size]).is_prefix_of(triangles_in(bytes))
+  claim rows_in(bytes[..size]).is_prefix_of(rows_in(bytes))
 
   more_bytes_only_add(bytes[..size], bytes[size..])
 }

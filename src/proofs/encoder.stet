@@ -2,7 +2,7 @@
 part of encoder
 
 spec fn place_of(writer: Writer, history: History) -> Reading {
-  Reading { position: writer.size(), surface: history.surface }
+  Reading { position: writer.size(), surface: history.surface, label: none }
 }
 
 // Whether the bytes start with this header and a shortest form for each triangle, up to `end`.
@@ -19,7 +19,7 @@ proof fn stays_written(bytes: [u8], later: [u8], counts: Header, end: Reading) {
 
   claim has_written(later, counts, end)
 
-  stream.reading_is_local(bytes, later, end.position, end.count())
+  stream.place_is_local(bytes, later, end)
   format.value_is_low_bits(format.value_at(bytes, 0, 8), later, 0, 8)
 }
 

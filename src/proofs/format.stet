@@ -21,6 +21,18 @@ pub proof fn form_is_local(bytes: [u8], other: [u8], shift: Int, end: Int, at: I
   }
 }
 
+pub proof fn label_is_local(bytes: [u8], other: [u8], shift: Int, end: Int, at: Int) {
+  require are_shifted(bytes, other, shift, end), at >= 0
+  require at + label_at(bytes, at).1 <= end or at + label_at(other, at + shift).1 <= end
+
+  claim label_at(other, at + shift) == label_at(bytes, at)
+
+  unfold label_at(bytes, at)
+  unfold label_at(other, at + shift)
+  number_is_local(bytes, other, shift, end, at)
+  number_is_local(bytes, other, shift, end, at + number_at(bytes, at).1)
+}
+
 proof fn corner_is_local(bytes: [u8], other: [u8], shift: Int, end: Int, at: Int) {
   require are_shifted(bytes, other, shift, end), at >= 0
   require at + corner_at(bytes, at).1 <= end or at + corner_at(other, at + shift).1 <= end
@@ -56,6 +68,16 @@ pub proof fn value_is_low_bits(word: u64, bytes: [u8], at: Int, width: Int) {
   claim value_at(bytes, at, width) == word & ((u64(1) << width) - 1)
 
   bits.views_agree(word, value_at(bytes, at, width), width, bytes, at)
+}
+
+pub proof fn version_is_first_byte(bytes: [u8]) {
+  require bytes.size > 0
+
+  claim value_at(bytes, 0, 8) == bytes[0]
+
+  prove every at in 0..8 { bit_at(bytes, at) == has_bit(bytes[0], at) }
+
+  value_is_low_bits(bytes[0], bytes, 0, 8)
 }
 
 pub proof fn number_is_read(word: u64, bytes: [u8], at: Int) {
