@@ -209,10 +209,12 @@ fn Reader.advance(
 
   if @body is none {
     version = @unread.first() else return
-    is_plain = version == header.plain_version
-    if not is_plain and version != header.grouped_version { fail :unknown_version(version) }
+    if version != header.plain_version and version != header.grouped_version {
+      fail :unknown_version(version)
+    }
+
     (found, size) = header.read(@unread) else return
-    label = if is_plain { groups.only_label(found.triangle_count) } else { none }
+    label = header.implied_label(version, found)
     @body = Body { header: found, history: History.new(found.vertex_count), label }
     @position = size
   }

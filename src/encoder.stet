@@ -4,14 +4,14 @@ part proofs/encoder
 import ./bits { Writer, bit_at, share_bits }
 import ./format { counts_in, form_at }
 import ./forms
-import ./groups { Group, GroupLabel, code_of, row_of }
+import ./groups { Group, GroupLabel, code_of, divide, end_of, row_of }
 import ./header { Header }
 import ./history { History }
 import ./mesh { Triangle, VertexCount, are_below, is_same_face, is_used, vertex_span }
 import ./renumbering { Numbering, Renumbering, stand_for }
 import ./shortest { shorter_if_swapped, shortest }
 import ./stream {
-  Reading, header_in, needs_bits, problem_in, read_up_to, takes_fewest_bits, triangles_in,
+  Reading, header_in, needs_bits, problem_in, rows_in, takes_fewest_bits, triangles_in,
 }
 
 // How many triangles ahead to start loading their vertices' numbers.
@@ -23,17 +23,12 @@ pub fn write_stream(triangles: [Triangle], vertex_count: VertexCount) -> (List<u
 
   claim never panics
   claim terminates
-  claim header_in(result.0) == Header { vertex_count, triangle_count: triangles.size }
-  claim problem_in(result.0) is none
-  claim stand_for(triangles_in(result.0), triangles, result.1.old_numbers)
-  claim every at, triangle in triangles_in(result.0) { takes_fewest_bits(result.0, at, triangle) }
-  claim result.1.new_numbers.size == vertex_count and result.1.puts_unused_last(triangles)
-  claim result.1.used_count == vertex_span(triangles_in(result.0))
+  claim are_encoded(triangles, vertex_count, result.0, result.1)
 
   counts = Header { vertex_count, triangle_count: triangles.size }
   var encoder = Encoder.new(header.plain_version, counts)
   encoder.write_triangles(triangles, 0, triangles.size)
-  encoder.finish()
+  encoder.finish(proof_only(triangles))
 }
 
 // Writes the triangles in this order, with each label before its group, and also returns the table.
@@ -42,39 +37,100 @@ pub fn write_grouped_stream(
   vertex_count: VertexCount,
   labels: [GroupLabel],
 ) -> (List<u8>, Renumbering, List<Group>) {
+  proved require are_below(triangles, vertex_count) and triangles.size < 1 << 32
+  proved require divide(labels, triangles.size)
+
+  claim never panics
+  claim terminates
+  claim are_encoded(triangles, vertex_count, result.0, result.1)
+  claim result.2 == rows_in(result.0) and are_rows_of(result.2, labels)
+
   counts = Header { vertex_count, triangle_count: triangles.size }
   var encoder = Encoder.new(header.grouped_version, counts), rows = List<Group>()
   for at, label in labels {
-    code_of(label, labels.get(at - 1)).write(edit encoder.writer)
+    invariant end_of(labels, at) <= triangles.size
+      and encoder.has_encoded(triangles[..end_of(labels, at)])
+    invariant encoder.counts == counts and encoder.label == labels.get(at - 1)
+    invariant rows == encoder.place().rows() and are_rows_of(rows, labels[..at])
+
+    encoder.write_label(label)
     encoder.write_triangles(triangles, label.first, label.end())
     rows.push(row_of(label, encoder.history.used_count))
   }
 
-  (bytes, numbers) = encoder.finish()
+  (bytes, numbers) = encoder.finish(proof_only(triangles))
   (bytes, numbers, rows)
 }
 
 // All that carries on from one triangle to the next, whatever their groups.
-type Encoder { writer: Writer, history: History, numbering: Numbering }
+type Encoder {
+  writer: Writer,
+  history: History,
+  numbering: Numbering,
+  // The label of the latest group to have started.
+  label: GroupLabel?,
+  earlier_rows: ProofOnly<List<Group>> = proof_only([]),
+  counts: ProofOnly<Header>,
+}
 
-inline fn Encoder.new(version: u8, counts: Header) -> Encoder {
+fn Encoder.new(version: u8, counts: Header) -> Encoder {
+  proved require version is 1..=2
+
+  claim result.has_encoded([]) and result.counts == counts and result.earlier_rows.is_empty()
+  claim result.label == header.implied_label(version, counts)
+
   var writer = Writer.new()
   header.write(version, counts, edit writer)
+  proof format.version_is_first_byte(writer.contents())
   Encoder {
     writer,
     history: History.new(counts.vertex_count),
     numbering: Numbering.new(counts.vertex_count),
+    label: header.implied_label(version, counts),
+    counts: proof_only(counts),
   }
 }
 
-// Writes triangles[start..end]. It numbers their vertices as it goes, since the shortest form can
-// depend on which of two new vertices comes first.
+fn Encoder.write_label(edit self, label: GroupLabel) {
+  proved require has_written(@writer.contents(), @counts, @place())
+    and @place().open_group() is none
+  proved require label.first == @place().count()
+    and label.first < label.end() <= @counts.triangle_count
+  proved require if @label is some(previous) { previous.number < label.number }
+
+  claim never panics
+  claim has_written(@writer.contents(), @counts, @place())
+  claim @label == label and @earlier_rows == (old self).place().rows()
+
+  spec (written, before) = (@writer.contents(), @place())
+  code_of(label, @label).write(edit @writer)
+  @earlier_rows = proof_only(before.rows())
+  @label = label
+  proof {
+    stays_written(written, @writer.contents(), @counts, before)
+    unfold has_written(@writer.contents(), @counts, before)
+    unfold before.after_label(@writer.contents())
+    label_is_written(@writer.contents(), @counts, before, @place())
+  }
+}
+
+// Writes triangles[start..end], which are in the open group. It numbers their vertices as it goes,
+// since the shortest form can depend on which of two new vertices comes first.
 inline fn Encoder.write_triangles(edit self, triangles: [Triangle], start: Size, end: Size) {
+  proved require start <= end <= triangles.size and end == (@label?.end() else 0)
+  proved require are_below(triangles, @counts.vertex_count) and @has_encoded(triangles[..start])
+
+  claim never panics
+  claim @has_encoded(triangles[..end])
+
   for at in start..end {
+    invariant @has_encoded(triangles[..at])
+
     if triangles.get(at + prefetch_distance) is some(soon) {
       for vertex in soon { @numbering.new_numbers.prefetch(vertex) }
     }
 
+    spec (written, before) = (@writer.contents(), @place())
     numbered = @numbering.add(triangles[at])
     var choice = shortest(@history, numbered) else panic("a numbered triangle always has a form")
     if shorter_if_swapped(@history, choice) is some(shorter) {
@@ -82,11 +138,51 @@ inline fn Encoder.write_triangles(edit self, triangles: [Triangle], start: Size,
       @numbering.swap_last_two()
     }
 
+    proof no_bits_are_fewer(@history, choice.triangle, choice.form.size())
     choice.form.write(edit @writer)
     @history.record(choice.form, choice.triangle)
+    proof stays_written(written, @writer.contents(), @counts, before)
+    proof form_is_written(@writer.contents(), @counts, before, @place(), choice.triangle)
   }
 }
 
-inline fn Encoder.finish(take self) -> (List<u8>, Renumbering) {
-  (@writer.finish(), @numbering.finish())
+fn Encoder.finish(take self, triangles: ProofOnly<List<Triangle>>) -> (List<u8>, Renumbering) {
+  proved require @has_encoded(triangles) and triangles.size == @counts.triangle_count
+
+  claim never panics
+  claim are_encoded(triangles, (old self).counts.vertex_count, result.0, result.1)
+  claim rows_in(result.0) == (old self).place().rows()
+
+  spec (written, counts, end) = (@writer.contents(), @counts, @place())
+  bytes = @writer.finish()
+
+  // Padding changes none of the bits that have been written.
+  proof stays_written(written, bytes, counts, end)
+  proof is_whole(bytes, counts, end)
+  (bytes, @numbering.finish())
+}
+
+// The rest of this file is only for the proofs.
+
+// Whether the bytes are a whole stream of these triangles, renumbered, in their shortest forms.
+pub spec fn are_encoded(
+  triangles: [Triangle],
+  vertex_count: Int,
+  bytes: [u8],
+  numbers: Renumbering,
+) -> Bool {
+  header_in(bytes) is some(counts)
+    and counts.vertex_count == vertex_count
+    and counts.triangle_count == triangles.size
+    and problem_in(bytes) is none
+    and stand_for(triangles_in(bytes), triangles, numbers.old_numbers)
+    and (every at, triangle in triangles_in(bytes) { takes_fewest_bits(bytes, at, triangle) })
+    and numbers.new_numbers.size == vertex_count
+    and numbers.puts_unused_last(triangles)
+    and numbers.used_count == vertex_span(triangles_in(bytes))
+}
+
+pub spec fn are_rows_of(rows: [Group], labels: [GroupLabel]) -> Bool {
+  rows.size == labels.size
+    and every at, row in rows { row == row_of(labels[at], row.vertices_needed) }
 }

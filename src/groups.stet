@@ -1,5 +1,5 @@
 // Groups of triangles, each of which is one range of a stream.
-import ./bits { Writer, number_code, peek, read_number }
+import ./bits { Writer, number_code, peek, read_number, share_bits }
 import ./format { label_at }
 import ./mesh { TriangleCount }
 
@@ -24,11 +24,6 @@ pub inline fn row_of(label: GroupLabel, vertices_needed: Size) -> Group {
   Group { number, first, triangle_count, vertices_needed }
 }
 
-// A stream without labels is one group, unless it has no triangles.
-pub fn only_label(triangle_count: TriangleCount) -> GroupLabel? {
-  if triangle_count > 0 { GroupLabel { number: 0, first: 0, triangle_count } } else { none }
-}
-
 // A label as it's written. Each part is how far it is above the least that it could be, so no bits
 // stand for an empty group, or for a number that repeats or falls.
 pub data LabelCode { skipped_numbers: u32, extra_triangles: u32 }
@@ -42,8 +37,15 @@ pub fn code_of(label: GroupLabel, previous: GroupLabel?) -> LabelCode {
 }
 
 pub fn LabelCode.write(self, edit writer: Writer) {
+  claim share_bits((old writer).contents(), writer.contents(), old writer.size())
+  claim label_at(writer.contents(), old writer.size()) == (self, writer.size() - old writer.size())
+
+  spec start = writer.size()
   writer.put(number_code(@skipped_numbers))
+  spec second_start = writer.size()
   writer.put(number_code(@extra_triangles))
+  proof format.number_is_spelled(@skipped_numbers, writer.contents(), start)
+  proof format.number_is_spelled(@extra_triangles, writer.contents(), second_start)
 }
 
 // Returns the code that starts at a bit position, and its size. It may end past the last byte.
@@ -71,4 +73,18 @@ pub fn LabelCode.resolve(self, previous: GroupLabel?, stream_count: TriangleCoun
 
 inline fn least_number_after(previous: GroupLabel?) -> Int {
   if previous is some(label) { Int(label.number) + 1 } else { 0 }
+}
+
+// The rest of this file is only for the proofs.
+
+// The position after the first groups.
+pub spec fn end_of(labels: [GroupLabel], count: Int) -> Int { labels.get(count - 1)?.end() else 0 }
+
+// Whether the groups cover so many triangles in order, with rising numbers, and none is empty.
+pub spec fn divide(labels: [GroupLabel], triangle_count: Int) -> Bool {
+  end_of(labels, labels.size) == triangle_count and every at, label in labels {
+    label.first == end_of(labels, at)
+      and label.first < label.end() <= triangle_count
+      and (at == 0 or labels[at - 1].number < label.number)
+  }
 }

@@ -1,6 +1,7 @@
 // The start of a stream.
 import ./bits { Code, Writer, number_code, peek, read_number }
 import ./format { counts_in }
+import ./groups { GroupLabel }
 import ./mesh { TriangleCount, VertexCount }
 
 // The first byte of a stream, which says whether it has labels for groups.
@@ -8,6 +9,12 @@ pub const plain_version: u8 = 1
 pub const grouped_version: u8 = 2
 
 pub data Header { vertex_count: VertexCount, triangle_count: TriangleCount }
+
+// A stream without labels is one group, unless it has no triangles.
+pub fn implied_label(version: u8, header: Header) -> GroupLabel? {
+  if version != plain_version or header.triangle_count == 0 { return none }
+  GroupLabel { number: 0, first: 0, triangle_count: header.triangle_count }
+}
 
 pub fn write(version: u8, header: Header, edit writer: Writer) {
   proved require writer.size() == 0

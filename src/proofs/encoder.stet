@@ -1,15 +1,34 @@
 // Lemmas about a stream that's partly written.
 part of encoder
 
-spec fn place_of(writer: Writer, history: History) -> Reading {
-  Reading { position: writer.size(), surface: history.surface, label: none }
+spec fn Encoder.place(self) -> Reading {
+  Reading {
+    position: @writer.size(),
+    surface: @history.surface,
+    label: @label,
+    earlier_rows: @earlier_rows,
+  }
+}
+
+// Whether the encoder has written just these triangles, and numbered just their vertices.
+spec fn Encoder.has_encoded(self, triangles: [Triangle]) -> Bool {
+  @history.is_valid()
+    and @history.is_faithful()
+    and @history.vertex_count == @counts.vertex_count
+    and @numbering.new_numbers.size == @counts.vertex_count
+    and @numbering.old_numbers.size == @history.used_count
+    and stand_for(@history.surface.triangles, triangles, @numbering.old_numbers)
+    and (every vertex in @numbering.old_numbers { is_used(vertex, triangles) })
+    and has_written(@writer.contents(), @counts, @place())
 }
 
 // Whether the bytes start with this header and a shortest form for each triangle, up to `end`.
 spec fn has_written(bytes: [u8], counts: Header, end: Reading) -> Bool {
-  format.value_at(bytes, 0, 8) == 1
+  opaque
+
+  bytes.first() is some(1..=2)
     and counts_in(bytes).0 == counts
-    and read_up_to(bytes, end.count()) == end
+    and end.is_reached(bytes)
     and every at, triangle in end.surface.triangles { takes_fewest_bits(bytes, at, triangle) }
 }
 
@@ -20,7 +39,31 @@ proof fn stays_written(bytes: [u8], later: [u8], counts: Header, end: Reading) {
   claim has_written(later, counts, end)
 
   stream.place_is_local(bytes, later, end)
-  format.value_is_low_bits(format.value_at(bytes, 0, 8), later, 0, 8)
+}
+
+proof fn label_is_written(bytes: [u8], counts: Header, before: Reading, after: Reading) {
+  require has_written(bytes, counts, before), before.open_group() is none
+  require before.after_label(bytes) == after
+
+  claim has_written(bytes, counts, after)
+
+  stream.moves_on(bytes, before)
+}
+
+proof fn form_is_written(
+  bytes: [u8],
+  counts: Header,
+  before: Reading,
+  after: Reading,
+  triangle: Triangle,
+) {
+  require has_written(bytes, counts, before), before.open_group() is not none
+  require before.after_form(bytes) == after, after.surface.triangles.last() == triangle
+  require needs_bits(before.surface, triangle, after.position - before.position)
+
+  claim has_written(bytes, counts, after)
+
+  stream.moves_on(bytes, before)
 }
 
 proof fn is_whole(bytes: [u8], counts: Header, end: Reading) {
@@ -28,10 +71,10 @@ proof fn is_whole(bytes: [u8], counts: Header, end: Reading) {
   require end.position <= 8 * bytes.size, stream.is_padded(bytes, end.position)
 
   claim header_in(bytes) == counts and problem_in(bytes) is none
+  claim triangles_in(bytes) == end.surface.triangles and rows_in(bytes) == end.rows()
 
-  prove every at in 0..8 { bit_at(bytes, at) == has_bit(bytes[0], at) }
-
-  format.value_is_low_bits(bytes[0], bytes, 0, 8)
+  unfold has_written(bytes, counts, end)
+  stream.stops_at(bytes, end, counts.triangle_count)
   unfold problem_in(bytes)
 }
 
