@@ -16,7 +16,7 @@ import ./src/neighbors
 import ./src/ordering { walk_order }
 import ./src/renumbering
 import ./src/stream {
-  header_in, is_whole_table, problem_in, rows_in, takes_fewest_bits, triangles_in,
+  header_in, is_whole_table, one_group, problem_in, rows_in, takes_fewest_bits, triangles_in,
 }
 
 pub type Triangle = mesh.Triangle
@@ -110,12 +110,18 @@ pub fn encode(triangles: [Triangle], vertex_count: VertexCount) -> Encoded fails
     every at, triangle in decode(result.bytes) { takes_fewest_bits(result.bytes, at, triangle) }
   }
 
+  // All of the triangles are in group 0.
+  claim if succeeds {
+    decode_grouped(result.bytes).groups == one_group(triangles.size, result.renumbering.used_count)
+  }
+
   check_mesh(triangles, vertex_count)
   triangle_order = walk_order(triangles, vertex_count)
   prove every at in triangle_order { at < triangles.size }
   ordered = triangle_order.map(at => triangles[at])
   (bytes, numbers) = write_stream(ordered, vertex_count)
   proof stream.header_is_kept(bytes)
+  proof stream.plain_stream_is_one_group(bytes)
   Encoded { bytes, renumbering: numbers, triangle_order }
 }
 
@@ -126,6 +132,48 @@ pub fn encode_grouped(
   vertex_count: VertexCount,
   group_numbers: [u32],
 ) -> (Encoded, List<Group>) fails WrongGroupCount | Unencodable {
+  claim never panics
+  claim terminates
+  claim if group_numbers.size != triangles.size {
+    fails WrongGroupCount(counts)
+      and counts.triangle_count == triangles.size
+      and counts.number_count == group_numbers.size
+  } else if triangles.size > max_triangle_count {
+    fails Unencodable.too_many_triangles
+  } else if not are_below(triangles, vertex_count) {
+    fails Unencodable.unknown_vertex(at)
+      and at < triangles.size
+      and are_below(triangles[..at], vertex_count)
+      and not are_below(triangles[..=at], vertex_count)
+  } else {
+    succeeds
+  }
+
+  // All that `encode` claims of its result holds here too.
+  claim if succeeds {
+    Encoded { bytes, renumbering: numbers, triangle_order } = result.0
+    decoded = decode(bytes)
+    triangle_order.size == triangles.size
+      and ordering.lists_each_once(triangle_order)
+      and numbers.new_numbers.size == vertex_count
+      and numbers.puts_unused_last(triangles)
+      and result.0.gives_back(triangles, decoded)
+      and header_in(bytes) == Header { vertex_count, triangle_count: triangles.size }
+      and is_in_first_use_order(decoded)
+      and vertex_span(decoded) == numbers.used_count
+      and every at, triangle in decoded { takes_fewest_bits(bytes, at, triangle) }
+  }
+
+  // The receiver gets the same table, and each triangle is in the group that it was given.
+  claim if succeeds { decode_grouped(result.0.bytes).groups == result.1 }
+  claim if succeeds {
+    every row in result.1 {
+      every at in row.first..row.first + row.triangle_count {
+        group_numbers[result.0.triangle_order[at]] == row.number
+      }
+    }
+  }
+
   if group_numbers.size != triangles.size {
     fail WrongGroupCount { triangle_count: triangles.size, number_count: group_numbers.size }
   }
@@ -134,6 +182,7 @@ pub fn encode_grouped(
   (triangle_order, labels) = group_order(triangles, vertex_count, group_numbers)
   ordered = triangle_order.map(at => triangles[at])
   (bytes, numbers, rows) = write_grouped_stream(ordered, vertex_count, labels)
+  proof stream.header_is_kept(bytes)
   (Encoded { bytes, renumbering: numbers, triangle_order }, rows)
 }
 

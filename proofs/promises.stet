@@ -1,6 +1,6 @@
 // Claims about several calls together. Each function makes the real calls, as a user would.
-import triangles { Damaged, Decoder, Triangle, VertexCount, decode, encode }
-import ../src/stream { problem_in, triangles_in }
+import triangles { Damaged, Decoder, Group, Triangle, VertexCount, decode, encode }
+import ../src/stream { problem_in, rows_in, triangles_in }
 
 // However any bytes are split, pushing the pieces ends just as decoding them whole does.
 pub fn decode_pieces(pieces: [List<u8>]) -> List<Triangle> fails Damaged {
@@ -18,6 +18,20 @@ pub fn decode_pieces(pieces: [List<u8>]) -> List<Triangle> fails Damaged {
 
   decoder.finish()
   arrived
+}
+
+// It gives the same rows too, each once, even if the bytes are damaged or cut short.
+pub fn rows_of_pieces(pieces: [List<u8>]) -> List<Group> {
+  claim result == rows_in(joined(pieces))
+
+  var decoder = Decoder.new(), arrived = List<Triangle>(), rows = List<Group>()
+  for at, piece in pieces {
+    invariant decoder.received == joined(pieces[..at]) and rows == rows_in(decoder.received)
+
+    decoder.push_grouped(piece, edit arrived, edit rows) catch _ {}
+  }
+
+  rows
 }
 
 pub spec fn joined(pieces: [List<u8>]) -> [u8] { pieces.flat_map(piece => piece) }

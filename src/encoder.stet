@@ -23,7 +23,7 @@ pub fn write_stream(triangles: [Triangle], vertex_count: VertexCount) -> (List<u
 
   claim never panics
   claim terminates
-  claim are_encoded(triangles, vertex_count, result.0, result.1)
+  claim are_encoded(triangles, vertex_count, result.0, result.1) and result.0.first() == 1
 
   counts = Header { vertex_count, triangle_count: triangles.size }
   var encoder = Encoder.new(header.plain_version, counts)
@@ -50,7 +50,7 @@ pub fn write_grouped_stream(
   for at, label in labels {
     invariant end_of(labels, at) <= triangles.size
       and encoder.has_encoded(triangles[..end_of(labels, at)])
-    invariant encoder.counts == counts and encoder.label == labels.get(at - 1)
+    invariant encoder.head.counts == counts and encoder.label == labels.get(at - 1)
     invariant rows == encoder.place().rows() and are_rows_of(rows, labels[..at])
 
     encoder.write_label(label)
@@ -70,13 +70,15 @@ type Encoder {
   // The label of the latest group to have started.
   label: GroupLabel?,
   earlier_rows: ProofOnly<List<Group>> = proof_only([]),
-  counts: ProofOnly<Header>,
+  head: ProofOnly<Head>,
 }
 
 fn Encoder.new(version: u8, counts: Header) -> Encoder {
   proved require version is 1..=2
 
-  claim result.has_encoded([]) and result.counts == counts and result.earlier_rows.is_empty()
+  claim result.has_encoded([])
+    and result.head == Head { version, counts }
+    and result.earlier_rows.is_empty()
   claim result.label == header.implied_label(version, counts)
 
   var writer = Writer.new()
@@ -87,19 +89,18 @@ fn Encoder.new(version: u8, counts: Header) -> Encoder {
     history: History.new(counts.vertex_count),
     numbering: Numbering.new(counts.vertex_count),
     label: header.implied_label(version, counts),
-    counts: proof_only(counts),
+    head: proof_only(Head { version, counts }),
   }
 }
 
 fn Encoder.write_label(edit self, label: GroupLabel) {
-  proved require has_written(@writer.contents(), @counts, @place())
-    and @place().open_group() is none
+  proved require has_written(@writer.contents(), @head, @place()) and @place().open_group() is none
   proved require label.first == @place().count()
-    and label.first < label.end() <= @counts.triangle_count
+    and label.first < label.end() <= @head.counts.triangle_count
   proved require if @label is some(previous) { previous.number < label.number }
 
   claim never panics
-  claim has_written(@writer.contents(), @counts, @place())
+  claim has_written(@writer.contents(), @head, @place())
   claim @label == label and @earlier_rows == (old self).place().rows()
 
   spec (written, before) = (@writer.contents(), @place())
@@ -107,10 +108,10 @@ fn Encoder.write_label(edit self, label: GroupLabel) {
   @earlier_rows = proof_only(before.rows())
   @label = label
   proof {
-    stays_written(written, @writer.contents(), @counts, before)
-    unfold has_written(@writer.contents(), @counts, before)
+    stays_written(written, @writer.contents(), @head, before)
+    unfold has_written(@writer.contents(), @head, before)
     unfold before.after_label(@writer.contents())
-    label_is_written(@writer.contents(), @counts, before, @place())
+    label_is_written(@writer.contents(), @head, before, @place())
   }
 }
 
@@ -118,7 +119,8 @@ fn Encoder.write_label(edit self, label: GroupLabel) {
 // since the shortest form can depend on which of two new vertices comes first.
 inline fn Encoder.write_triangles(edit self, triangles: [Triangle], start: Size, end: Size) {
   proved require start <= end <= triangles.size and end == (@label?.end() else 0)
-  proved require are_below(triangles, @counts.vertex_count) and @has_encoded(triangles[..start])
+  proved require are_below(triangles, @head.counts.vertex_count)
+    and @has_encoded(triangles[..start])
 
   claim never panics
   claim @has_encoded(triangles[..end])
@@ -141,24 +143,25 @@ inline fn Encoder.write_triangles(edit self, triangles: [Triangle], start: Size,
     proof no_bits_are_fewer(@history, choice.triangle, choice.form.size())
     choice.form.write(edit @writer)
     @history.record(choice.form, choice.triangle)
-    proof stays_written(written, @writer.contents(), @counts, before)
-    proof form_is_written(@writer.contents(), @counts, before, @place(), choice.triangle)
+    proof stays_written(written, @writer.contents(), @head, before)
+    proof form_is_written(@writer.contents(), @head, before, @place(), choice.triangle)
   }
 }
 
 fn Encoder.finish(take self, triangles: ProofOnly<List<Triangle>>) -> (List<u8>, Renumbering) {
-  proved require @has_encoded(triangles) and triangles.size == @counts.triangle_count
+  proved require @has_encoded(triangles) and triangles.size == @head.counts.triangle_count
 
   claim never panics
-  claim are_encoded(triangles, (old self).counts.vertex_count, result.0, result.1)
-  claim rows_in(result.0) == (old self).place().rows()
+  claim are_encoded(triangles, (old self).head.counts.vertex_count, result.0, result.1)
+  claim result.0.first() == (old self).head.version
+    and rows_in(result.0) == (old self).place().rows()
 
-  spec (written, counts, end) = (@writer.contents(), @counts, @place())
+  spec (written, head, end) = (@writer.contents(), @head, @place())
   bytes = @writer.finish()
 
   // Padding changes none of the bits that have been written.
-  proof stays_written(written, bytes, counts, end)
-  proof is_whole(bytes, counts, end)
+  proof stays_written(written, bytes, head, end)
+  proof is_whole(bytes, head, end)
   (bytes, @numbering.finish())
 }
 

@@ -83,6 +83,9 @@ pub fn Numbering.swap_last_two(edit self) {
 
 // Takes back every number, without visiting the vertices that have none.
 pub fn Numbering.clear(edit self) {
+  claim never panics
+  claim @new_numbers.size == old @new_numbers.size and @old_numbers.is_empty()
+
   for vertex in @old_numbers { @new_numbers[vertex] = unnumbered }
   @old_numbers.clear()
 }

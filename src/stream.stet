@@ -7,7 +7,9 @@ import ./decoder { Damaged }
 import ./format { counts_in, form_at, label_at }
 import ./groups { Group, GroupLabel }
 import ./header { Header }
-import ./mesh { Triangle, are_below, is_in_first_use_order, is_same_face, vertex_span }
+import ./mesh {
+  Triangle, TriangleCount, are_below, is_in_first_use_order, is_same_face, vertex_span,
+}
 import ./surface { Surface }
 
 // This is none if the version is unknown, or the counts aren't all there.
@@ -216,6 +218,27 @@ pub proof fn groups_are_sound(bytes: [u8]) {
     table_stays_sound(bytes, header.triangle_count)
     label_keeps_table(bytes, read_up_to(bytes, header.triangle_count))
   }
+}
+
+// The table of a stream without labels.
+pub spec fn one_group(triangle_count: TriangleCount, vertices_needed: Size) -> [Group] {
+  if triangle_count == 0 { return [] }
+  [Group { number: 0, first: 0, triangle_count, vertices_needed }]
+}
+
+// Version 1 never has a bad group, and a whole stream of it is one group.
+pub proof fn plain_stream_is_one_group(bytes: [u8]) {
+  require bytes.first() == 1
+
+  spec triangles = triangles_in(bytes)
+
+  claim problem_in(bytes) is not some(:bad_group(_))
+  claim if problem_in(bytes) is none {
+    rows_in(bytes) == one_group(triangles.size, vertex_span(triangles))
+  }
+
+  unfold problem_in(bytes)
+  if header_in(bytes) is some(header) { stays_one_group(bytes, header.triangle_count) }
 }
 
 // No bytes hold more triangles or vertices than their header counts, and a whole stream has every

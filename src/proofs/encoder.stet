@@ -1,6 +1,9 @@
 // Lemmas about a stream that's partly written.
 part of encoder
 
+// What a stream starts with.
+spec data Head { version: u8, counts: Header }
+
 spec fn Encoder.place(self) -> Reading {
   Reading {
     position: @writer.size(),
@@ -14,67 +17,70 @@ spec fn Encoder.place(self) -> Reading {
 spec fn Encoder.has_encoded(self, triangles: [Triangle]) -> Bool {
   @history.is_valid()
     and @history.is_faithful()
-    and @history.vertex_count == @counts.vertex_count
-    and @numbering.new_numbers.size == @counts.vertex_count
+    and @history.vertex_count == @head.counts.vertex_count
+    and @numbering.new_numbers.size == @head.counts.vertex_count
     and @numbering.old_numbers.size == @history.used_count
     and stand_for(@history.surface.triangles, triangles, @numbering.old_numbers)
     and (every vertex in @numbering.old_numbers { is_used(vertex, triangles) })
-    and has_written(@writer.contents(), @counts, @place())
+    and has_written(@writer.contents(), @head, @place())
 }
 
 // Whether the bytes start with this header and a shortest form for each triangle, up to `end`.
-spec fn has_written(bytes: [u8], counts: Header, end: Reading) -> Bool {
+spec fn has_written(bytes: [u8], head: Head, end: Reading) -> Bool {
   opaque
 
-  bytes.first() is some(1..=2)
-    and counts_in(bytes).0 == counts
+  head.version is 1..=2
+    and bytes.first() == head.version
+    and counts_in(bytes).0 == head.counts
     and end.is_reached(bytes)
     and every at, triangle in end.surface.triangles { takes_fewest_bits(bytes, at, triangle) }
 }
 
-proof fn stays_written(bytes: [u8], later: [u8], counts: Header, end: Reading) {
-  require has_written(bytes, counts, end)
+proof fn stays_written(bytes: [u8], later: [u8], head: Head, end: Reading) {
+  require has_written(bytes, head, end)
   require share_bits(bytes, later, end.position), end.position <= 8 * later.size
 
-  claim has_written(later, counts, end)
+  claim has_written(later, head, end)
 
   stream.place_is_local(bytes, later, end)
 }
 
-proof fn label_is_written(bytes: [u8], counts: Header, before: Reading, after: Reading) {
-  require has_written(bytes, counts, before), before.open_group() is none
+proof fn label_is_written(bytes: [u8], head: Head, before: Reading, after: Reading) {
+  require has_written(bytes, head, before), before.open_group() is none
   require before.after_label(bytes) == after
 
-  claim has_written(bytes, counts, after)
+  claim has_written(bytes, head, after)
 
   stream.moves_on(bytes, before)
 }
 
 proof fn form_is_written(
   bytes: [u8],
-  counts: Header,
+  head: Head,
   before: Reading,
   after: Reading,
   triangle: Triangle,
 ) {
-  require has_written(bytes, counts, before), before.open_group() is not none
+  require has_written(bytes, head, before), before.open_group() is not none
   require before.after_form(bytes) == after, after.surface.triangles.last() == triangle
   require needs_bits(before.surface, triangle, after.position - before.position)
 
-  claim has_written(bytes, counts, after)
+  claim has_written(bytes, head, after)
 
   stream.moves_on(bytes, before)
 }
 
-proof fn is_whole(bytes: [u8], counts: Header, end: Reading) {
-  require has_written(bytes, counts, end), end.count() == counts.triangle_count
+proof fn is_whole(bytes: [u8], head: Head, end: Reading) {
+  require has_written(bytes, head, end), end.count() == head.counts.triangle_count
   require end.position <= 8 * bytes.size, stream.is_padded(bytes, end.position)
 
-  claim header_in(bytes) == counts and problem_in(bytes) is none
+  claim bytes.first() == head.version
+    and header_in(bytes) == head.counts
+    and problem_in(bytes) is none
   claim triangles_in(bytes) == end.surface.triangles and rows_in(bytes) == end.rows()
 
-  unfold has_written(bytes, counts, end)
-  stream.stops_at(bytes, end, counts.triangle_count)
+  unfold has_written(bytes, head, end)
+  stream.stops_at(bytes, end, head.counts.triangle_count)
   unfold problem_in(bytes)
 }
 

@@ -134,6 +134,16 @@ proof fn table_stays_sound(bytes: [u8], limit: Int) {
   }
 }
 
+proof fn stays_one_group(bytes: [u8], limit: Int) {
+  require bytes.first() == 1
+
+  spec reading = read_up_to(bytes, limit)
+
+  claim reading.label == after_header(bytes).label and reading.earlier_rows.is_empty()
+
+  if limit > 0 { stays_one_group(bytes, limit - 1) }
+}
+
 proof fn in_group_is_local(bytes: [u8], other: [u8], end: Int, place: Reading) {
   require share_bits(bytes, other, end), end <= 8 * other.size, counts_in(other) == counts_in(bytes)
   require place.position >= 0, place.in_group(bytes) is some(next) and next.position <= end
