@@ -20,11 +20,13 @@ pub fn group_order(
   claim divide(result.1, triangles.size)
   claim every label in result.1 { has_own_triangles(label, result.0, group_numbers) }
 
-  var sorted = List.filled_by(triangles.size, at => u32(at))
-  sorted.sort_by_int(at => Int(group_numbers[at]))  // A radix sort keeps the time linear.
+  var entries = List.filled_by(triangles.size, at => (group_numbers[at], u32(at)))
+  entries.sort_by_int(((number, _)) => Int(number))  // A radix sort keeps the time linear.
+  sorted = entries.map(((_, at)) => at)
+  prove every entry in entries { group_numbers.get(entry.1) == entry.0 }
   prove every at in sorted { at < triangles.size }
   prove sorted.all_distinct(at => Int(at))
-  labels = label_runs(sorted.map(at => group_numbers[at]))
+  labels = label_runs(entries.map(((number, _)) => number))
 
   var order = List<u32>(), numbering = Numbering.new(vertex_count)
   for done, label in labels {
