@@ -302,6 +302,27 @@ pub proof fn more_bytes_only_add(bytes: [u8], more: [u8]) {
   }
 }
 
+// More bytes leave an open group open, until they make it the next row.
+pub proof fn open_group_is_next_row(bytes: [u8], more: [u8], open: GroupLabel) {
+  require open_group_in(bytes) == open
+
+  claim label_of(rows_in(bytes + more).get(rows_in(bytes).size), open_group_in(bytes + more))
+    == open
+
+  if header_in(bytes) is some(header) {
+    end = before_form(bytes, header.triangle_count)
+    end_is_reached(bytes, header.triangle_count)
+    place_is_kept(bytes, more, end)
+    moves_on(bytes + more, end)
+    label_is_kept(bytes + more, end.count(), header.triangle_count)
+  }
+}
+
+pub spec fn label_of(row: Group?, otherwise: GroupLabel?) -> GroupLabel? {
+  Group { number, first, triangle_count, .. } = row else return otherwise
+  GroupLabel { number, first, triangle_count }
+}
+
 // Wherever a whole stream is cut, it's truncated, and has only its first triangles and rows.
 pub proof fn cut_stream_is_truncated(bytes: [u8], size: Int) {
   require problem_in(bytes) is none, 0 <= size < bytes.size

@@ -68,6 +68,17 @@ proof fn reading_grows(bytes: [u8], count: Int, limit: Int) {
   if limit > count { reading_grows(bytes, count, limit - 1) }
 }
 
+proof fn label_is_kept(bytes: [u8], count: Int, limit: Int) {
+  spec (early, late) = (before_form(bytes, count), before_form(bytes, limit))
+
+  require 0 <= count <= limit, early.open_group() is not none
+
+  claim late.rows().size >= early.rows().size
+  claim label_of(late.rows().get(early.rows().size), late.open_group()) == early.open_group()
+
+  if limit > count { label_is_kept(bytes, count, limit - 1) }
+}
+
 proof fn stays_inside(bytes: [u8], limit: Int) {
   require header_in(bytes) is not none
 
