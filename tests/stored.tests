@@ -11,9 +11,14 @@ test "streams from the first encoder decode as they always have" {
   for entry in stored.utf8_lossy().split_text("\n\n") {
     lines = copy entry.lines()[1..]
     hex = lines.filter(line => not line.has(',')).join("")
-    decoded = decode(codec.from_hex(hex) else panic("stored.txt has bad hex"))
+    bytes = codec.from_hex(hex) else panic("stored.txt has bad hex")
+    decoded = decode(bytes)
     expect decoded.map(face => "{face[0]},{face[1]},{face[2]}").join(" ")
       == lines.filter(line => line.has(',')).join(" ")
+
+    vertices_needed = Set.of(decoded.flat_map(face => face)).size
+    expect decode_grouped(bytes).groups
+      == [Group { number: 0, first: 0, triangle_count: decoded.size, vertices_needed }]
     entry_count += 1
   }
 
@@ -50,6 +55,17 @@ test "the stream with two groups that FORMAT.md works by hand" {
   expect decoded.groups == [
     Group { number: 2, first: 0, triangle_count: 1, vertices_needed: 3 },
     Group { number: 7, first: 1, triangle_count: 1, vertices_needed: 4 },
+  ]
+}
+
+test "a stream from the first encoder of groups decodes as it always has" {
+  hex = "02415100f4f19322088226f906063effffff1f7833"
+  decoded = decode_grouped(codec.from_hex(hex) else panic("the hex is bad"))
+  expect decoded.triangles == [[0, 1, 2], [0, 1, 2], [2, 1, 0], [3, 3, 3], [0, 1, 2]]
+  expect decoded.groups == [
+    Group { number: 0, first: 0, triangle_count: 2, vertices_needed: 3 },
+    Group { number: 5, first: 2, triangle_count: 2, vertices_needed: 4 },
+    Group { number: 0xffff_ffff, first: 4, triangle_count: 1, vertices_needed: 4 },
   ]
 }
 
