@@ -1,5 +1,7 @@
 // Claims about several calls together. Each function makes the real calls, as a user would.
-import triangles { Damaged, Decoder, Group, Triangle, VertexCount, decode, encode }
+import triangles {
+  Damaged, Decoder, Encoded, Group, Triangle, VertexCount, decode, encode, encode_grouped,
+}
 import ../src/stream { problem_in, rows_in, triangles_in }
 
 // However any bytes are split, pushing the pieces ends just as decoding them whole does.
@@ -50,12 +52,64 @@ pub proof fn corners_keep_their_data(faces: [Triangle], items: [Int], vertex_cou
   require items.size == vertex_count
 
   claim if encode(faces, vertex_count) returns encoded {
-    moved = encoded.renumbering.apply(items)
-    every at, decoded in decode(encoded.bytes) {
-      face = faces[encoded.triangle_order[at]]
-      any turn in 0..3 {
-        every corner in 0..3 { moved[decoded[corner]] == items[face[(corner + turn) % 3]] }
+    have_same_data(
+      decode(encoded.bytes),
+      encoded.renumbering.apply(items),
+      encoded.triangle_order,
+      faces,
+      items,
+    )
+  }
+
+  if encode(faces, vertex_count) returns encoded { data_follows(encoded, faces, items) }
+}
+
+pub proof fn grouped_corners_keep_their_data(
+  faces: [Triangle],
+  items: [Int],
+  vertex_count: VertexCount,
+  group_numbers: [u32],
+) {
+  require items.size == vertex_count
+
+  claim if encode_grouped(faces, vertex_count, group_numbers) returns (encoded, _) {
+    have_same_data(
+      decode(encoded.bytes),
+      encoded.renumbering.apply(items),
+      encoded.triangle_order,
+      faces,
+      items,
+    )
+  }
+
+  if encode_grouped(faces, vertex_count, group_numbers) returns (encoded, _) {
+    data_follows(encoded, faces, items)
+  }
+}
+
+// Whether each decoded triangle has, from one of its corners, the items of the face that it was.
+pub spec fn have_same_data(
+  decoded: [Triangle],
+  moved: [Int],
+  order: [u32],
+  faces: [Triangle],
+  items: [Int],
+) -> Bool {
+  opaque
+
+  every at, triangle in decoded {
+    order.get(at) is some(source) and faces.get(source) is some(face) and any turn in 0..3 {
+      every corner in 0..3 {
+        moved.get(triangle[corner]) is some(item) and items.get(face[(corner + turn) % 3]) == item
       }
     }
+  }
+}
+
+proof fn data_follows(encoded: Encoded, faces: [Triangle], items: [Int]) {
+  spec decoded = triangles_in(encoded.bytes)
+
+  claim if encoded.gives_back(faces, decoded) and encoded.renumbering.apply(items) returns moved {
+    have_same_data(decoded, moved, encoded.triangle_order, faces, items)
   }
 }
