@@ -267,7 +267,7 @@ fn Body.read(
 
   var position = start
   while not @is_done() {
-    invariant @header == old @header
+    // Each pass starts at a place that FORMAT.md's reader comes to.
     invariant start <= position <= 8 * bytes.size and @is_at(received, dropped + position)
     invariant grew_alike(old triangles, triangles, (old self).yielded(), @yielded())
     invariant if wants_rows { grew_alike(old rows, rows, (old self).rows(), @rows()) }

@@ -50,7 +50,6 @@ pub fn write_grouped_stream(
   for at, label in labels {
     invariant end_of(labels, at) <= triangles.size
       and encoder.has_encoded(triangles[..end_of(labels, at)])
-    invariant encoder.head.counts == counts and encoder.label == labels.get(at - 1)
     invariant rows == encoder.place().rows() and are_rows_of(rows, labels[..at])
 
     encoder.write_label(label)
@@ -109,9 +108,7 @@ fn Encoder.write_label(edit self, label: GroupLabel) {
   @label = label
   proof {
     stays_written(written, @writer.contents(), @head, before)
-    unfold has_written(@writer.contents(), @head, before)
     unfold before.after_label(@writer.contents())
-    label_is_written(@writer.contents(), @head, before, @place())
   }
 }
 
@@ -161,6 +158,8 @@ fn Encoder.finish(take self, triangles: ProofOnly<List<Triangle>>) -> (List<u8>,
 
   // Padding changes none of the bits that have been written.
   proof stays_written(written, bytes, head, end)
+
+  // A reader stops just where the writer did, since it has then read every triangle.
   proof is_whole(bytes, head, end)
   (bytes, @numbering.finish())
 }

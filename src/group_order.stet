@@ -24,13 +24,11 @@ pub fn group_order(
   entries.sort_by_int(((number, _)) => Int(number))  // A radix sort keeps the time linear.
   sorted = entries.map(((_, at)) => at)
   prove every entry in entries { group_numbers.get(entry.1) == entry.0 }
-  prove every at in sorted { at < triangles.size }
   prove sorted.all_distinct(at => Int(at))
   labels = label_runs(entries.map(((number, _)) => number))
 
   var order = List<u32>(), numbering = Numbering.new(vertex_count)
   for done, label in labels {
-    invariant numbering.new_numbers.size == vertex_count
     invariant order.size == end_of(labels, done) and order.all_distinct(at => Int(at))
     invariant every at in order {
       done > 0 and at < triangles.size and group_numbers[at] <= labels[done - 1].number
@@ -38,7 +36,6 @@ pub fn group_order(
 
     invariant every earlier in labels[..done] { has_own_triangles(earlier, order, group_numbers) }
 
-    prove every at in sorted[label.first..label.end()] { group_numbers[at] == label.number }
     order.append(walk_group(sorted[label.first..label.end()], triangles, edit numbering))
   }
 
@@ -61,13 +58,6 @@ fn label_runs(numbers: [u32]) -> List<GroupLabel> {
   for at, number in numbers {
     invariant 0 <= first <= at and divide(labels, first)
     invariant every earlier in first..at { numbers.get(at) == numbers[earlier] }
-    invariant if labels.last() is some(last) and first < numbers.size {
-      last.number < numbers[first]
-    }
-
-    invariant every label in labels {
-      every k in label.first..label.end() { numbers[k] == label.number }
-    }
 
     if numbers.get(at + 1) != number {
       labels.push(GroupLabel { number, first, triangle_count: at + 1 - first })

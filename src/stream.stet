@@ -237,7 +237,6 @@ pub proof fn plain_stream_is_one_group(bytes: [u8]) {
     rows_in(bytes) == one_group(triangles.size, vertex_span(triangles))
   }
 
-  unfold problem_in(bytes)
   if header_in(bytes) is some(header) { stays_one_group(bytes, header.triangle_count) }
 }
 

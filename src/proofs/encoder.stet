@@ -45,15 +45,6 @@ proof fn stays_written(bytes: [u8], later: [u8], head: Head, end: Reading) {
   stream.place_is_local(bytes, later, end)
 }
 
-proof fn label_is_written(bytes: [u8], head: Head, before: Reading, after: Reading) {
-  require has_written(bytes, head, before), before.open_group() is none
-  require before.after_label(bytes) == after
-
-  claim has_written(bytes, head, after)
-
-  stream.moves_on(bytes, before)
-}
-
 proof fn form_is_written(
   bytes: [u8],
   head: Head,

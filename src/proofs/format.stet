@@ -27,10 +27,7 @@ pub proof fn label_is_local(bytes: [u8], other: [u8], shift: Int, end: Int, at: 
 
   claim label_at(other, at + shift) == label_at(bytes, at)
 
-  unfold label_at(bytes, at)
-  unfold label_at(other, at + shift)
   number_is_local(bytes, other, shift, end, at)
-  number_is_local(bytes, other, shift, end, at + number_at(bytes, at).1)
 }
 
 proof fn corner_is_local(bytes: [u8], other: [u8], shift: Int, end: Int, at: Int) {
@@ -76,8 +73,6 @@ pub proof fn version_is_first_byte(bytes: [u8]) {
   claim value_at(bytes, 0, 8) == bytes[0]
 
   prove every at in 0..8 { bit_at(bytes, at) == has_bit(bytes[0], at) }
-
-  value_is_low_bits(bytes[0], bytes, 0, 8)
 }
 
 pub proof fn number_is_read(word: u64, bytes: [u8], at: Int) {

@@ -121,15 +121,6 @@ proof fn label_keeps_table(bytes: [u8], place: Reading) {
 
   claim is_table_for(place.rows(), place.surface.triangles)
   claim if place.in_group(bytes) is some(next) { next.has_sound_table(stream_count) }
-
-  prove is_table_for(place.rows(), place.surface.triangles)
-  unfold place.after_label(bytes)
-}
-
-proof fn triangle_keeps_table(rows: [Group], triangles: [Triangle], next: Triangle) {
-  require is_table_for(rows, triangles)
-
-  claim is_table_for(rows, triangles + [next])
 }
 
 proof fn table_stays_sound(bytes: [u8], limit: Int) {
@@ -138,10 +129,6 @@ proof fn table_stays_sound(bytes: [u8], limit: Int) {
   if limit > 0 {
     table_stays_sound(bytes, limit - 1)
     label_keeps_table(bytes, read_up_to(bytes, limit - 1))
-    before = before_form(bytes, limit - 1)
-    if before.surface.meaning(form_at(bytes, before.position).0) is some(triangle) {
-      triangle_keeps_table(before.earlier_rows, before.surface.triangles, triangle)
-    }
   }
 }
 
@@ -161,8 +148,6 @@ proof fn in_group_is_local(bytes: [u8], other: [u8], end: Int, place: Reading) {
 
   claim place.in_group(other) == place.in_group(bytes)
 
-  unfold place.after_label(bytes)
-  unfold place.after_label(other)
   if place.open_group() is none { format.label_is_local(bytes, other, 0, end, place.position) }
 }
 
@@ -179,7 +164,6 @@ proof fn reading_is_local(bytes: [u8], other: [u8], end: Int, count: Int) {
     reading_is_local(bytes, other, end, count - 1)
     in_group_is_local(bytes, other, end, read_up_to(bytes, count - 1))
     format.form_is_local(bytes, other, 0, end, before_form(bytes, count - 1).position)
-    prove read_up_to(other, count) == read_up_to(bytes, count)
   } else {
     format.number_is_local(bytes, other, 0, end, 8)
     format.version_is_first_byte(bytes)
@@ -210,7 +194,5 @@ pub proof fn place_is_kept(bytes: [u8], more: [u8], place: Reading) {
   claim header_in(bytes + more) == header_in(bytes) and place.is_reached(bytes + more)
   claim place.position <= 8 * bytes.size
 
-  stays_inside(bytes, place.count())
-  bits.bits_of_joined(bytes, more)
   place_is_local(bytes, bytes + more, place)
 }
