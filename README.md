@@ -1,5 +1,5 @@
 # triangles
-Encodes a list of triangles in few bits, about two each on a broad, tidy surface, and decodes it as the bytes arrive. It reorders the triangles so that neighbors follow one another, and writes most of them as a recent edge plus a new or recent vertex. The surface needn't be closed or tidy.
+Encodes a list of triangles in few bits, about two each on a broad, tidy surface, and decodes it as the bytes arrive. It reorders the triangles so that neighbors follow one another, and writes most of them as a recent edge plus a new or recent vertex. The surface needn't be closed or tidy, and its triangles can be kept together in groups.
 
 Add it to a project with `stet add PATH_TO_THIS_FOLDER mesh/triangles`.
 
@@ -38,6 +38,49 @@ That prints `west south north` and `north south east`. A triangle may come back 
 
 There's no checksum, so damaged bytes may decode to other triangles. If they come from a stranger, compare the header's `vertex_count` with your data before you index it, as the demo does. A mesh can have up to 2^32 - 1 vertices and about 1.4 billion triangles.
 
+## Groups
+To draw each material or region as one range, give every triangle a group number, which is any u32. Groups come back whole, in rising order of number. There's still one stream and one renumbering, so a vertex that groups share is stored once.
+
+```stet
+import mesh/triangles { Decoder, Group, Triangle }
+
+fn main() {
+  faces: List<Triangle> = [[1, 2, 3], [3, 2, 4], [3, 4, 5], [5, 4, 6]]
+  (encoded, _table) = triangles.encode_grouped(faces, 8, [7, 2, 7, 2])
+
+  var decoder = Decoder.new(), arrived = List<Triangle>(), rows = List<Group>()
+  for piece in encoded.bytes.chunks(2) {
+    decoder.push_grouped(piece, edit arrived, edit rows)
+    for row in rows {
+      range = arrived[row.first..row.first + row.triangle_count]
+      Console.print("Group {row.number} is {range}, and needs {row.vertices_needed} vertices")
+    }
+
+    rows.clear()
+  }
+
+  decoder.finish()
+}
+```
+
+That prints:
+```
+Group 2 is [[0, 1, 2], [3, 2, 4]], and needs 5 vertices
+Group 7 is [[1, 0, 5], [0, 2, 3]], and needs 6 vertices
+```
+
+The bytes carry a table, with a row for each group that has triangles. A row is a `Group`, with its `number`, the position of its `first` decoded triangle, its `triangle_count`, and `vertices_needed`, which is how many vertices it and the earlier groups use.
+
+| Call | What it does |
+|-|-|
+| `encode_grouped(triangles, vertex_count, group_numbers)` | Returns what `encode` does, and the table. Before any other failure, it fails with `WrongGroupCount` unless there's one number for each triangle. |
+| `decode_grouped(bytes)` | Returns the `header`, the `triangles` and the table, as `groups`, of a whole stream. |
+| `decoder.push_grouped(bytes, edit triangles, edit rows)` | Does what `push` does, and appends the row of every group that the bytes complete, even if it then fails. |
+| `decoder.open_group()` | The `number`, `first` and `triangle_count` of a group that has started but isn't complete. Every triangle so far is in it or in a complete group. |
+| `decoder.vertices_needed()` | How many vertices the triangles so far use. |
+
+Every way to decode takes both kinds of stream. One from `encode` is a single group numbered 0, or none if it has no triangles. `decode` and `push` skip the rows and don't keep them for later, so if you want them, use `push_grouped` for every piece.
+
 ## Size and speed
 These are for each triangle, in meshes of two million, on one core of a shared server. To measure your own machine, build with `stet build bench/main.stet -o tmp/bench`, and run `tmp/bench 1000`.
 
@@ -49,24 +92,32 @@ These are for each triangle, in meshes of two million, on one core of a shared s
 | Triangles that share nothing | 8.0 | 110 ns | 25 ns |
 | A grid with half its triangles flipped | 13.2 | 230 ns | 25 ns |
 | Vertices picked at random | 39.9 | 750 ns | 35 ns |
+| A grid in groups of 16 by 16 squares | 2.2 | 75 ns | 10 ns |
+| A grid dealt at random into 40 groups | 57.1 | 200 ns | 25 ns |
+| A fan of one million, with a group for each triangle | 23.0 | 130 ns | 20 ns |
+
+A group takes 12 to 72 bits of its own, and fewest when it's small and its number is close to the last. Triangles are only reordered within their group, so one whose triangles don't touch takes many bits.
 
 Some tidy surfaces take more. The order follows the rim, and only the last 65,536 vertices are remembered, so a ribbon that's four squares wide takes about 5 bits when it's 20,000 long, and 9 when it's 250,000. A surface that has each triangle facing both ways takes 6 to 11.
 
-Encoding takes linear time on any mesh, and needs eight bytes for each vertex, even an unused one. However long a stream is, a decoder keeps about 256 KB, and room for the largest piece that it was given.
+Encoding takes linear time on any mesh, and needs eight bytes for each vertex, even an unused one. However long a stream is, and however many groups it has, a decoder keeps about 256 KB, and room for the largest piece that it was given.
 
 ## What's proved
-For any mesh:
-- **Every triangle comes back.** `decode` accepts the bytes from `encode`, and returns each triangle exactly once, facing the same way, with its new numbers, at the place that `triangle_order` gives.
+For any mesh, through `encode` or `encode_grouped`:
+- **Every triangle comes back.** `decode` accepts the bytes, and returns each triangle exactly once, facing the same way, with its new numbers, at the place that `triangle_order` gives.
+- **Each triangle is in the group that it was given,** and `decode_grouped` returns the sender's table. After `encode`, it's in group 0.
 - **The renumbering is one-to-one,** and covers every vertex. The decoded triangles first use their vertices in the order 0, 1, 2…, `used_count` is how many they use, and the unused ones follow in their original order.
-- **Each triangle takes the fewest bits that it could.** After the forms before it, no shorter bits would decode to it, from any of its corners, however its new vertices were numbered.
-- `encode` never panics or hangs, and fails just when a vertex is past the count or there are too many triangles. It says which, and names the first triangle with such a vertex.
+- **Each triangle takes the fewest bits that it could.** After the forms before it, no shorter bits would decode to it, from any of its corners, however its new vertices were numbered. Bits that describe groups aren't counted.
+- Encoding never panics or hangs, and fails just when a vertex is past the count, there are too many triangles, or there isn't one group number for each. It says which, and names the first triangle with such a vertex.
 - `apply` and `apply_in_place` put each item at its vertex's new number. They never panic or hang. They fail just when there are too few or too many items, and then change nothing.
 
 For any bytes, however they're split:
 - **A decoder has yielded just the triangles whose last bits have arrived,** up to the header's count or the first bad one. That's at most eight for each byte, and none has a vertex at or past the header's count.
-- **A stream that's cut short anywhere is refused** as truncated. `is_done`, `finish` and `decode` accept just the whole streams, and those have as many triangles as their header counts.
-- `push` fails just when the bytes so far are damaged, and names the damage. Every later `push` or `finish` fails in the same way.
-- `push`, `finish` and `decode` never panic, and `push` and `decode` never hang. Until there's damage, at most 16 bytes wait for the next push.
+- **`push_grouped` has yielded just the rows of the complete groups,** each once, and more bytes never change one. The rows and then the open group cover the triangles so far, in order, with no gap or overlap. The open group is the one whose row comes next.
+- **No group is empty or runs past the header's count, and their numbers rise.** A row's `vertices_needed` is just how many vertices have been used by its end, so none of its triangles names a vertex at or past that. `vertices_needed()` is the same for all the triangles so far.
+- **A stream that's cut short anywhere is refused** as truncated. `is_done`, `finish`, `decode` and `decode_grouped` accept just the whole streams, and those have as many triangles as their header counts. A whole stream of version 1 is one group numbered 0, or none if it has no triangles.
+- `push` and `push_grouped` fail just when the bytes so far are damaged, and name the damage. Every later push or `finish` fails in the same way.
+- Those two, `decode` and `decode_grouped` never panic or hang, and `finish` never panics. Until there's damage, at most 16 bytes wait for the next push.
 
 ### Where the proofs stop
 - What bytes mean is defined by src/format.stet, src/surface.stet and src/stream.stet, which restate FORMAT.md and take only types from the real code. So a slip that the encoder and the decoder share fails a proof, at any size of mesh. That those three files agree with FORMAT.md is only tested.
@@ -77,5 +128,5 @@ The claims are in triangles.stet, src/decoder.stet, src/renumbering.stet and src
 
 ## What's only tested
 - That the format is the one in FORMAT.md. A slow reader that shares no code checks it on generated and damaged streams, and on meshes and random forms that go past 65,536 vertices, where fans are lost.
-- That stored bytes go on decoding to the same triangles, even if the code and its definition are changed together. tests/stored.tests has a stream of each of twelve shapes, one with every code, and two at the limit of the fans.
-- That the order keeps the stream small, and that encoding takes linear time. Thirteen shapes of two million triangles go through an optimized build. The times above are only measured.
+- That stored bytes go on decoding to the same triangles, even if the code and its definition are changed together. tests/stored.tests has a stream of each of twelve shapes, one with every code, two at the limit of the fans, and two with groups.
+- That the order keeps the stream small, and that encoding takes linear time. Thirteen shapes of two million triangles go through an optimized build, and so do the three grouped meshes above. The times and the memory above are only measured.
