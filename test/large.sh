@@ -11,4 +11,4 @@ cat tmp/bench.txt
 awk 'NR >= 2 && NR <= 5 && $(NF - 2) < 1.7 { small++ } END { exit small != 4 }' tmp/bench.txt
 
 # A million groups are encoded and decoded within ten seconds, which is 10,000 ns for each.
-awk '/^fan with a group/ && $(NF - 1) + $NF <= 10000 { fast++ } END { exit fast != 1 }' tmp/bench.txt
+awk '/^fan with a group/ && $(NF - 1) + $NF <= 10000 { ok++ } END { exit ok != 1 }' tmp/bench.txt
