@@ -2,11 +2,18 @@
 For the proofs, src/format.stet, src/surface.stet and src/stream.stet say the same as this page.
 
 A stream has these, with nothing between them:
-1. A byte for the format's version, which is 2 if it has groups, and otherwise 1.
+1. A byte for the format's version, from the table below.
 2. The number of vertices, including unused ones.
 3. The number of triangles.
-4. A form for each triangle. In version 2, each group's label comes just before its first form.
-5. Zero bits to the end of the byte.
+4. A form for each triangle. If there are labels, each group's comes just before its first form.
+5. Padding, which is zero bits.
+
+| Version | Labels for groups | The padding runs to |
+|-|-|-|
+| 1 | No | The end of the byte |
+| 2 | Yes | The end of the byte |
+| 3 | No | The end of the 32-bit word |
+| 4 | Yes | The end of the 32-bit word |
 
 ## Bits
 Bits fill each byte from its lowest bit up. Codes are shown here in the order that they're written, and a number's lowest bit comes first.
@@ -53,7 +60,7 @@ After a triangle [a, b, c]:
 ## Groups
 A group is one or more triangles in a row. The first group starts at triangle 0, each other starts where the one before it ends, and the last ends at the stream's count of triangles. So the number of groups isn't written, and a stream with no triangles has none.
 
-Version 1 has no labels, and all of its triangles are in group 0. In version 2, a label is two numbers:
+Versions 1 and 3 have no labels, and all of their triangles are in group 0. In versions 2 and 4, a label is two numbers:
 
 | Number | Meaning |
 |-|-|
@@ -77,3 +84,14 @@ For example, this has four vertices, with [0, 1, 2] in group 2 and [2, 1, 3] in 
 | `1000 0010`, `0000 00` | Skip 4 numbers, to group 7, which has one triangle |
 | `0` | [2, 1, 3], after which 4 vertices are needed |
 | `0000000` | Padding |
+
+## Aligned streams
+Versions 3 and 4 are *aligned*. Version 3 is version 1, and 4 is 2, but for the first byte and the padding. Words are counted from the version's byte, and the padding is the fewest zero bits, from 0 to 31, that make the stream's size a multiple of four bytes. So it has up to three zero bytes more than the unaligned stream, and none if that one's size is a multiple of four already.
+
+The padding is part of the stream. In any version, a bit of it that isn't zero, or a byte after it, is more data after the last triangle. Otherwise a stream that ends before its padding does is cut short, though all of its triangles are there.
+
+| Stream | Unaligned | Aligned |
+|-|-|-|
+| Five vertices and no triangles | `01 51 00` | `03 51 00 00` |
+| Eight vertices and a strip of four triangles | `01 81 41 1f 0e` | `03 81 41 1f 0e 00 00 00` |
+| The two groups above | `02 41 20 08 7c 04 01 00` | `04 41 20 08 7c 04 01 00` |

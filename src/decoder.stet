@@ -5,7 +5,7 @@ import ./bits { are_shifted, peek }
 import ./format
 import ./forms
 import ./groups { Group, GroupLabel, row_of }
-import ./header { Header }
+import ./header { Header, word_size }
 import ./history { History }
 import ./mesh { Triangle, TriangleCount, vertex_span }
 import ./stream {
@@ -25,7 +25,7 @@ pub type Damaged =
 Damaged is Shown {
   fn text(self) -> Text {
     match self {
-      :unknown_version(version) => "the stream's version is {version}, and not 1 or 2"
+      :unknown_version(version) => "the stream's version is {version}, and not 1, 2, 3 or 4"
       :bad_triangle(at) => "triangle {at} refers to an edge or a vertex that isn't there"
       :truncated => "the stream ends before all of its triangles"
       :trailing_data => "there's more data after the last triangle"
@@ -37,6 +37,7 @@ Damaged is Shown {
 // The part of a stream that follows its header.
 type Body {
   header: Header,
+  is_aligned: Bool,
   history: History,
   decoded_count: TriangleCount = 0,
   // The label of the latest group to have started, which may be complete.
@@ -50,12 +51,16 @@ type Body {
   claim @decoded_count <= (@label?.end() else 0) <= @header.triangle_count
   claim @decoded_count == @history.surface.triangles.size
 
+type WordOffset = Int where 0 <= it < word_size
+
 // How far a decoder has got.
 type Reader {
   body: Body? = none,
   // The bytes that haven't been used up, and how many of their bits have been.
   unread: List<u8> = [],
   position: Int = 0,
+  // How far into one of the stream's words those bytes start.
+  word_offset: WordOffset = 0,
 }
   claim 0 <= @position <= 8 * @unread.size
 
@@ -174,7 +179,7 @@ pub fn Decoder.vertices_needed(self) -> Size {
   if @reader.body is some(body) { body.history.used_count } else { 0 }
 }
 
-// Whether the last triangle has been decoded, and no damage has been found.
+// Whether the last triangle and its padding have arrived, and no damage has been found.
 pub fn Decoder.is_done(self) -> Bool {
   claim result == (problem_in(@received) is none)
 
@@ -191,7 +196,21 @@ pub fn Decoder.finish(self) fails Damaged {
 }
 
 fn Reader.header(self) -> Header? { @body?.header }
-fn Reader.is_done(self) -> Bool { @body is some(body) and body.is_done() }
+
+fn Reader.is_done(self) -> Bool {
+  @body is some(body) and body.is_done() and @unread.size == @padded_size(body.is_aligned)
+}
+
+// After the last triangle, returns how many unread bytes there are once all its padding has come.
+fn Reader.padded_size(self, is_aligned: Bool) -> Int {
+  size = @position.ceil_div(8)
+  if is_aligned { (@word_offset + size).round_up(word_size) - @word_offset } else { size }
+}
+
+// After the last triangle, returns whether all that's left is its padding, or the start of that.
+fn Reader.has_only_padding(self, is_aligned: Bool) -> Bool {
+  @unread.size <= @padded_size(is_aligned) and peek(@unread, @position) == 0
+}
 
 fn Reader.advance(
   edit self,
@@ -209,19 +228,25 @@ fn Reader.advance(
 
   if @body is none {
     version = @unread.first() else return
-    if version != header.plain_version and version != header.grouped_version {
-      fail :unknown_version(version)
-    }
+    if not header.is_known(version) { fail :unknown_version(version) }
 
     (found, size) = header.read(@unread) else return
-    label = header.implied_label(version, found)
-    @body = Body { header: found, history: History.new(found.vertex_count), label }
+    @body = Body {
+      header: found,
+      is_aligned: header.is_aligned(version),
+      history: History.new(found.vertex_count),
+      label: header.implied_label(version, found),
+    }
+
     @position = size
   }
 
   if edit @body is some(body) {
     @position = body.read(@unread, @position, edit triangles, edit rows, wants_rows, received)
-    if body.is_done() and not is_padding(@unread, @position) { fail :trailing_data }
+  }
+
+  if @body is some(body) and body.is_done() and not @has_only_padding(body.is_aligned) {
+    fail :trailing_data
   }
 }
 
@@ -229,6 +254,7 @@ fn Reader.drop_used_bytes(edit self, received: ProofOnly<List<u8>>) {
   claim if (old self).has_caught_up(received) { @has_caught_up(received) and @unread.size <= 16 }
 
   @unread.remove_range(0, @position / 8)
+  @word_offset = (@word_offset + @position / 8) % word_size
   @position %= 8
 }
 
@@ -377,15 +403,6 @@ fn Body.read_triangles(
   }
 
   position
-}
-
-// Whether all that's left is zeros to the end of the current byte.
-fn is_padding(bytes: [u8], position: Int) -> Bool {
-  require position >= 0
-
-  claim result == is_padded(bytes, position)
-
-  8 * bytes.size - position < 8 and peek(bytes, position) == 0
 }
 
 // The rest of this file is only for the proofs.

@@ -57,12 +57,30 @@ test "a stream that's cut short anywhere is refused" {
 
 test "other damage is named" {
   expect decode_pieces([[0]]) fails :unknown_version(0)
-  expect decode_pieces([[3]]) fails :unknown_version(3)
+  expect decode_pieces([[5]]) fails :unknown_version(5)
 
   // These are the square with only three vertices, with its padding set, and with a byte too many.
   expect decode_pieces([[1, 0b00_11_0000, 0b1111_1000, 0b000_0_000_1]]) fails :bad_triangle(1)
   expect decode_pieces([[1, 0b0100_0001, 0b11_10_0000, 0b1_0_000_111]]) fails :trailing_data
   expect decode_pieces([[1, 0b0100_0001, 0b11_10_0000, 0b0_0_000_111], [0]]) fails :trailing_data
+}
+
+test "an aligned stream is only whole with all of its padding" {
+  strip: List<u8> = [3, 0x81, 0x41, 0x1f, 0x0e]
+  var decoder = Decoder.new(), triangles = List<Triangle>()
+  decoder.push(strip, edit triangles)
+  expect triangles.size == 4
+  for _ in 0..3 {
+    expect not decoder.is_done()
+    expect decoder.finish() fails :truncated
+    decoder.push([0], edit triangles)
+  }
+
+  expect decoder.is_done() and triangles.size == 4
+  expect decoder.push([0], edit triangles) fails :trailing_data
+
+  // Padding that isn't zero is damage at once, and isn't taken for a stream that's cut short.
+  expect decode_pieces([strip, [1]]) fails :trailing_data
 }
 
 test "damage keeps the triangles before it, and stops the decoder for good" {

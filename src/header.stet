@@ -4,15 +4,30 @@ import ./format { counts_in }
 import ./groups { GroupLabel }
 import ./mesh { TriangleCount, VertexCount }
 
-// The first byte of a stream, which says whether it has labels for groups.
+// The first byte of a stream, which says whether it has labels for groups and whether it's aligned.
 pub const plain_version: u8 = 1
 pub const grouped_version: u8 = 2
+pub const aligned_plain_version: u8 = 3
+pub const aligned_grouped_version: u8 = 4
+
+// An aligned stream is padded to a whole number of words, which have this many bytes.
+pub const word_size = 4
 
 pub data Header { vertex_count: VertexCount, triangle_count: TriangleCount }
 
+pub fn is_known(version: u8) -> Bool { plain_version <= version <= aligned_grouped_version }
+
+pub fn is_aligned(version: u8) -> Bool {
+  version == aligned_plain_version or version == aligned_grouped_version
+}
+
+fn has_labels(version: u8) -> Bool {
+  version == grouped_version or version == aligned_grouped_version
+}
+
 // A stream without labels is one group, unless it has no triangles.
 pub fn implied_label(version: u8, header: Header) -> GroupLabel? {
-  if version != plain_version or header.triangle_count == 0 { return none }
+  if has_labels(version) or header.triangle_count == 0 { return none }
   GroupLabel { number: 0, first: 0, triangle_count: header.triangle_count }
 }
 

@@ -142,10 +142,10 @@ fn Model.triangles(self) -> List<Triangle> {
   @faces.map(face => [u32(face[0]), u32(face[1]), u32(face[2])])
 }
 
-// Reads a label, if the next triangle is in no group yet. Version 1 has one that takes no bits.
+// Reads a label, if the next triangle is in no group yet. In versions 1 and 3, it takes no bits.
 fn Model.enter_group(edit self, edit bits: Bits, version: Int, total: Int) {
   if @open_group() is not none { return }
-  (skipped, extra) = if version == 1 { (0, total - 1) } else { (bits.number(), bits.number()) }
+  (skipped, extra) = if version is 1 | 3 { (0, total - 1) } else { (bits.number(), bits.number()) }
   number = if @labels.last() is some(last) { skipped + 1 + last.number } else { skipped }
   if number >= 1 << 32 or @faces.size + extra >= total { fail BadGroup {} }
   @labels.push(GroupLabel { number: u32(number), first: @faces.size, triangle_count: extra + 1 })
@@ -409,7 +409,7 @@ fn read_slowly(bytes: [u8]) -> (Model, Damaged?) {
   var bits = Bits.new(bytes), model = Model { vertex_count: 0 }
   problem: Damaged? = {
     version = bits.fixed(8)
-    if version is not 1..=2 { return (model, :unknown_version(u8(version))) }
+    if version is not 1..=4 { return (model, :unknown_version(u8(version))) }
     model.vertex_count = bits.number()
     total = bits.number()
     for _ in 0..total {
@@ -417,8 +417,11 @@ fn read_slowly(bytes: [u8]) -> (Model, Damaged?) {
       model.read(edit bits)
     }
 
-    rest = bits.text[bits.at..]
-    if rest.size >= 8 or rest.has('1') { :trailing_data } else { none }
+    while bits.at % (if version >= 3 { 32 } else { 8 }) != 0 {
+      if not bits.skip("0") { return (model, :trailing_data) }
+    }
+
+    if bits.at < bits.text.size { :trailing_data } else { none }
   } catch failure {
     match failure {
       OutOfBits(_) => :truncated
@@ -489,6 +492,22 @@ test "after each piece of a damaged stream with groups, both readers have the sa
   faces: List<Triangle> = drawn.map(((a, b, c, _)) => [a, b, c])
   (encoded, _) = encode_grouped(faces, 8, drawn.map(each => numbers[each.3]))
   expect_readers_agree(harmed(encoded.bytes, harm), piece_size)
+}
+
+test "both readers end a stream at the same bit, whatever its version and its last triangle's end" {
+  // Each triangle after the first takes one bit, so these end at every bit of a word.
+  (version, count) = (each(1..=4), each(1..=32))
+  label = if version is 2 | 4 { spell_number(7) + spell_number(count - 1) } else { "" }
+  header = spell(version, 8) + spell_number(100) + spell_number(count)
+  text = header + label + "11111000" + "0".repeat(count - 1)
+  padding = (-text.size).floor_mod(if version >= 3 { 32 } else { 8 })
+  whole = packed(text + "0".repeat(padding))
+  expect read_slowly(whole).1 is none
+  expect_readers_agree(whole + [0, 0, 0, 0], 1)
+  expect_readers_agree(whole + [0, 0, 0, 0], 4)
+  for bit in text.size..8 * whole.size {
+    expect decode(harmed(whole, :flip(u16(bit)))) fails :trailing_data
+  }
 }
 
 // Spells a stream of version 2 from its labels' numbers, with up to three triangles after each.

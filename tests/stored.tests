@@ -69,6 +69,19 @@ test "a stream from the first encoder of groups decodes as it always has" {
   ]
 }
 
+test "the aligned streams in FORMAT.md hold what the unaligned ones do" {
+  pairs: List<(List<u8>, List<u8>)> = [
+    ([0x01, 0x51, 0x00], [0x03, 0x51, 0x00, 0x00]),
+    ([0x01, 0x81, 0x41, 0x1f, 0x0e], [0x03, 0x81, 0x41, 0x1f, 0x0e, 0x00, 0x00, 0x00]),
+    (
+      [0x02, 0x41, 0x20, 0x08, 0x7c, 0x04, 0x01, 0x00],
+      [0x04, 0x41, 0x20, 0x08, 0x7c, 0x04, 0x01, 0x00],
+    ),
+  ]
+
+  for (unaligned, aligned) in pairs { expect decode_grouped(aligned) == decode_grouped(unaligned) }
+}
+
 // Each triangle has vertex 1 as its hub, and the last one comes round to vertex 0.
 fn wheel(spokes: Size) -> List<Triangle> {
   var faces: List<Triangle> = [[0, 1, 2]]
