@@ -6,6 +6,7 @@
 
 pub module
 
+import ./src/alignment { align }
 import ./src/decoder
 import ./src/encoder { write_grouped_stream, write_stream }
 import ./src/group_order { group_order }
@@ -68,8 +69,9 @@ WrongGroupCount is Shown {
 
 // Encodes triangles whose vertices are numbered below `vertex_count`. They'll be decoded in another
 // order and with new vertex numbers, and each may start from another corner, but faces the same
-// way.
-pub fn encode(triangles: [Triangle], vertex_count: VertexCount) -> Encoded fails Unencodable {
+// way. With `aligned`, the stream is padded by up to three bytes, to a multiple of four.
+pub fn encode(triangles: [Triangle], vertex_count: VertexCount, aligned: Bool = false) -> Encoded
+    fails Unencodable {
   claim never panics
   claim terminates
   claim fails
@@ -119,7 +121,8 @@ pub fn encode(triangles: [Triangle], vertex_count: VertexCount) -> Encoded fails
   triangle_order = walk_order(triangles, vertex_count)
   prove every at in triangle_order { at < triangles.size }
   ordered = triangle_order.map(at => triangles[at])
-  (bytes, numbers) = write_stream(ordered, vertex_count)
+  var (bytes, numbers) = write_stream(ordered, vertex_count)
+  if aligned { align(edit bytes) }
   proof stream.header_is_kept(bytes)
   proof stream.plain_stream_is_one_group(bytes)
   Encoded { bytes, renumbering: numbers, triangle_order }
@@ -131,6 +134,7 @@ pub fn encode_grouped(
   triangles: [Triangle],
   vertex_count: VertexCount,
   group_numbers: [u32],
+  aligned: Bool = false,
 ) -> (Encoded, List<Group>) fails WrongGroupCount | Unencodable {
   claim never panics
   claim terminates
@@ -181,7 +185,8 @@ pub fn encode_grouped(
   check_mesh(triangles, vertex_count)
   (triangle_order, labels) = group_order(triangles, vertex_count, group_numbers)
   ordered = triangle_order.map(at => triangles[at])
-  (bytes, numbers, rows) = write_grouped_stream(ordered, vertex_count, labels)
+  var (bytes, numbers, rows) = write_grouped_stream(ordered, vertex_count, labels)
+  if aligned { align(edit bytes) }
   proof stream.header_is_kept(bytes)
   (Encoded { bytes, renumbering: numbers, triangle_order }, rows)
 }

@@ -21,6 +21,11 @@ pub fn is_aligned(version: u8) -> Bool {
   version == aligned_plain_version or version == aligned_grouped_version
 }
 
+// Returns the aligned version of one that isn't.
+pub fn aligned_version(version: u8) -> u8 {
+  if has_labels(version) { aligned_grouped_version } else { aligned_plain_version }
+}
+
 fn has_labels(version: u8) -> Bool {
   version == grouped_version or version == aligned_grouped_version
 }

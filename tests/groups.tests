@@ -5,9 +5,9 @@ import triangles {
 }
 import ../samples/shapes { Shape, blocks }
 
-const strip: List<Triangle> = [[1, 2, 3], [3, 2, 4], [3, 4, 5], [5, 4, 6]]
+pub const strip: List<Triangle> = [[1, 2, 3], [3, 2, 4], [3, 4, 5], [5, 4, 6]]
 
-fn tuples(rows: [Group]) -> List<(Int, Int, Int, Int)> {
+pub fn tuples(rows: [Group]) -> List<(Int, Int, Int, Int)> {
   rows.map(row => (Int(row.number), row.first, row.triangle_count, row.vertices_needed))
 }
 

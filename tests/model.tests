@@ -478,8 +478,10 @@ test "after each piece of a damaged stream, both readers have the same triangles
   harm: Harm,
   piece_size: PieceSize,
 ) {
-  bytes = encode(corners.map(((a, b, c)) => [a, b, c]), 8).bytes
-  expect_readers_agree(harmed(bytes, harm), piece_size)
+  for aligned in [false, true] {
+    bytes = encode(corners.map(((a, b, c)) => [a, b, c]), 8, aligned).bytes
+    expect_readers_agree(harmed(bytes, harm), piece_size)
+  }
 }
 
 test "after each piece of a damaged stream with groups, both readers have the same rows" (
@@ -490,8 +492,10 @@ test "after each piece of a damaged stream with groups, both readers have the sa
   // Some numbers are so near the limit that one flipped bit can take a later one past it.
   numbers: [u32; 7] = [0, 1, 9, 70_000, 0xffff_fff0, 0xffff_fffe, 0xffff_ffff]
   faces: List<Triangle> = drawn.map(((a, b, c, _)) => [a, b, c])
-  (encoded, _) = encode_grouped(faces, 8, drawn.map(each => numbers[each.3]))
-  expect_readers_agree(harmed(encoded.bytes, harm), piece_size)
+  for aligned in [false, true] {
+    (encoded, _) = encode_grouped(faces, 8, drawn.map(each => numbers[each.3]), aligned)
+    expect_readers_agree(harmed(encoded.bytes, harm), piece_size)
+  }
 }
 
 test "both readers end a stream at the same bit, whatever its version and its last triangle's end" {

@@ -1,0 +1,129 @@
+// Aligned streams, as a user sees them.
+import triangles {
+  Decoded, Decoder, Encoded, Group, Header, Triangle, Unencodable, WrongGroupCount, decode,
+  decode_grouped, encode, encode_grouped,
+}
+import ../samples/shapes { Shape }
+import ./groups { strip, tuples }
+
+type Few = u32 where it < 7
+
+fn decode_in_pieces(bytes: [u8], piece_size: Int) -> Decoded {
+  var decoder = Decoder.new(), faces = List<Triangle>(), rows = List<Group>()
+  for piece in bytes.chunks(piece_size) {
+    expect not decoder.is_done()
+    decoder.push_grouped(piece, edit faces, edit rows)
+  }
+
+  expect decoder.is_done()
+  decoder.finish()
+  header = decoder.header() else panic("a whole stream has a header")
+  Decoded { header, triangles: faces, groups: rows }
+}
+
+fn expect_only_padded(aligned: Encoded, unaligned: Encoded) {
+  expect aligned.bytes.size % 4 == 0 and 0 <= aligned.bytes.size - unaligned.bytes.size <= 3
+  expect aligned.renumbering == unaligned.renumbering
+  expect aligned.triangle_order == unaligned.triangle_order
+
+  expected = decode_grouped(unaligned.bytes)
+  expect decode(aligned.bytes) == expected.triangles and decode_grouped(aligned.bytes) == expected
+  for piece_size in 1..=5 {
+    expect decode_in_pieces(aligned.bytes, piece_size) == expected
+  }
+
+  for size in 0..aligned.bytes.size { expect decode(aligned.bytes[..size]) fails :truncated }
+  for count in 1..=4 {
+    zeros = List.filled(count, u8(0))
+    expect decode(aligned.bytes + zeros) fails :trailing_data
+    expect decode(unaligned.bytes + zeros) fails :trailing_data
+  }
+}
+
+fn expect_same_mesh(faces: [Triangle], vertex_count: Int, numbers: [u32]) {
+  expect_only_padded(encode(faces, vertex_count, aligned: true), encode(faces, vertex_count))
+
+  (aligned, aligned_rows) = encode_grouped(faces, vertex_count, numbers, aligned: true)
+  (unaligned, rows) = encode_grouped(faces, vertex_count, numbers)
+  expect_only_padded(aligned, unaligned)
+  expect aligned_rows == rows
+}
+
+test "a strip of five bytes takes eight, and is the same strip" {
+  (aligned, unaligned) = (encode(strip, 8, aligned: true), encode(strip, 8))
+  expect unaligned.bytes == [0x01, 0x81, 0x41, 0x1f, 0x0e]
+  expect aligned.bytes == [0x03, 0x81, 0x41, 0x1f, 0x0e, 0, 0, 0]
+  expect tuples(decode_grouped(aligned.bytes).groups) == [(0, 0, 4, 6)]
+  expect aligned.renumbering.new_numbers == [6, 0, 1, 2, 3, 4, 5, 7]
+  expect_only_padded(aligned, unaligned)
+}
+
+test "the strip in two groups takes sixteen bytes, which can come in any pieces" {
+  aligned = encode_grouped(strip, 8, [7, 2, 7, 2], aligned: true).0.bytes
+  unaligned = encode_grouped(strip, 8, [7, 2, 7, 2]).0.bytes
+  expect (unaligned.size, aligned.size) == (14, 16)
+
+  decoded = decode_in_pieces(aligned, each(16, 1, 4))
+  expect decoded.triangles == decode(unaligned)
+  expect tuples(decoded.groups) == [(2, 0, 2, 5), (7, 2, 2, 6)]
+}
+
+test "seven bytes take eight, and so do eight" {
+  square: List<Triangle> = [[0, 1, 2], [2, 1, 3]]
+  (aligned, rows) = encode_grouped(square, 4, [0, 1], aligned: true)
+  expect (encode_grouped(square, 4, [0, 1]).0.bytes.size, aligned.bytes.size) == (7, 8)
+  expect tuples(rows) == [(0, 0, 1, 3), (1, 1, 1, 4)]
+  expect decode_grouped(aligned.bytes).groups == rows
+
+  expect encode_grouped(square, 4, [2, 7]).0.bytes.size == 8
+  expect encode_grouped(square, 4, [2, 7], aligned: true).0.bytes
+    == [0x04, 0x41, 0x20, 0x08, 0x7c, 0x04, 0x01, 0x00]
+}
+
+test "no triangles take four bytes, with groups or without" {
+  (aligned, size) = each((false, 3), (true, 4))
+  for bytes in [encode([], 5, aligned).bytes, encode_grouped([], 5, [], aligned).0.bytes] {
+    decoded = decode_grouped(bytes)
+    expect bytes.size == size and decoded.triangles.is_empty() and decoded.groups.is_empty()
+    expect decoded.header == Header { vertex_count: 5, triangle_count: 0 }
+  }
+}
+
+test "a word of zeros after an aligned stream is refused, and the triangles are kept" {
+  bytes = encode(strip, 8, aligned: true).bytes + [0, 0, 0, 0]
+  expect decode(bytes) fails :trailing_data
+
+  var decoder = Decoder.new(), faces = List<Triangle>()
+  for piece in bytes.chunks(each(1..=12)) {
+    decoder.push(piece, edit faces) catch :trailing_data {}
+  }
+
+  expect decoder.finish() fails :trailing_data
+  expect faces.size == 4 and faces == decode(encode(strip, 8).bytes)
+}
+
+test "a mesh is refused in the same way when it's to be aligned" {
+  faces: List<Triangle> = [[0, 1, 2], [0, 1, 3]]
+  expect encode(faces, 3, aligned: true) fails :unknown_vertex(1)
+  expect encode_grouped(faces, 3, [0, 0], aligned: true) fails Unencodable.unknown_vertex(1)
+  expect encode_grouped(faces, 3, [0], aligned: true) fails WrongGroupCount {
+    triangle_count: 2,
+    number_count: 1,
+  }
+}
+
+test "alignment only pads any mesh's stream" (drawn: List<(Few, Few, Few, Few)>) {
+  expect_same_mesh(drawn.map(((a, b, c, _)) => [a, b, c]), 8, drawn.map(each => each.3))
+}
+
+test "alignment only pads each sample shape's stream" {
+  mesh = each(Shape.all).mesh(each(1, 2, 3, 6))
+  numbers = List.filled_by(mesh.triangles.size, at => u32(at / 7 % 5))
+  expect_same_mesh(mesh.triangles, mesh.vertex_count, numbers)
+}
+
+fn encode_strip(encoder: fn([Triangle], triangles.VertexCount) -> Encoded fails Unencodable) {
+  expect encoder(strip, 8).bytes.size == 5
+}
+
+test "a program can still pass `encode` as a function of two arguments" { encode_strip(encode) }
