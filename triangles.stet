@@ -122,6 +122,7 @@ pub fn encode(triangles: [Triangle], vertex_count: VertexCount, aligned: Bool = 
   prove every at in triangle_order { at < triangles.size }
   ordered = triangle_order.map(at => triangles[at])
   var (bytes, numbers) = write_stream(ordered, vertex_count)
+  proof stream.aligned_form_holds_the_same(bytes)
   if aligned { align(edit bytes) }
   proof stream.header_is_kept(bytes)
   proof stream.plain_stream_is_one_group(bytes)
@@ -186,6 +187,7 @@ pub fn encode_grouped(
   (triangle_order, labels) = group_order(triangles, vertex_count, group_numbers)
   ordered = triangle_order.map(at => triangles[at])
   var (bytes, numbers, rows) = write_grouped_stream(ordered, vertex_count, labels)
+  proof stream.aligned_form_holds_the_same(bytes)
   if aligned { align(edit bytes) }
   proof stream.header_is_kept(bytes)
   (Encoded { bytes, renumbering: numbers, triangle_order }, rows)

@@ -9,7 +9,7 @@ import ./header { Header, word_size }
 import ./history { History }
 import ./mesh { Triangle, TriangleCount, vertex_span }
 import ./stream {
-  Reading, before_form, damage_in, header_in, is_padded, open_group_in, problem_in, rows_in,
+  Reading, before_form, damage_in, header_in, is_zero_from, open_group_in, problem_in, rows_in,
   triangles_in,
 }
 
@@ -209,6 +209,8 @@ fn Reader.padded_size(self, is_aligned: Bool) -> Int {
 
 // After the last triangle, returns whether all that's left is its padding, or the start of that.
 fn Reader.has_only_padding(self, is_aligned: Bool) -> Bool {
+  claim result == (@unread.size <= @padded_size(is_aligned) and is_zero_from(@unread, @position))
+
   @unread.size <= @padded_size(is_aligned) and peek(@unread, @position) == 0
 }
 
@@ -282,7 +284,7 @@ fn Body.read(
 
   claim never panics
   claim terminates
-  claim @header == old @header and @has_read_all(received)
+  claim @header == old @header and @is_aligned == old @is_aligned and @has_read_all(received)
   claim grew_alike(old triangles, triangles, (old self).yielded(), @yielded())
   claim if wants_rows { grew_alike(old rows, rows, (old self).rows(), @rows()) }
   claim if fails damage {

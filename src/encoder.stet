@@ -42,7 +42,7 @@ pub fn write_grouped_stream(
 
   claim never panics
   claim terminates
-  claim are_encoded(triangles, vertex_count, result.0, result.1)
+  claim are_encoded(triangles, vertex_count, result.0, result.1) and result.0.first() == 2
   claim result.2 == rows_in(result.0) and are_rows_of(result.2, labels)
 
   counts = Header { vertex_count, triangle_count: triangles.size }

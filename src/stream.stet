@@ -1,6 +1,6 @@
 // What any list of bytes holds, as spec functions: format.stet's codes, read one after another with
 // surface.stet's meanings. The decoder is proved to find just this, and the encoder to write it.
-part proofs/stream
+part proofs/aligned, proofs/stream
 
 import ./bits { bit_at, share_bits }
 import ./decoder { Damaged }
@@ -15,7 +15,7 @@ import ./surface { Surface }
 // This is none if the version is unknown, or the counts aren't all there.
 pub spec fn header_in(bytes: [u8]) -> Header? {
   (header, size) = counts_in(bytes)
-  if bytes.first() is some(1..=2) and size <= 8 * bytes.size { header } else { none }
+  if bytes.first() is some(1..=4) and size <= 8 * bytes.size { header } else { none }
 }
 
 // The triangles whose last bits are there, up to the header's count or the first bad one.
@@ -39,7 +39,7 @@ pub spec fn open_group_in(bytes: [u8]) -> GroupLabel? {
 pub spec fn problem_in(bytes: [u8]) -> Damaged? {
   opaque
 
-  if bytes.first() is some(version) and version is not 1..=2 { return :unknown_version(version) }
+  if bytes.first() is some(version) and version is not 1..=4 { return :unknown_version(version) }
   header = header_in(bytes) else return :truncated
   end = before_form(bytes, header.triangle_count)
   if end.count() < header.triangle_count {
@@ -50,7 +50,9 @@ pub spec fn problem_in(bytes: [u8]) -> Damaged? {
     return if end.has_form(bytes) { :bad_triangle(end.count()) } else { :truncated }
   }
 
-  if is_padded(bytes, end.position) { none } else { :trailing_data }
+  size = padded_size(bytes, end.position)
+  if bytes.size > size or not is_zero_from(bytes, end.position) { return :trailing_data }
+  if bytes.size < size { :truncated } else { none }
 }
 
 // A problem that more bytes can't mend.
@@ -58,8 +60,15 @@ pub spec fn damage_in(bytes: [u8]) -> Damaged? {
   if problem_in(bytes) == :truncated { none } else { problem_in(bytes) }
 }
 
-pub spec fn is_padded(bytes: [u8], position: Int) -> Bool {
-  8 * bytes.size - position < 8 and every at in position..8 * bytes.size { not bit_at(bytes, at) }
+pub spec fn is_aligned(bytes: [u8]) -> Bool { bytes.first() is some(3 | 4) }
+
+// How many bytes the whole stream has, if its padding starts at this bit position.
+pub spec fn padded_size(bytes: [u8], position: Int) -> Int {
+  if is_aligned(bytes) { (position + 31) / 32 * 4 } else { (position + 7) / 8 }
+}
+
+pub spec fn is_zero_from(bytes: [u8], position: Int) -> Bool {
+  every at in position..8 * bytes.size { not bit_at(bytes, at) }
 }
 
 // A bit position where a form or a label could start, and what the bits before it have said.
@@ -134,11 +143,11 @@ pub spec fn Reading.in_group(self, bytes: [u8]) -> Reading? {
 
 pub spec fn Reading.next(self, bytes: [u8]) -> Reading? { (try @in_group(bytes)).after_form(bytes) }
 
-// In version 1, all of the triangles are in group 0, which is open from the start.
+// In versions 1 and 3, all of the triangles are in group 0, which is open from the start.
 pub spec fn after_header(bytes: [u8]) -> Reading {
   (header, position) = counts_in(bytes)
   whole = GroupLabel { number: 0, first: 0, triangle_count: header.triangle_count }
-  label = if bytes.first() == 1 and header.triangle_count > 0 { whole } else { none }
+  label = if bytes.first() is some(1 | 3) and header.triangle_count > 0 { whole } else { none }
   Reading { position, surface: Surface { vertex_count: header.vertex_count }, label }
 }
 
@@ -226,9 +235,9 @@ pub spec fn one_group(triangle_count: TriangleCount, vertices_needed: Size) -> [
   [Group { number: 0, first: 0, triangle_count, vertices_needed }]
 }
 
-// Version 1 never has a bad group, and a whole stream of it is one group.
+// Versions 1 and 3 never have a bad group, and a whole stream of either is one group.
 pub proof fn plain_stream_is_one_group(bytes: [u8]) {
-  require bytes.first() == 1
+  require bytes.first() is some(1 | 3)
 
   spec triangles = triangles_in(bytes)
 
@@ -331,4 +340,39 @@ pub proof fn cut_stream_is_truncated(bytes: [u8], size: Int) {
   claim rows_in(bytes[..size]).is_prefix_of(rows_in(bytes))
 
   more_bytes_only_add(bytes[..size], bytes[size..])
+}
+
+// The aligned stream that FORMAT.md gives for one of version 1 or 2.
+pub spec fn aligned_form(bytes: [u8]) -> [u8] {
+  opaque
+
+  claim result.first() == if bytes.first() == 1 { 3 } else { 4 }
+  claim if bytes.size > 0 { result.size % 4 == 0 and 0 <= result.size - bytes.size <= 3 }
+
+  zeros: [u8] = [0, 0, 0]
+  version: u8 = if bytes.first() == 1 { 3 } else { 4 }
+  [version] + bytes[min(1, bytes.size)..] + zeros[..3 - (bytes.size + 3) % 4]
+}
+
+// That stream is whole too, and holds the same counts, triangles and rows, in the same forms.
+pub proof fn aligned_form_holds_the_same(bytes: [u8]) {
+  require problem_in(bytes) is none, bytes.first() is some(1..=2)
+
+  spec aligned = aligned_form(bytes)
+
+  claim problem_in(aligned) is none and header_in(aligned) == header_in(bytes)
+  claim triangles_in(aligned) == triangles_in(bytes) and rows_in(aligned) == rows_in(bytes)
+  claim every at, triangle in triangles_in(bytes) {
+    takes_fewest_bits(aligned, at, triangle) == takes_fewest_bits(bytes, at, triangle)
+  }
+
+  unfold problem_in(bytes)
+  count = counts_in(bytes).0.triangle_count
+  bits_are_alike(bytes)
+  codes_are_alike(bytes, aligned, 8)
+  stays_inside(bytes, count)
+  reading_is_alike(bytes, aligned, count)
+  prove before_form(aligned, count) == before_form(bytes, count)
+  prove is_zero_from(aligned, before_form(bytes, count).position)
+  unfold problem_in(aligned)
 }

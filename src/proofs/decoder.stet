@@ -18,7 +18,9 @@ spec fn Reader.rows(self) -> [Group] {
 
 // Whether the body has read the stream's first labels and forms, and those end at this position.
 spec fn Body.is_at(self, received: [u8], position: Int) -> Bool {
-  header_in(received) == @header and @place(position).is_reached(received)
+  header_in(received) == @header
+    and stream.is_aligned(received) == @is_aligned
+    and @place(position).is_reached(received)
 }
 
 // Whether it has read as far as anything can.
@@ -47,8 +49,10 @@ spec fn Reader.position_in(self, received: [u8]) -> Int {
 
 // Whether the reader is at the start of the stream, or between two of its labels or forms.
 spec fn Reader.is_within(self, received: [u8]) -> Bool {
-  body = @body else return @unread == received and @position == 0
-  is_tail(@unread, received) and body.is_at(received, @position_in(received))
+  body = @body else return @unread == received and @position == 0 and @word_offset == 0
+  is_tail(@unread, received)
+    and @word_offset == (received.size - @unread.size) % 4
+    and body.is_at(received, @position_in(received))
 }
 
 // Whether it has also read all that there is, and that has no damage. No form has 120 bits.

@@ -63,7 +63,7 @@ proof fn form_is_written(
 
 proof fn is_whole(bytes: [u8], head: Head, end: Reading) {
   require has_written(bytes, head, end), end.count() == head.counts.triangle_count
-  require end.position <= 8 * bytes.size, stream.is_padded(bytes, end.position)
+  require 0 <= 8 * bytes.size - end.position < 8, stream.is_zero_from(bytes, end.position)
 
   claim bytes.first() == head.version
     and header_in(bytes) == head.counts

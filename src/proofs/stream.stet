@@ -133,7 +133,7 @@ proof fn table_stays_sound(bytes: [u8], limit: Int) {
 }
 
 proof fn stays_one_group(bytes: [u8], limit: Int) {
-  require bytes.first() == 1
+  require bytes.first() is some(1 | 3)
 
   spec reading = read_up_to(bytes, limit)
 
