@@ -1,6 +1,7 @@
 // Claims about several calls together. Each function makes the real calls, as a user would.
 import triangles {
-  Damaged, Decoder, Encoded, Group, Triangle, VertexCount, decode, encode, encode_grouped,
+  Damaged, Decoder, Encoded, Group, Triangle, VertexCount, decode, decode_grouped, encode,
+  encode_grouped,
 }
 import ../src/stream { problem_in, rows_in, triangles_in }
 
@@ -47,11 +48,57 @@ pub proof fn cut_stream_is_refused(bytes: [u8], size: Int) {
   if problem_in(bytes) is none { stream.cut_stream_is_truncated(bytes, size) }
 }
 
+// Asking for alignment pads the stream to a multiple of four, and changes nothing else.
+pub proof fn alignment_only_pads(faces: [Triangle], vertex_count: VertexCount) {
+  claim if encode(faces, vertex_count) returns unaligned {
+    encode(faces, vertex_count, aligned: true) returns aligned
+      and is_only_padded(aligned, unaligned)
+      and decode_grouped(aligned.bytes) == decode_grouped(unaligned.bytes)
+  }
+
+  claim if encode(faces, vertex_count) fails problem {
+    encode(faces, vertex_count, aligned: true) fails same and same == problem
+  }
+
+  if encode(faces, vertex_count) returns unaligned {
+    stream.aligned_form_holds_the_same(unaligned.bytes)
+  }
+}
+
+pub proof fn grouped_alignment_only_pads(
+  faces: [Triangle],
+  vertex_count: VertexCount,
+  group_numbers: [u32],
+) {
+  claim if encode_grouped(faces, vertex_count, group_numbers) returns (unaligned, rows) {
+    encode_grouped(faces, vertex_count, group_numbers, aligned: true) returns (aligned, same_rows)
+      and is_only_padded(aligned, unaligned)
+      and same_rows == rows
+      and decode_grouped(aligned.bytes) == decode_grouped(unaligned.bytes)
+  }
+
+  if encode_grouped(faces, vertex_count, group_numbers) returns (unaligned, _) {
+    stream.aligned_form_holds_the_same(unaligned.bytes)
+  }
+}
+
+pub spec fn is_only_padded(aligned: Encoded, unaligned: Encoded) -> Bool {
+  aligned.bytes.size % 4 == 0
+    and 0 <= aligned.bytes.size - unaligned.bytes.size <= 3
+    and aligned.renumbering == unaligned.renumbering
+    and aligned.triangle_order == unaligned.triangle_order
+}
+
 // Each decoded triangle finds the data that its original had, in the same winding direction.
-pub proof fn corners_keep_their_data(faces: [Triangle], items: [Int], vertex_count: VertexCount) {
+pub proof fn corners_keep_their_data(
+  faces: [Triangle],
+  items: [Int],
+  vertex_count: VertexCount,
+  aligned: Bool,
+) {
   require items.size == vertex_count
 
-  claim if encode(faces, vertex_count) returns encoded {
+  claim if encode(faces, vertex_count, aligned) returns encoded {
     have_same_data(
       decode(encoded.bytes),
       encoded.renumbering.apply(items),
@@ -61,7 +108,7 @@ pub proof fn corners_keep_their_data(faces: [Triangle], items: [Int], vertex_cou
     )
   }
 
-  if encode(faces, vertex_count) returns encoded { data_follows(encoded, faces, items) }
+  if encode(faces, vertex_count, aligned) returns encoded { data_follows(encoded, faces, items) }
 }
 
 pub proof fn grouped_corners_keep_their_data(
@@ -69,10 +116,11 @@ pub proof fn grouped_corners_keep_their_data(
   items: [Int],
   vertex_count: VertexCount,
   group_numbers: [u32],
+  aligned: Bool,
 ) {
   require items.size == vertex_count
 
-  claim if encode_grouped(faces, vertex_count, group_numbers) returns (encoded, _) {
+  claim if encode_grouped(faces, vertex_count, group_numbers, aligned) returns (encoded, _) {
     have_same_data(
       decode(encoded.bytes),
       encoded.renumbering.apply(items),
@@ -82,7 +130,7 @@ pub proof fn grouped_corners_keep_their_data(
     )
   }
 
-  if encode_grouped(faces, vertex_count, group_numbers) returns (encoded, _) {
+  if encode_grouped(faces, vertex_count, group_numbers, aligned) returns (encoded, _) {
     data_follows(encoded, faces, items)
   }
 }
