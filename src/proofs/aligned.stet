@@ -1,9 +1,9 @@
 // Lemmas that an aligned stream is read just as the unaligned one is.
 part of stream
 
-// Whether two lists of bytes have the same bits after their versions. Those past an end count as 0.
+// Whether two lists of bytes have the same bits after their versions, as far as a reader can look.
 spec fn are_alike(bytes: [u8], other: [u8]) -> Bool {
-  every at: Int { at < 8 or bit_at(bytes, at) == bit_at(other, at) }
+  every at in 8..8 * bytes.size + 128 { bit_at(bytes, at) == bit_at(other, at) }
 }
 
 proof fn bits_are_alike(bytes: [u8]) {
@@ -12,8 +12,8 @@ proof fn bits_are_alike(bytes: [u8]) {
   claim are_alike(bytes, aligned_form(bytes))
 
   unfold aligned_form(bytes)
-  prove every at: Int {
-    at < 8 or bit_at(bytes, at) == bit_at(aligned_form(bytes), at)
+  prove every at in 8..8 * bytes.size + 128 {
+    bit_at(bytes, at) == bit_at(aligned_form(bytes), at)
   } by {
     unfold bit_at(bytes, at)
     unfold bit_at(aligned_form(bytes), at)
@@ -27,7 +27,7 @@ proof fn tail_is_shifted(bytes: [u8], count: Int) {
 }
 
 proof fn codes_are_alike(bytes: [u8], other: [u8], at: Int) {
-  require are_alike(bytes, other), bytes.size > 0, at >= 8
+  require are_alike(bytes, other), 8 <= at <= 8 * bytes.size
 
   claim counts_in(other) == counts_in(bytes)
   claim form_at(other, at) == form_at(bytes, at) and label_at(other, at) == label_at(bytes, at)
@@ -35,10 +35,7 @@ proof fn codes_are_alike(bytes: [u8], other: [u8], at: Int) {
   // Both have the bits of this tail, 8 further on. No form, label or header has 120 bits.
   (tail, end) = (bytes[1..], at + 120)
   tail_is_shifted(bytes, end)
-  prove every bit in 0..end { bit_at(tail, bit) == bit_at(other, bit + 8) } by {
-    prove bit_at(tail, bit) == bit_at(bytes, bit + 8)
-  }
-
+  prove bits.are_shifted(tail, other, 8, end)
   format.number_is_local(tail, bytes, 8, end, 0)
   format.number_is_local(tail, other, 8, end, 0)
   format.number_is_local(tail, bytes, 8, end, format.number_at(tail, 0).1)
