@@ -366,13 +366,9 @@ pub proof fn aligned_form_holds_the_same(bytes: [u8]) {
     takes_fewest_bits(aligned, at, triangle) == takes_fewest_bits(bytes, at, triangle)
   }
 
-  unfold problem_in(bytes)
   count = counts_in(bytes).0.triangle_count
-  bits_are_alike(bytes)
   codes_are_alike(bytes, aligned, 8)
   stays_inside(bytes, count)
   reading_is_alike(bytes, aligned, count)
-  prove before_form(aligned, count) == before_form(bytes, count)
   prove is_zero_from(aligned, before_form(bytes, count).position)
-  unfold problem_in(aligned)
 }

@@ -6,26 +6,6 @@ spec fn are_alike(bytes: [u8], other: [u8]) -> Bool {
   every at in 8..8 * bytes.size + 128 { bit_at(bytes, at) == bit_at(other, at) }
 }
 
-proof fn bits_are_alike(bytes: [u8]) {
-  require bytes.first() is some(1..=2)
-
-  claim are_alike(bytes, aligned_form(bytes))
-
-  unfold aligned_form(bytes)
-  prove every at in 8..8 * bytes.size + 128 {
-    bit_at(bytes, at) == bit_at(aligned_form(bytes), at)
-  } by {
-    unfold bit_at(bytes, at)
-    unfold bit_at(aligned_form(bytes), at)
-  }
-}
-
-proof fn tail_is_shifted(bytes: [u8], count: Int) {
-  require bytes.size > 0
-
-  claim bits.are_shifted(bytes[1..], bytes, 8, count)
-}
-
 proof fn codes_are_alike(bytes: [u8], other: [u8], at: Int) {
   require are_alike(bytes, other), 8 <= at <= 8 * bytes.size
 
@@ -34,14 +14,10 @@ proof fn codes_are_alike(bytes: [u8], other: [u8], at: Int) {
 
   // Both have the bits of this tail, 8 further on. No form, label or header has 120 bits.
   (tail, end) = (bytes[1..], at + 120)
-  tail_is_shifted(bytes, end)
-  prove bits.are_shifted(tail, other, 8, end)
-  format.number_is_local(tail, bytes, 8, end, 0)
-  format.number_is_local(tail, other, 8, end, 0)
   format.number_is_local(tail, bytes, 8, end, format.number_at(tail, 0).1)
   format.number_is_local(tail, other, 8, end, format.number_at(tail, 0).1)
   format.form_is_local(tail, bytes, 8, end, at - 8)
-  format.form_is_local(tail, other, 8, end, at - 8)
+  format.form_is_local(tail, other, 8, end, at - 8)  // So each has the tail's form.
   format.label_is_local(tail, bytes, 8, end, at - 8)
   format.label_is_local(tail, other, 8, end, at - 8)
 }
@@ -58,7 +34,6 @@ proof fn reading_is_alike(bytes: [u8], other: [u8], count: Int) {
     stays_inside(bytes, count - 1)
     before = read_up_to(bytes, count - 1)
     codes_are_alike(bytes, other, before.position)
-    unfold before.after_label(bytes)
     unfold before.after_label(other)
     codes_are_alike(bytes, other, before_form(bytes, count - 1).position)
   }
