@@ -9,21 +9,21 @@ const piece_size = 1400
 
 data Mismatch { title: Text }
 
-fn measure(shape: Shape, side: Size) {
-  mesh = shape.mesh(side)
+fn measure(title: Str, mesh: Mesh, aligned: Bool = false) {
   start = Clock.monotonic()
-  encoded = encode(mesh.triangles, mesh.vertex_count)
+  encoded = encode(mesh.triangles, mesh.vertex_count, aligned)
   encoded_at = Clock.monotonic()
   decoded = decode_in_pieces(encoded.bytes)
   decoded_at = Clock.monotonic()
-  if not came_back(mesh, encoded, decoded) { fail Mismatch { title: shape.title } }
-  report(shape.title, encoded, encoded_at - start, decoded_at - encoded_at)
+  if not came_back(mesh, encoded, decoded) { fail Mismatch { title } }
+  if aligned and encoded.bytes.size % 4 != 0 { fail Mismatch { title } }
+  report(title, encoded, encoded_at - start, decoded_at - encoded_at)
 }
 
 // Returns the table that arrived.
-fn measure_grouped(title: Str, mesh: Mesh, numbers: [u32]) -> List<Group> {
+fn measure_grouped(title: Str, mesh: Mesh, numbers: [u32], aligned: Bool = false) -> List<Group> {
   start = Clock.monotonic()
-  (encoded, sent) = encode_grouped(mesh.triangles, mesh.vertex_count, numbers)
+  (encoded, sent) = encode_grouped(mesh.triangles, mesh.vertex_count, numbers, aligned)
   encoded_at = Clock.monotonic()
   (decoded, rows) = decode_groups_in_pieces(encoded.bytes)
   decoded_at = Clock.monotonic()
@@ -34,6 +34,7 @@ fn measure_grouped(title: Str, mesh: Mesh, numbers: [u32]) -> List<Group> {
     fail Mismatch { title }
   }
 
+  if aligned and encoded.bytes.size % 4 != 0 { fail Mismatch { title } }
   report(title, encoded, encoded_at - start, decoded_at - encoded_at)
   rows
 }
@@ -44,6 +45,12 @@ fn measure_grouped_grids(side: Size) {
   scattered = grid.triangles.map(_ => u32(rng.below(40)))
   _ = measure_grouped("grid in groups of 16 by 16 squares", grid, blocks(side))
   _ = measure_grouped("grid dealt at random into 40 groups", grid, scattered)
+}
+
+fn measure_aligned_grids(side: Size) {
+  grid = Shape.grid.mesh(side)
+  measure("aligned grid", grid, aligned: true)
+  _ = measure_grouped("aligned grid in groups of 16 by 16", grid, blocks(side), aligned: true)
 }
 
 // The groups are numbered against the order of the list, over most of the range of a u32.
@@ -116,8 +123,9 @@ fn main() -> u8 {
   }
 
   print_row("For each triangle", "bits", "encode ns", "decode ns")
-  for shape in Shape.all { measure(shape, side) }
+  for shape in Shape.all { measure(shape.title, shape.mesh(side)) }
   measure_grouped_grids(side)
   measure_fan_of_groups(side * side)
+  measure_aligned_grids(side)
   0
 }
