@@ -81,6 +81,24 @@ The bytes carry a table, with a row for each group that has triangles. A row is 
 
 Every way to decode takes both kinds of stream. One from `encode` is a single group numbered 0, or none if it has no triangles. `decode` and `push` skip the rows and don't keep them for later, so if you want them, use `push_grouped` for every piece.
 
+## Aligned streams
+If your file or buffer holds each part as whole 32-bit words, pass `aligned: true` to `encode` or `encode_grouped`. The stream is then padded by up to three bytes, to the next multiple of four, so there's no true size to store beside it.
+
+```stet
+import mesh/triangles { Triangle }
+
+fn main() {
+  faces: List<Triangle> = [[1, 2, 3], [3, 2, 4], [3, 4, 5], [5, 4, 6]]
+  encoded = triangles.encode(faces, 8, aligned: true)
+  decoded = triangles.decode(encoded.bytes)
+  Console.print("{decoded.size} triangles in {encoded.bytes.size} bytes")
+}
+```
+
+That prints `4 triangles in 8 bytes`, where the unaligned stream takes 5. Every way to decode takes an aligned stream as it is, without being told, and gives the same mesh.
+
+The padding is part of the stream, so don't trim it. Without it, the triangles all arrive, but `is_done` is false and the stream is refused as cut short. An unaligned stream that you fill out with zeros is refused too, and releases from before alignment can't read an aligned one.
+
 ## Size and speed
 These are for each triangle, in meshes of two million, on one core of a shared server. To measure your own machine, build with `stet build bench/main.stet -o tmp/bench`, and run `tmp/bench 1000`.
 
@@ -103,11 +121,12 @@ Some tidy surfaces take more. The order follows the rim, and only the last 65,53
 Encoding takes linear time on any mesh, and needs eight bytes for each vertex, even an unused one. However long a stream is, and however many groups it has, a decoder keeps about 256 KB, and room for the largest piece that it was given.
 
 ## What's proved
-For any mesh, through `encode` or `encode_grouped`:
+For any mesh, through `encode` or `encode_grouped`, aligned or not:
 - **Every triangle comes back.** `decode` accepts the bytes, and returns each triangle exactly once, facing the same way, with its new numbers, at the place that `triangle_order` gives.
 - **Each triangle is in the group that it was given,** and `decode_grouped` returns the sender's table. After `encode`, it's in group 0.
 - **The renumbering is one-to-one,** and covers every vertex. The decoded triangles first use their vertices in the order 0, 1, 2…, `used_count` is how many they use, and the unused ones follow in their original order.
 - **Each triangle takes the fewest bits that it could.** After the forms before it, no shorter bits would decode to it, from any of its corners, however its new vertices were numbered. Bits that describe groups aren't counted.
+- **Alignment only pads.** An aligned stream's size is the least multiple of four that's no smaller than the unaligned one's. The sender gets the same renumbering, triangle order, table and failures, and the receiver the same counts, triangles and rows.
 - Encoding never panics or hangs, and fails just when a vertex is past the count, there are too many triangles, or there isn't one group number for each. It says which, and names the first triangle with such a vertex.
 - `apply` and `apply_in_place` put each item at its vertex's new number. They never panic or hang. They fail just when there are too few or too many items, and then change nothing.
 
@@ -115,7 +134,7 @@ For any bytes, however they're split:
 - **A decoder has yielded just the triangles whose last bits have arrived,** up to the header's count or the first bad one. That's at most eight for each byte, and none has a vertex at or past the header's count.
 - **`push_grouped` has yielded just the rows of the complete groups,** each once, and more bytes never change one. The rows and then the open group cover the triangles so far, in order, with no gap or overlap. The open group is the one whose row comes next.
 - **No group is empty or runs past the header's count, and their numbers rise.** A row's `vertices_needed` is just how many vertices have been used by its end, so none of its triangles names a vertex at or past that. `vertices_needed()` is the same for all the triangles so far.
-- **A stream that's cut short anywhere is refused** as truncated. `is_done`, `finish`, `decode` and `decode_grouped` accept just the whole streams, and those have as many triangles as their header counts. A whole stream of version 1 is one group numbered 0, or none if it has no triangles.
+- **A stream that's cut short anywhere is refused** as truncated, even in its padding, and a byte after a whole one is refused as more data. `is_done`, `finish`, `decode` and `decode_grouped` accept just the whole streams, and those have as many triangles as their header counts. A whole stream of version 1 or 3 is one group numbered 0, or none if it has no triangles.
 - `push` and `push_grouped` fail just when the bytes so far are damaged, and name the damage. Every later push or `finish` fails in the same way.
 - Those two, `decode` and `decode_grouped` never panic or hang, and `finish` never panics. Until there's damage, at most 16 bytes wait for the next push.
 
@@ -128,5 +147,5 @@ The claims are in triangles.stet, src/decoder.stet, src/renumbering.stet and src
 
 ## What's only tested
 - That the format is the one in FORMAT.md. A slow reader that shares no code checks it on generated and damaged streams, and on meshes and random forms that go past 65,536 vertices, where fans are lost.
-- That stored bytes go on decoding to the same triangles, even if the code and its definition are changed together. tests/stored.tests has a stream of each of twelve shapes, one with every code, two at the limit of the fans, and two with groups.
-- That the order keeps the stream small, and that encoding takes linear time. Thirteen shapes of two million triangles go through an optimized build, and so do the three grouped meshes above. The times and the memory above are only measured.
+- That stored bytes go on decoding to the same triangles, even if the code and its definition are changed together. tests/stored.tests has a stream of each of twelve shapes, one with every code, two at the limit of the fans, two with groups, and three that are aligned.
+- That the order keeps the stream small, and that encoding takes linear time. Thirteen shapes of two million triangles go through an optimized build, and so do the three grouped meshes above and two aligned ones. The times and the memory above are only measured.
