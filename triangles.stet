@@ -166,7 +166,10 @@ pub fn encode_grouped(
       and header_in(bytes) == Header { vertex_count, triangle_count: triangles.size }
       and is_in_first_use_order(decoded)
       and vertex_span(decoded) == numbers.used_count
-      and every at, triangle in decoded { takes_fewest_bits(bytes, at, triangle) }
+  }
+
+  claim if succeeds {
+    every at, triangle in decode(result.0.bytes) { takes_fewest_bits(result.0.bytes, at, triangle) }
   }
 
   // The receiver gets the same table, and each triangle is in the group that it was given.
