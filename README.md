@@ -125,20 +125,22 @@ For any mesh, through `encode` or `encode_grouped`, aligned or not:
 - **Every triangle comes back.** `decode` accepts the bytes, and returns each triangle exactly once, facing the same way, with its new numbers, at the place that `triangle_order` gives.
 - **Each triangle is in the group that it was given,** and `decode_grouped` returns the sender's table. After `encode`, it's in group 0.
 - **The renumbering is one-to-one,** and covers every vertex. The decoded triangles first use their vertices in the order 0, 1, 2…, `used_count` is how many they use, and the unused ones follow in their original order.
-- **Each triangle takes the fewest bits that it could.** After the forms before it, no shorter bits would decode to it, from any of its corners, however its new vertices were numbered. Bits that describe groups aren't counted.
+- **Each triangle takes the fewest bits that it could, given what was written before it.** Starting from another corner, or numbering its new vertices another way, would save none. Bits that describe groups aren't counted. Another order of the triangles may still give a smaller stream.
 - **Alignment only pads.** An aligned stream's size is the least multiple of four that's no smaller than the unaligned one's. The sender gets the same renumbering, triangle order, table and failures, and the receiver the same counts, triangles and rows.
 - Encoding never panics or hangs, and fails just when a vertex is past the count, there are too many triangles, or there isn't one group number for each. It says which, and names the first triangle with such a vertex.
 - `apply` and `apply_in_place` put each item at its vertex's new number. They never panic or hang. They fail just when there are too few or too many items, and then change nothing.
 
 For any bytes, however they're split:
-- **A decoder has yielded just the triangles whose last bits have arrived,** up to the header's count or the first bad one. That's at most eight for each byte, and none has a vertex at or past the header's count.
-- **`push_grouped` has yielded just the rows of the complete groups,** each once, and more bytes never change one. The rows and then the open group cover the triangles so far, in order, with no gap or overlap. The open group is the one whose row comes next.
+- **Each triangle comes out once, as soon as its last bit arrives,** up to the header's count or the first damage. That's at most eight for each byte, and none has a vertex at or past the header's count.
+- **Each group's row comes out once, with its last triangle,** if every piece goes to `push_grouped`. The rows and then the open group cover the triangles so far, in order, with no gap or overlap. The open group is the one whose row comes next.
 - **No group is empty or runs past the header's count, and their numbers rise.** A row's `vertices_needed` is just how many vertices have been used by its end, so none of its triangles names a vertex at or past that. `vertices_needed()` is the same for all the triangles so far.
-- **A stream that's cut short anywhere is refused** as truncated, even in its padding, and a byte after a whole one is refused as more data. `is_done`, `finish`, `decode` and `decode_grouped` accept just the whole streams, and those have as many triangles as their header counts. A whole stream of version 1 or 3 is one group numbered 0, or none if it has no triangles.
-- `push` and `push_grouped` fail just when the bytes so far are damaged, and name the damage. Every later push or `finish` fails in the same way.
-- Those two, `decode` and `decode_grouped` never panic or hang, and `finish` never panics. Until there's damage, at most 16 bytes wait for the next push.
+- **Only whole streams are accepted,** by `is_done`, `finish`, `decode` and `decode_grouped`, and every whole stream is. One that's cut short anywhere, even in its padding, is refused as truncated. A byte after a whole one is refused as more data.
+- A whole stream has as many triangles as its header counts. If it was encoded without groups, it has one group numbered 0, or none if it has no triangles.
+- `push` and `push_grouped` fail just when the bytes so far break the format's rules, and name that damage. Every later push or `finish` fails in the same way. A stream that only stops early doesn't fail a push, so call `finish`.
+- `push`, `push_grouped`, `decode` and `decode_grouped` never panic or hang, and `finish` never panics. Until there's damage, at most 16 bytes wait for the next push.
 
 ### Where the proofs stop
+- A decoder only finds damage that breaks the format's rules. A stream with a flipped bit, or whose end was replaced by zeros, may be accepted as a whole stream of other triangles.
 - What bytes mean is defined by src/format.stet, src/surface.stet and src/stream.stet, which restate FORMAT.md and take only types from the real code. So a slip that the encoder and the decoder share fails a proof, at any size of mesh. That those three files agree with FORMAT.md is only tested.
 - `apply` and `apply_in_place` are proved for lists of Int. Other types go through the same code, and are only tested.
 - No proof covers running out of memory.
