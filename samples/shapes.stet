@@ -25,7 +25,7 @@ pub fn Shape.mesh(self, side: Size) -> Mesh {
   var rng = random.new(1)
   count = 2 * side * side
   match self {
-    :grid => squares(side, side + 1, () => true)
+    :grid => squares(side, side, (_, _) => true)
     :terrain => terrain(side)
     :torus => torus(side)
     :shuffled => shuffled(torus(side), edit rng)
@@ -66,12 +66,12 @@ pub fn blocks(side: Size) -> List<u32> {
   })
 }
 
-fn terrain(side: Size) -> Mesh { random_squares(side, side + 1) }
-fn torus(side: Size) -> Mesh { random_squares(side, side) }
+fn terrain(side: Size) -> Mesh { random_squares(side, :flat) }
+fn torus(side: Size) -> Mesh { random_squares(side, :torus) }
 
-fn random_squares(side: Size, width: Size) -> Mesh {
+fn random_squares(side: Size, joining: Joining) -> Mesh {
   var rng = random.new(1)
-  squares(side, width, () => rng.below(2) == 0)
+  squares(side, side, (_, _) => rng.below(2) == 0, joining)
 }
 
 fn listed(count: Size, vertex_count: Size, corners: fn(Int) -> [Int; 3]) -> Mesh {
@@ -83,23 +83,32 @@ fn listed(count: Size, vertex_count: Size, corners: fn(Int) -> [Int; 3]) -> Mesh
   Mesh { triangles, vertex_count }
 }
 
-// Each row has `width` vertices. If that's the same as `side`, the opposite borders are joined.
-fn squares(side: Size, width: Size, has_rising_diagonal: fn() -> Bool) -> Mesh {
+// Which of a grid's opposite borders are joined.
+pub type Joining = flat | torus
+
+// Returns a grid of so many squares, listed row by row. The closure gets a square's column and row.
+pub fn squares(
+  columns: Size,
+  rows: Size,
+  has_rising_diagonal: fn(Int, Int) -> Bool,
+  joining: Joining = :flat,
+) -> Mesh {
+  (width, height) = if joining is :torus { (columns, rows) } else { (columns + 1, rows + 1) }
   var triangles = List<Triangle>()
-  for y in 0..side {
-    for x in 0..side {
-      (row, next_row, next_x) = (y * width, (y + 1) % width * width, (x + 1) % width)
+  for y in 0..rows {
+    for x in 0..columns {
+      (row, next_row, next_x) = (y * width, (y + 1) % height * width, (x + 1) % width)
       (a, b, c, d) = (u32(row + x), u32(row + next_x), u32(next_row + next_x), u32(next_row + x))
       triangles.extend(
-        if has_rising_diagonal() { [[a, b, c], [a, c, d]] } else { [[a, b, d], [b, c, d]] }
+        if has_rising_diagonal(x, y) { [[a, b, c], [a, c, d]] } else { [[a, b, d], [b, c, d]] }
       )
     }
   }
 
-  Mesh { triangles, vertex_count: width * width }
+  Mesh { triangles, vertex_count: width * height }
 }
 
-fn shuffled(take mesh: Mesh, edit rng: random.Rng) -> Mesh {
+pub fn shuffled(take mesh: Mesh, edit rng: random.Rng) -> Mesh {
   var numbers = List.filled_by(mesh.vertex_count, vertex => u32(vertex))
   rng.shuffle(edit numbers)
   rng.shuffle(edit mesh.triangles)

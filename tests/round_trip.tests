@@ -16,7 +16,7 @@ fn expect_round_trip(faces: [Triangle], vertex_count: Int) {
   expect_triangles_back(faces, vertex_count, encode(faces, vertex_count))
 }
 
-fn expect_triangles_back(faces: [Triangle], vertex_count: Int, encoded: Encoded) {
+pub fn expect_triangles_back(faces: [Triangle], vertex_count: Int, encoded: Encoded) {
   decoded = decode(encoded.bytes)
 
   // Each vertex's data is its original number.

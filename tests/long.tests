@@ -1,0 +1,44 @@
+// Surfaces whose rims have more vertices than a decoder remembers.
+import random
+import triangles { Group, decode_grouped, encode, encode_grouped }
+import ../samples/shapes { Mesh, shuffled, squares }
+import ./round_trip { expect_triangles_back }
+
+fn grid(columns: Size, rows: Size) -> Mesh { squares(columns, rows, (_, _) => true) }
+
+fn encoded_size(mesh: Mesh) -> Size { encode(mesh.triangles, mesh.vertex_count).bytes.size }
+
+test "a long grid is small, and comes back" {
+  set_time_limit(120s)
+  (columns, rows) = each((40_000, 30), (30, 40_000))
+  mesh = grid(columns, rows)
+  encoded = encode(mesh.triangles, mesh.vertex_count)
+  expect mesh.triangles.size == 2_400_000 and encoded.bytes.size <= 750_000
+  expect_triangles_back(mesh.triangles, mesh.vertex_count, encoded)
+}
+
+test "a longer grid is small, however it's listed" {
+  set_time_limit(120s)
+  var rng = random.new(1), mesh = grid(70_000, 30)
+  expect mesh.triangles.size == 4_200_000 and encoded_size(mesh) <= 1_312_500
+
+  // The middle of the list is on the border, and half a row further is the middle of the grid.
+  for middle in [2_100_000, 2_170_000] {
+    mesh.triangles.swap(0, middle)
+    expect encoded_size(mesh) <= 1_312_500
+  }
+
+  expect encoded_size(shuffled(mesh, edit rng)) <= 1_312_500
+  expect encoded_size(squares(70_000, 30, (_, _) => rng.below(2) == 0)) <= 1_312_500
+}
+
+test "a long grid is small as one aligned group" {
+  set_time_limit(120s)
+  mesh = grid(40_000, 30)
+  numbers = mesh.triangles.map(_ => u32(5))
+  (encoded, rows) = encode_grouped(mesh.triangles, mesh.vertex_count, numbers, aligned: true)
+  expect encoded.bytes.size <= 750_000 and encoded.bytes.size % 4 == 0
+  expect rows
+    == [Group { number: 5, first: 0, triangle_count: 2_400_000, vertices_needed: 1_240_031 }]
+  expect decode_grouped(encoded.bytes).groups == rows
+}
