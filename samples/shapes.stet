@@ -83,8 +83,8 @@ fn listed(count: Size, vertex_count: Size, corners: fn(Int) -> [Int; 3]) -> Mesh
   Mesh { triangles, vertex_count }
 }
 
-// Which of a grid's opposite borders are joined.
-pub type Joining = flat | torus
+// A tube has its left border joined to its right, and a torus its top to its bottom as well.
+pub type Joining = flat | tube | torus
 
 // Returns a grid of so many squares, listed row by row. The closure gets a square's column and row.
 pub fn squares(
@@ -93,7 +93,8 @@ pub fn squares(
   has_rising_diagonal: fn(Int, Int) -> Bool,
   joining: Joining = :flat,
 ) -> Mesh {
-  (width, height) = if joining is :torus { (columns, rows) } else { (columns + 1, rows + 1) }
+  width = if joining is :flat { columns + 1 } else { columns }
+  height = if joining is :torus { rows } else { rows + 1 }
   var triangles = List<Triangle>()
   for y in 0..rows {
     for x in 0..columns {
@@ -106,6 +107,18 @@ pub fn squares(
   }
 
   Mesh { triangles, vertex_count: width * height }
+}
+
+// Returns a tube whose ends are each closed by a fan around a pole.
+pub fn globe(columns: Size, rows: Size, has_rising_diagonal: fn(Int, Int) -> Bool) -> Mesh {
+  var mesh = squares(columns, rows, has_rising_diagonal, :tube)
+  (south, north, top) = (u32(mesh.vertex_count), u32(mesh.vertex_count + 1), u32(rows * columns))
+  for x in 0..columns {
+    (left, right) = (u32(x), u32((x + 1) % columns))
+    mesh.triangles.extend([[right, left, south], [top + left, top + right, north]])
+  }
+
+  Mesh { ..mesh, vertex_count: mesh.vertex_count + 2 }
 }
 
 pub fn shuffled(take mesh: Mesh, edit rng: random.Rng) -> Mesh {
