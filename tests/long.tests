@@ -1,6 +1,8 @@
 // Surfaces whose rims have more vertices than a decoder remembers.
+import codec
 import random
-import triangles { Group, decode_grouped, encode, encode_grouped }
+import sha256
+import triangles { Group, Triangle, decode_grouped, encode, encode_grouped }
 import ../samples/shapes { Mesh, shuffled, squares }
 import ./round_trip { expect_triangles_back }
 
@@ -41,4 +43,26 @@ test "a long grid is small as one aligned group" {
   expect rows
     == [Group { number: 5, first: 0, triangle_count: 2_400_000, vertices_needed: 1_240_031 }]
   expect decode_grouped(encoded.bytes).groups == rows
+}
+
+// A tangle of 100 vertices. Its walk leaves sides waiting for a long time, as a long grid's does.
+fn tangle() -> Mesh {
+  var rng = random.new(1)
+  faces: List<Triangle> = List.filled_by(300_000, _ => {
+    [u32(rng.below(100)), u32(rng.below(100)), u32(rng.below(100))]
+  })
+
+  Mesh { triangles: faces, vertex_count: 65_536 }
+}
+
+test "a mesh of up to 65,536 vertices keeps its bytes" {
+  meshes = [grid(255, 255), grid(32_767, 1), grid(16_383, 3), grid(2_113, 30), tangle()]
+  digests = meshes.map(mesh => {
+    codec.hex(sha256.sha256(encode(mesh.triangles, mesh.vertex_count).bytes)[..8])
+  })
+
+  expect digests == [
+    "a2c372ec83e06ab0", "47b4de430e695781", "1e989521ff55f972", "c4e09f1bf17ff15c",
+    "1c719b2327efad70",
+  ]
 }
