@@ -17,11 +17,13 @@ These hold for every stream, with groups or without, and aligned or not.
 10. A decoder's memory doesn't grow with the number of triangles or groups.
 11. An aligned stream's size is the least multiple of four that's no smaller than the unaligned stream's.
 12. Asking for alignment changes nothing about the mesh that the receiver gets, or about the sender's renumbering, triangle order, table and failures.
+13. A tidy grid that's at least 30 squares each way takes at most 2.5 bits a triangle, however long it is and however it's listed, without groups or as one.
 
 ## Other rules
 - An edge is only shared by triangles that run it in opposite directions.
 - Unused vertices keep their order among themselves.
 - The same input always gives the same bytes and renumbering. Another release of the package may choose others, so stored bytes have to be kept with their vertex data.
+- A mesh or a group of up to 65,536 vertices is never cut into patches, and a larger one only if the uncut order would often outlast the decoder's memory. That goes for untidy meshes too.
 - A decoder refuses an unknown version, a reference to an edge or a vertex that isn't there, padding that isn't zero, and bytes after the padding. So an unaligned stream that's filled out with zeros is refused. It accepts a form that's longer than it needs to be.
 - A form or a group's label is only judged once all of its bits have arrived, so a stream that ends inside a bad one counts as cut short.
 - After damage, the caller keeps the triangles and the complete rows that came before it, and every later `push` or `finish` fails in the same way.

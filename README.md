@@ -116,7 +116,14 @@ These are for each triangle, in meshes of two million, on one core of a shared s
 
 A group takes 12 to 72 bits of its own, and fewest when it's small and its number is close to the last. Triangles are only reordered within their group, so one whose triangles don't touch takes many bits.
 
-Some tidy surfaces take more. The order follows the rim, and only the last 65,536 vertices are remembered, so a ribbon that's four squares wide takes about 5 bits when it's 20,000 long, and 9 when it's 250,000. A surface that has each triangle facing both ways takes 6 to 11.
+A tidy grid that's at least 30 squares each way takes at most 2.5 bits, however long it is and however it's listed, even as one group. One of 70,000 by 30 takes 1.7, and one of 40,000 by 1,000 takes 1.5. A decoder only remembers the last 65,536 vertices, so the encoder cuts a surface with a longer rim into patches. That takes it about twice as long as the table says.
+
+Some tidy surfaces take more:
+- **Narrow ones.** A long ribbon takes 1.9 to 2.7 bits if it's 16 squares wide, 2.3 to 3.8 if it's eight, and 3.1 to about 4 if it's four, depending on which triangle is listed first.
+- **Small ones.** A grid of 20 by 20 squares takes up to 2.7, and one of 10 by 10 about 4.
+- **Those with many holes,** as in the table.
+- **Those with a vertex in tens of thousands of triangles.** A globe that's 70,000 squares around and 30 from pole to pole takes 2 to 2.5.
+- **Those that have each triangle facing both ways,** which take 6 to 12.
 
 Encoding takes linear time on any mesh, and needs eight bytes for each vertex, even an unused one. However long a stream is, and however many groups it has, a decoder keeps about 256 KB, and room for the largest piece that it was given.
 
@@ -150,4 +157,4 @@ The claims are in triangles.stet, src/decoder.stet, src/renumbering.stet and src
 ## What's only tested
 - That the format is the one in FORMAT.md. A slow reader that shares no code checks it on generated and damaged streams, and on meshes and random forms that go past 65,536 vertices, where fans are lost.
 - That stored bytes go on decoding to the same triangles, even if the code and its definition are changed together. tests/stored.tests has a stream of each of twelve shapes, one with every code, two at the limit of the fans, two with groups, and three that are aligned.
-- That the order keeps the stream small, and that encoding takes linear time. Thirteen shapes of two million triangles go through an optimized build, and so do the three grouped meshes above and two aligned ones. The times and the memory above are only measured.
+- That the order keeps the stream small, and that encoding takes linear time. Thirteen shapes of two million triangles go through an optimized build, and so do the three grouped meshes above and two aligned ones. The limit of 2.5 bits is tested on grids, tubes, tori and globes that are drawn at random, up to 100,000 squares long. The times and the memory above are only measured.

@@ -6,7 +6,7 @@ import ./surface { Surface, fan }
 
 // How many of the last vertices to be numbered keep their neighbors on the rim. It bounds the
 // decoder's memory, and is longer than the rim of a square grid of 500 million triangles.
-const rim_window = 1 << 16
+pub const rim_window = 1 << 16
 
 // An edge that's waiting for a triangle, in the direction that that triangle would run it.
 pub data Edge { from: u32, to: u32 }

@@ -3,8 +3,10 @@
 // A walk crosses from triangle to triangle and turns right whenever it can, so it spirals along the
 // rim of what it has covered. Nearly every step is then across the newest edge, to a new vertex or
 // to the next one on the rim, and those are the two shortest forms.
+import ./history { rim_window }
 import ./mesh { Triangle, VertexCount, are_below }
 import ./neighbors { Side, Spokes, are_sides, find_twins, next_side, no_side, previous_side }
+import ./patches { cut_into_patches, has_long_laps, longest_rim }
 
 // Returns the position of each triangle, in the order to write them.
 pub fn walk_order(triangles: [Triangle], vertex_count: VertexCount) -> List<u32> {
@@ -16,7 +18,25 @@ pub fn walk_order(triangles: [Triangle], vertex_count: VertexCount) -> List<u32>
   claim result.size == triangles.size and lists_each_once(result)
 
   spokes = Spokes(triangles, vertex_count)
-  twins = find_twins(triangles, spokes)
+  var twins = find_twins(triangles, spokes)
+  order = walk_surface(triangles, spokes, twins)
+
+  // Seams cost bits too, so a surface is only cut if the decoder would forget its rim.
+  if vertex_count <= rim_window or not has_long_laps(order, twins, longest_rim) { return order }
+  cut_into_patches(edit twins, triangles, spokes, longest_rim)
+  walk_surface(triangles, spokes, twins)
+}
+
+fn walk_surface(triangles: [Triangle], spokes: Spokes, twins: [Side]) -> List<u32> {
+  proved require triangles.size <= neighbors.max_triangle_count
+  proved require spokes.fit(triangles.size, spokes.starts.size - 1)
+    and are_below(triangles, spokes.starts.size - 1)
+  proved require twins.size == 3 * triangles.size and are_sides(twins, triangles.size)
+
+  claim never panics
+  claim terminates
+  claim result.size == triangles.size and lists_each_once(result)
+
   var walk = Walk { is_visited: List.filled(triangles.size, false) }
   var trail = Trail { cursors: spokes.starts }
   for first in 0..triangles.size {

@@ -3,4 +3,4 @@
 set -e
 
 stet build bench/tidy.stet -o tmp/tidy
-tmp/tidy 1 40
+printf '%s\n' '1 10' '11 20' '21 30' '31 40' | xargs -P 4 -L 1 tmp/tidy
