@@ -1,41 +1,6 @@
 // Lemmas about a stream that's partly written.
 part of encoder
 
-// What a stream starts with.
-spec data Head { version: u8, counts: Header }
-
-spec fn Encoder.place(self) -> Reading {
-  Reading {
-    position: @writer.size(),
-    surface: @history.surface,
-    label: @label,
-    earlier_rows: @earlier_rows,
-  }
-}
-
-// Whether the encoder has written just these triangles, and numbered just their vertices.
-spec fn Encoder.has_encoded(self, triangles: [Triangle]) -> Bool {
-  @history.is_valid()
-    and @history.is_faithful()
-    and @history.vertex_count == @head.counts.vertex_count
-    and @numbering.new_numbers.size == @head.counts.vertex_count
-    and @numbering.old_numbers.size == @history.used_count
-    and stand_for(@history.surface.triangles, triangles, @numbering.old_numbers)
-    and (every vertex in @numbering.old_numbers { is_used(vertex, triangles) })
-    and has_written(@writer.contents(), @head, @place())
-}
-
-// Whether the bytes start with this header and a shortest form for each triangle, up to `end`.
-spec fn has_written(bytes: [u8], head: Head, end: Reading) -> Bool {
-  opaque
-
-  head.version is 1..=2
-    and bytes.first() == head.version
-    and counts_in(bytes).0 == head.counts
-    and end.is_reached(bytes)
-    and every at, triangle in end.surface.triangles { takes_fewest_bits(bytes, at, triangle) }
-}
-
 proof fn stays_written(bytes: [u8], later: [u8], head: Head, end: Reading) {
   require has_written(bytes, head, end)
   require share_bits(bytes, later, end.position), end.position <= 8 * later.size
