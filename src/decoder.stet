@@ -4,7 +4,7 @@ part proofs/decoder
 import ./bits { are_shifted, peek }
 import ./format
 import ./forms
-import ./groups { Group, GroupLabel, row_of }
+import ./groups { Group, GroupLabel, end_of_latest, row_of }
 import ./header { Header, word_size }
 import ./history { History }
 import ./mesh { Triangle, TriangleCount, vertex_span }
@@ -48,7 +48,7 @@ type Body {
   claim @history.is_valid()
     and @history.is_faithful()
     and @history.vertex_count == @header.vertex_count
-  claim @decoded_count <= (@label?.end() else 0) <= @header.triangle_count
+  claim @decoded_count <= end_of_latest(@label) <= @header.triangle_count
   claim @decoded_count == @history.surface.triangles.size
 
 type WordOffset = Int where 0 <= it < word_size
@@ -70,7 +70,7 @@ pub type Decoder {
   // All the bytes that have been pushed. They aren't really kept, since only claims read them.
   pub readonly received: ProofOnly<List<u8>> = proof_only([]),
 }
-  claim @damage == damage_in(@received) and @reader.header() == header_in(@received)
+  claim @damage == damage_in(@received) and @reader.body?.header == header_in(@received)
   claim @reader.has_read_all(@received)
   claim if @damage is none { @reader.has_caught_up(@received) }
   // However long the stream is, only one unfinished form or label waits for the next push.
@@ -317,7 +317,8 @@ fn Body.read_label(edit self, bytes: [u8], start: Int, received: ProofOnly<List<
     fails Damaged {
   spec dropped = 8 * (received.size - bytes.size)
 
-  proved require 0 <= start <= 8 * bytes.size and @open_group() is none and not @is_done()
+  proved require 0 <= start <= 8 * bytes.size
+  proved require end_of_latest(@label) == @decoded_count < @header.triangle_count
   proved require are_shifted(bytes, received, dropped, 8 * bytes.size)
     and @is_at(received, dropped + start)
 
@@ -361,7 +362,8 @@ fn Body.read_triangles(
 ) -> Int fails Damaged {
   spec dropped = 8 * (received.size - bytes.size)
 
-  proved require 0 <= start <= 8 * bytes.size and @open_group()?.end() == group_end
+  proved require 0 <= start <= 8 * bytes.size
+    and @decoded_count < group_end == end_of_latest(@label)
   proved require are_shifted(bytes, received, dropped, 8 * bytes.size)
     and @is_at(received, dropped + start)
 
@@ -460,7 +462,7 @@ spec fn Body.has_read_all(self, received: [u8]) -> Bool {
 spec fn Body.waits_at(self, received: [u8], position: Int) -> Bool {
   @is_at(received, position)
     and before_form(received, @header.triangle_count) == @place(position)
-    and (@is_done() or problem_in(received) == :truncated)
+    and (@decoded_count == @header.triangle_count or problem_in(received) == :truncated)
 }
 
 spec fn Reader.has_read_all(self, received: [u8]) -> Bool {
@@ -485,7 +487,16 @@ spec fn Reader.has_caught_up(self, received: [u8]) -> Bool {
   @is_within(received)
     and @has_read_all(received)
     and 8 * @unread.size - @position < 120
-    and problem_in(received) == if @is_done() { none } else { :truncated }
+    and problem_in(received) == if @is_at_end() { none } else { :truncated }
+}
+
+// Whether it has read the last triangle, and holds all of the padding.
+spec fn Reader.is_at_end(self) -> Bool {
+  body = @body else return false
+  size = (@position + 7) / 8
+  body.decoded_count == body.header.triangle_count
+    and @unread.size
+      == if body.is_aligned { (@word_offset + size + 3) / 4 * 4 - @word_offset } else { size }
 }
 
 spec fn is_tail(tail: [u8], bytes: [u8]) -> Bool {

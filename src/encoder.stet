@@ -4,7 +4,7 @@ part proofs/encoder
 import ./bits { Writer, bit_at, share_bits }
 import ./format { counts_in, form_at }
 import ./forms
-import ./groups { Group, GroupLabel, code_of, divide, end_of, row_of }
+import ./groups { Group, GroupLabel, code_of, divide, end_of, end_of_latest, row_of }
 import ./header { Header }
 import ./history { History }
 import ./mesh { Triangle, VertexCount, are_below, is_same_face, is_used, vertex_span }
@@ -95,7 +95,7 @@ fn Encoder.new(version: u8, counts: Header) -> Encoder {
 fn Encoder.write_label(edit self, label: GroupLabel) {
   proved require has_written(@writer.contents(), @head, @place()) and @place().open_group() is none
   proved require label.first == @place().count()
-    and label.first < label.end() <= @head.counts.triangle_count
+    and label.first < end_of_latest(label) <= @head.counts.triangle_count
   proved require if @label is some(previous) { previous.number < label.number }
 
   claim never panics
@@ -115,7 +115,7 @@ fn Encoder.write_label(edit self, label: GroupLabel) {
 // Writes triangles[start..end], which are in the open group. It numbers their vertices as it goes,
 // since the shortest form can depend on which of two new vertices comes first.
 inline fn Encoder.write_triangles(edit self, triangles: [Triangle], start: Size, end: Size) {
-  proved require start <= end <= triangles.size and end == (@label?.end() else 0)
+  proved require start <= end <= triangles.size and end == end_of_latest(@label)
   proved require are_below(triangles, @head.counts.vertex_count)
     and @has_encoded(triangles[..start])
 

@@ -77,14 +77,19 @@ inline fn least_number_after(previous: GroupLabel?) -> Int {
 
 // The rest of this file is only for the proofs.
 
+// The position after a group, or 0 if none has started.
+pub spec fn end_of_latest(latest: GroupLabel?) -> Int {
+  if latest is some(label) { label.first + label.triangle_count } else { 0 }
+}
+
 // The position after the first groups.
-pub spec fn end_of(labels: [GroupLabel], count: Int) -> Int { labels.get(count - 1)?.end() else 0 }
+pub spec fn end_of(labels: [GroupLabel], count: Int) -> Int { end_of_latest(labels.get(count - 1)) }
 
 // Whether the groups cover so many triangles in order, with rising numbers, and none is empty.
 pub spec fn divide(labels: [GroupLabel], triangle_count: Int) -> Bool {
   end_of(labels, labels.size) == triangle_count and every at, label in labels {
     label.first == end_of(labels, at)
-      and label.first < label.end() <= triangle_count
+      and label.first < end_of_latest(label) <= triangle_count
       and (at == 0 or labels[at - 1].number < label.number)
   }
 }

@@ -108,7 +108,7 @@ inline fn History.is_in_window(self, vertex: u32) -> Bool {
 
 // Takes in the next triangle, which is the one that the form stands for.
 pub inline fn History.record(edit self, form: Form, triangle: Triangle) {
-  proved require @is_valid() and @is_faithful() and @resolve(form) == triangle
+  proved require @is_valid() and @is_faithful() and @surface.meaning(form) == triangle
 
   claim @is_valid() and @vertex_count == old @vertex_count
   claim every vertex in triangle { vertex < @vertex_count }
@@ -161,6 +161,8 @@ inline fn History.push_edge(edit self, edge: Edge) {
 }
 
 inline fn History.push_vertex(edit self, vertex: u32) {
+  proved require vertex < @vertex_count
+
   @newest_vertex = newer(@newest_vertex)
   @vertices[@newest_vertex] = vertex
   if vertex == @used_count {
@@ -203,12 +205,12 @@ pub spec fn History.is_faithful(self) -> Bool {
 
 spec fn History.has_edges(self, edges: [Edge]) -> Bool {
   edges.size == @edge_count
-    and every age in 0..@edge_count { edges[age] == @edges[older(@newest_edge, age)] }
+    and every age in 0..@edge_count { edges[age] == @edges[slot_at(age, @newest_edge)] }
 }
 
 spec fn History.has_vertices(self, vertices: [u32]) -> Bool {
   every age in 0..recent_count {
-    (vertices.get(age) else 0) == @vertices[older(@newest_vertex, age)]
+    (vertices.get(age) else 0) == @vertices[slot_at(age, @newest_vertex)]
   }
 }
 
@@ -217,3 +219,5 @@ spec fn History.has_fans(self, triangles: [Triangle]) -> Bool {
     @fans[vertex % rim_window] == fan(triangles, vertex)
   }
 }
+
+spec fn slot_at(age: Int, newest: Int) -> Int { (newest - age) & (recent_count - 1) }

@@ -155,25 +155,20 @@ pub fn Renumbering.apply_in_place<T>(self, edit items: [T]) fails WrongSize {
 
   @check_size(items.size)
 
-  // Each swap sends one item to its final place.
-  var destinations = copy @new_numbers
-  spec var is_filled = List.filled(items.size, false)
+  // Each swap fetches one item to its final place. Following each cycle would need only one list,
+  // but an importer's `must terminate` refuses that `while` for any type but Int.
+  var destinations = copy @new_numbers, sources = copy @old_numbers
   for at in 0..items.size {
     invariant are_bound_for(items, destinations, old items, @old_numbers)
+    invariant sources.size == items.size
+      and undoes(sources, destinations)
+      and undoes(destinations, sources)
+    invariant every done in 0..at { destinations[done] == done }
 
-    while destinations[at] != at {
-      invariant every done in 0..at { destinations[done] == done }
-      invariant is_filled.size == items.size and every place in 0..items.size {
-        if is_filled[place] { destinations[place] == place }
-      }
-
-      decreases is_filled.count(filled => not filled)
-
-      destination = destinations[at]
-      items.swap(at, destination)
-      destinations.swap(at, destination)
-      spec is_filled = is_filled.with_item_at(destination, true)
-    }
+    source = sources[at]
+    sources.swap(at, destinations[at])
+    destinations.swap(at, source)
+    items.swap(at, source)
   }
 }
 
@@ -232,20 +227,18 @@ spec fn is_partial_map(new_numbers: [u32], old_numbers: [u32]) -> Bool {
     }
 }
 
-// Whether each item is the one that belongs at its destination, and no two have the same one.
+// Whether each item is the one that belongs at its destination.
 spec fn are_bound_for<T: Exact>(
   items: [T],
   destinations: [u32],
   original: [T],
   old_numbers: [u32],
 ) -> Bool {
-  destinations.size == items.size
-    and destinations.all_distinct(at => at)
-    and every at in 0..items.size {
-      destinations[at] < old_numbers.size
-        and old_numbers[destinations[at]] < original.size
-        and identical(items[at], original[old_numbers[destinations[at]]])
-    }
+  destinations.size == items.size and every at in 0..items.size {
+    destinations[at] < old_numbers.size
+      and old_numbers[destinations[at]] < original.size
+      and identical(items[at], original[old_numbers[destinations[at]]])
+  }
 }
 
 proof fn no_longer(back: [u32], forth: [u32]) {

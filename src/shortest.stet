@@ -26,7 +26,8 @@ pub inline fn shortest(history: History, triangle: Triangle) -> Choice? {
 // returns the choice with their numbers exchanged, if that saves bits. With three new vertices,
 // every rotation takes the same bits.
 pub inline fn shorter_if_swapped(history: History, choice: Choice) -> Choice? {
-  proved require history.is_valid() and is_sound(history, choice)
+  proved require history.is_valid() and history.is_faithful()
+  proved require history.surface.meaning(choice.form) == choice.triangle
 
   claim if result is some(other) {
     swapped(choice.triangle, history.used_count) is some(triangle)
