@@ -31,7 +31,7 @@ That prints `west south north` and `north south east`. A triangle may come back 
 | `encode(triangles, vertex_count)` | Returns the `bytes`, the `renumbering`, and a `triangle_order` for any data that you keep for each triangle. It fails if a vertex isn't below the count. |
 | `renumbering.apply(items)` | Returns your vertex data in its new order. `apply_in_place(edit items)` does it without copying an item. |
 | `renumbering.new_numbers`, `old_numbers` | The map itself, in each direction. Unused vertices come last, from `used_count` on. |
-| `decode(bytes)` | Returns all the triangles of a whole stream. |
+| `decode(bytes)` | Returns all the triangles of a whole stream, which can take 100 times its size. For a stranger's bytes, see [Memory](#memory). |
 | `decoder.push(bytes, edit triangles)` | Appends every triangle that the bytes complete, which is at most eight for each byte. |
 | `decoder.header()` | The stream's counts of vertices and triangles, once they've arrived. |
 | `decoder.is_done()`, `finish()` | Whether the whole stream has arrived. `finish` fails if it hasn't. |
@@ -125,7 +125,66 @@ Some tidy surfaces take more:
 - **Those with a vertex in tens of thousands of triangles.** A globe that's 70,000 squares around and 30 from pole to pole takes 2 to 2.5.
 - **Those that have each triangle facing both ways,** which take 6 to 12.
 
-Encoding takes linear time on any mesh, and needs eight bytes for each vertex, even an unused one. However long a stream is, and however many groups it has, a decoder keeps about 256 KB, and room for the largest piece that it was given.
+Encoding takes linear time on any mesh.
+
+## Memory
+These are the bytes that encoding took for each triangle, beyond its input. Each is the highest peak of resident memory that was measured on Linux, in meshes of two to eight million triangles.
+
+| Mesh | No groups | One group | Groups of 512 | Groups of 1 |
+|-|-:|-:|-:|-:|
+| A grid | 39 | 63 | 22 | 85 |
+| A long grid, 30 squares across | 45 | 66 | 24 | 87 |
+| A torus, with its triangles and vertices shuffled | 40 | 65 | 37 | 98 |
+| Vertices picked at random | 49 | 73 | 39 | 101 |
+| Triangles that share nothing | 55 | 99 | 44 | 112 |
+
+So a grid of 2,000 by 2,000 squares takes about 290 MB, or 470 MB as one group. Add eight bytes for each vertex that no triangle uses. `apply_in_place` needs eight for each vertex while it runs.
+
+**A whole decode can take about 100 bytes for each byte of the stream,** by `decode` or `decode_grouped`. A byte can hold eight triangles of 12 bytes each, and 10 MB of such bytes took 970 MB. A list doubles as it grows, so if what's reserved counts against you, or the host copies a list to grow it, allow 300 for each byte.
+
+However long a stream is, and however many groups it has, a `Decoder` keeps about 256 KB, and room for the largest piece that it was given. The triangles that it appends are yours to keep or clear.
+
+The package sets no limit on what it decodes. To set your own, push small pieces and look at the header after each, since a stream never yields more triangles than its header counts. Do so even if you already have all the bytes.
+
+```stet
+import mesh/triangles { Decoder, Header, Triangle }
+
+const most_triangles = 1_000_000
+const most_vertices = 3_000_000
+
+data TooLarge { counts: Header, held_count: Size }
+
+fn receive(bytes: [u8]) -> List<Triangle> {
+  var decoder = Decoder.new(), faces = List<Triangle>()
+  for piece in bytes.chunks(4096) {
+    decoder.push(piece, edit faces)
+    counts = decoder.header() else continue
+    if counts.triangle_count > most_triangles or counts.vertex_count > most_vertices {
+      fail TooLarge { counts, held_count: faces.size }
+    }
+  }
+
+  decoder.finish()
+  faces
+}
+
+fn main() {
+  small: List<u8> = [0x01, 0x81, 0x41, 0x1f, 0x0e]
+  var huge: List<u8> = [0x01, 0x4f, 0x46, 0x4b, 0x4c, 0xf0, 0x01, 0xb4, 0xc4, 0x04, 0x1f]
+  huge.grow_by(10_000_000, 0)
+
+  for bytes in [small, huge] {
+    faces = receive(bytes) catch TooLarge { counts, held_count } {
+      Console.print("Turned away {counts.triangle_count} triangles, after holding {held_count}")
+      continue
+    }
+
+    Console.print("Took {faces.size} triangles")
+  }
+}
+```
+
+That prints `Took 4 triangles` and `Turned away 80000001 triangles, after holding 32681`, which is what the first piece had.
 
 ## What's proved
 For any mesh, through `encode` or `encode_grouped`, aligned or not:
@@ -158,3 +217,4 @@ The claims are in triangles.stet, src/decoder.stet, src/renumbering.stet and src
 - That the format is the one in FORMAT.md. A slow reader that shares no code checks it on generated and damaged streams, and on meshes and random forms that go past 65,536 vertices, where fans are lost.
 - That stored bytes go on decoding to the same triangles, even if the code and its definition are changed together. tests/stored.tests has a stream of each of twelve shapes, one with every code, two at the limit of the fans, two with groups, and three that are aligned.
 - That the order keeps the stream small, and that encoding takes linear time. Thirteen shapes of two million triangles go through an optimized build, and so do the three grouped meshes above and two aligned ones. The limit of 2.5 bits is tested on grids, tubes, tori and globes that are drawn at random, up to 100,000 squares long. The times and the memory above are only measured.
+- That the examples here run, and print what this page says.
