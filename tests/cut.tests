@@ -1,5 +1,7 @@
 // What a user is told of a stream that's cut short.
-import triangles { Damaged, Decoder, Triangle, decode }
+import triangles { Damaged, Decoder, Triangle, decode, decode_grouped, encode, encode_grouped }
+
+type Few = u32 where it < 7
 
 fn is_cut_short(problem: Damaged) -> Bool {
   problem is :truncated and "{problem}" == "the stream is cut short, or has lost its padding"
@@ -21,4 +23,19 @@ test "a stream gets a true message, whether it has lost triangles or only paddin
     == [[0, 1, 2], [2, 1, 3], [2, 3, 4], [4, 3, 5]]
   expect yielded_before_cut([0x01, 0x81, 0x41, 0x1f], size) == [[0, 1, 2]]
   expect yielded_before_cut([0x03, 0x51, 0x00], size).is_empty()
+}
+
+test "any stream gets that message, wherever it's cut" (
+  drawn: List<(Few, Few, Few, Few)>,
+  aligned: Bool,
+) {
+  faces: List<Triangle> = drawn.map(((a, b, c, _)) => [a, b, c])
+  grouped = encode_grouped(faces, 7, drawn.map(each => each.3), aligned).0
+  for bytes in [encode(faces, 7, aligned).bytes, grouped.bytes] {
+    for size in 0..bytes.size {
+      arrived = yielded_before_cut(bytes[..size], 3)
+      expect arrived == decode(bytes)[..arrived.size]
+      expect decode_grouped(bytes[..size]) fails problem and is_cut_short(problem)
+    }
+  }
 }
