@@ -29,7 +29,7 @@ These hold for every stream, with groups or without, and aligned or not.
 - A form or a group's label is only judged once all of its bits have arrived, so a stream that ends inside a bad one counts as cut short.
 - After damage, the caller keeps the triangles and the complete rows that came before it, and every later `push` or `finish` fails in the same way.
 - A bad group is named by the position that its first triangle would have had.
-- An aligned stream that ends inside its padding yields all of its triangles and rows, but fails as `truncated`, with the same message as any other cut stream.
+- Every cut stream fails as `truncated`, with "the stream is cut short, or has lost its padding". An aligned one that ends inside its padding first yields all of its triangles and rows.
 - Encoding with groups always writes version 2, or 4 if it's aligned, even for one group or none, so a release from before groups refuses those bytes.
 - An aligned stream always has version 3 or 4, even if it needs no more bytes, so a release from before alignment refuses all of them, and not just three in four.
 - Vertex data of the wrong size is refused, and left as it was.

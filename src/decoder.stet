@@ -27,7 +27,7 @@ Damaged is Shown {
     match self {
       :unknown_version(version) => "the stream's version is {version}, and not 1, 2, 3 or 4"
       :bad_triangle(at) => "triangle {at} refers to an edge or a vertex that isn't there"
-      :truncated => "the stream ends before all of its triangles"
+      :truncated => "the stream is cut short, or has lost its padding"
       :trailing_data => "there's more data after the last triangle"
       :bad_group(at) => "the group at triangle {at} has too high a number or too many triangles"
     }
