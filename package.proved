@@ -1,5 +1,5 @@
 stet 20270105-b000e3838
-source sha384:e142146ce8281ea428f4f7695043949b633db552dfcd9ac434b48592b5af71d923a063149fc28ba98c447768f177d8a9
+source sha384:6d1fcc5837305607d0caeaeb9b0097b929ad5204acd433c0294d352f746bc07c3c6ac345e1aa495ceb64057a2575d69f
 
 version 5
 ./src/alignment

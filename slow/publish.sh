@@ -1,5 +1,6 @@
 #!/bin/sh
-# Publishing checks the claims as an importer gets them, which `stet prove` doesn't.
+# Publishing checks the claims as an importer gets them, which `stet prove` doesn't. It takes about
+# two minutes with nothing cached. Run it from the project's top after you change a claim.
 set -e
 
 work=$(mktemp -d)
@@ -10,3 +11,4 @@ stet publish "$work/releases" triangles 1.0.0 > "$work/report.txt" 2>&1 || statu
 cat "$work/report.txt"
 test "$status" = 0
 if grep -q malformed-claim "$work/report.txt"; then exit 1; fi
+grep -q 'will assume its claims' "$work/report.txt"
