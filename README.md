@@ -116,7 +116,7 @@ These are for each triangle, in meshes of two million, on one core of a shared s
 
 A group takes 12 to 72 bits of its own, and fewest when it's small and its number is close to the last. Triangles are only reordered within their group, so one whose triangles don't touch takes many bits.
 
-A tidy grid that's at least 30 squares each way takes at most 2.5 bits, however long it is and however it's listed, even as one group. One of 70,000 by 30 takes 1.7, and one of 40,000 by 1,000 takes 1.5. A decoder only remembers the last 65,536 vertices, so the encoder cuts a surface with a longer rim into patches. That takes it about twice as long as the table says.
+A tidy grid that's at least 30 squares each way takes at most 2.5 bits, however long it is and however it's listed, even as one group. One of 70,000 by 30 takes 1.7 to 1.8, and one of 40,000 by 1,000 takes 1.5. A decoder only remembers the last 65,536 vertices, so the encoder cuts a surface with a longer rim into patches. That can double the time that encoding takes.
 
 Some tidy surfaces take more:
 - **Narrow ones.** A long ribbon takes 1.9 to 2.7 bits if it's 16 squares wide, 2.3 to 3.8 if it's eight, and 3.1 to about 4 if it's four, depending on which triangle is listed first.
@@ -205,10 +205,13 @@ For any bytes, however they're split:
 - `push` and `push_grouped` fail just when the bytes so far break the format's rules, and name that damage. Every later push or `finish` fails in the same way. A stream that only stops early doesn't fail a push, so call `finish`.
 - `push`, `push_grouped`, `decode` and `decode_grouped` never panic or hang, and `finish` never panics. Until there's damage, at most 16 bytes wait for the next push.
 
+### In your program
+A program that says `must not panic` and `must terminate` can be released whichever of the package's calls it makes. Its first release proves what it needs of the package again, which takes about a minute, and saves some proofs in its proofs/found/ for you to commit. `stet add` counts the package's unproved guards and loops before it looks at the claims, so that count doesn't stop a release.
+
 ### Where the proofs stop
 - A decoder only finds damage that breaks the format's rules. A stream with a flipped bit, or whose end was replaced by zeros, may be accepted as a whole stream of other triangles.
 - What bytes mean is defined by src/format.stet, src/surface.stet and src/stream.stet, which restate FORMAT.md and take only types from the real code. So a slip that the encoder and the decoder share fails a proof, at any size of mesh. That those three files agree with FORMAT.md is only tested.
-- `apply` and `apply_in_place` are proved for lists of Int. Other types go through the same code, and are only tested.
+- `apply` and `apply_in_place` are proved for lists of Int. Other types go through the same code, and where their items end up is only tested. Your own `must not panic` and `must terminate` cover your types.
 - No proof covers running out of memory.
 
 The claims are in triangles.stet, src/decoder.stet, src/renumbering.stet and src/stream.stet, and those about several calls are in proofs/promises.stet. `stet prove --list-claims` lists them.
@@ -217,4 +220,4 @@ The claims are in triangles.stet, src/decoder.stet, src/renumbering.stet and src
 - That the format is the one in FORMAT.md. A slow reader that shares no code checks it on generated and damaged streams, and on meshes and random forms that go past 65,536 vertices, where fans are lost.
 - That stored bytes go on decoding to the same triangles, even if the code and its definition are changed together. tests/stored.tests has a stream of each of twelve shapes, one with every code, two at the limit of the fans, two with groups, and three that are aligned.
 - That the order keeps the stream small, and that encoding takes linear time. Thirteen shapes of two million triangles go through an optimized build, and so do the three grouped meshes above and two aligned ones. The limit of 2.5 bits is tested on grids, tubes, tori and globes that are drawn at random, up to 100,000 squares long. The times and the memory above are only measured.
-- That the examples here run, and print what this page says.
+- That the examples here run and print what this page says, and that a program with both `must` lines can be released. test/importer.sh makes every call in one.
