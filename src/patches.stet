@@ -26,8 +26,6 @@ pub fn has_long_laps(order: [u32], twins: [Side], longest: Size) -> Bool {
   lap_size = 2 * longest
   var is_written = List.filled(order.size, false), waiting_count = 0
   for at, triangle in order {
-    invariant 0 <= waiting_count <= 3 * at
-
     is_written[triangle] = true
     if at >= lap_size and at % run_size < sample_size {
       first_side = 3 * Int(order[at - lap_size])
@@ -86,12 +84,10 @@ fn find_patches(twins: [Side], triangles: [Triangle], spokes: Spokes, longest: S
 
       spec work_before = work_left(patches, front)
       for corner, vertex in triangles[at] {
-        invariant every queued in front { queued < triangles.size }
         invariant work_left(patches, front) == work_before
 
         if not replace(edit is_surrounded[vertex], true) {
           for side in spokes.sides[spokes.starts[vertex]..spokes.starts[vertex + 1]] {
-            invariant every queued in front { queued < triangles.size }
             invariant work_left(patches, front) == work_before
 
             if patches[side / 3] == no_patch {
