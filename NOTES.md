@@ -18,7 +18,7 @@ These hold for every stream, with groups or without, and aligned or not.
 11. An aligned stream's size is the least multiple of four that's no smaller than the unaligned stream's.
 12. Asking for alignment changes nothing about the mesh that the receiver gets, or about the sender's renumbering, triangle order, table and failures.
 13. A tidy grid that's at least 30 squares each way takes at most 2.5 bits a triangle, however long it is and however it's listed, without groups or as one.
-14. A program that says `must not panic` and `must terminate` can be released whichever calls it makes, and so can one that says neither. For that, no `proved require` or type's claim may call the package's ordinary functions, even through a spec function, or name anything in a proofs folder, and the package mustn't say `must not panic` itself. Only test/importer.sh and slow/publish.sh notice a slip.
+14. A program that says `must not panic` and `must terminate` can be released whichever calls it makes, and so can one that says neither. For that, no `proved require` or type's claim may call the package's ordinary functions, even through a spec function, or name anything in a proofs folder, and the package mustn't say `must not panic` itself.
 
 ## Other rules
 - An edge is only shared by triangles that run it in opposite directions.

@@ -220,4 +220,4 @@ The claims are in triangles.stet, src/decoder.stet, src/renumbering.stet and src
 - That the format is the one in FORMAT.md. A slow reader that shares no code checks it on generated and damaged streams, and on meshes and random forms that go past 65,536 vertices, where fans are lost.
 - That stored bytes go on decoding to the same triangles, even if the code and its definition are changed together. tests/stored.tests has a stream of each of twelve shapes, one with every code, two at the limit of the fans, two with groups, and three that are aligned.
 - That the order keeps the stream small, and that encoding takes linear time. Thirteen shapes of two million triangles go through an optimized build, and so do the three grouped meshes above and two aligned ones. The limit of 2.5 bits is tested on grids, tubes, tori and globes that are drawn at random, up to 100,000 squares long. The times and the memory above are only measured.
-- That the examples here run and print what this page says, and that a program with both `must` lines can be released. test/importer.sh makes every call in one.
+- That the examples here run and print what this page says, and that a program with both `must` lines can be released. test/importer.sh makes every call in one, and slow/publish.sh checks that the claims can be published.
