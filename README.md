@@ -116,7 +116,7 @@ These are for each triangle, in meshes of two million, on one core of a shared s
 
 A group takes 12 to 72 bits of its own, and fewest when it's small and its number is close to the last. Triangles are only reordered within their group, so one whose triangles don't touch takes many bits.
 
-A tidy grid that's at least 30 squares each way takes at most 2.5 bits, however long it is and however it's listed, even as one group. One of 70,000 by 30 takes 1.7 to 1.8, and one of 40,000 by 1,000 takes 1.5. A decoder only remembers the last 65,536 vertices, so the encoder cuts a surface with a longer rim into patches. That can double the time that encoding takes.
+A tidy grid that's at least 30 squares each way takes at most 2.5 bits, however long it is and however it's listed, even as one group. One of 70,000 by 30 takes 1.7 to 1.8, and one of 40,000 by 1,000 takes 1.5. A decoder only remembers the last 65,536 vertices, so the encoder cuts a surface with a longer rim into patches. That can double the time that encoding takes. Whether it's tidy or not, a mesh or a group is only cut if it has more vertices than that, and its uncut order would often outlast the decoder's memory.
 
 Some tidy surfaces take more:
 - **Narrow ones.** A long ribbon takes 1.9 to 2.7 bits if it's 16 squares wide, 2.3 to 3.8 if it's eight, and 3.1 to about 4 if it's four, depending on which triangle is listed first.
