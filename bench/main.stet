@@ -1,7 +1,8 @@
 // Measures size and speed on each sample shape, and fails if a triangle doesn't come back.
 // Its argument is the number of squares along a grid's side, and 1000 gives two million triangles.
 import random
-import triangles { Decoder, Encoded, Group, Triangle, encode, encode_grouped }
+import triangles { Encoded, Group, Triangle, encode, encode_grouped }
+import ../samples/receiver { Call, decode_pieces, split }
 import ../samples/shapes { Mesh, Shape, blocks }
 
 // The size of a packet, to decode the way that a download would.
@@ -9,48 +10,42 @@ const piece_size = 1400
 
 data Mismatch { title: Text }
 
-fn measure(title: Str, mesh: Mesh, aligned: Bool = false) {
+// Encodes the mesh with groups if it's given their numbers, and returns the table that arrived.
+fn measure(title: Str, mesh: Mesh, numbers: [u32]? = none, aligned: Bool = false) -> List<Group> {
   start = Clock.monotonic()
-  encoded = encode(mesh.triangles, mesh.vertex_count, aligned)
-  encoded_at = Clock.monotonic()
-  decoded = decode_in_pieces(encoded.bytes)
-  decoded_at = Clock.monotonic()
-  if not came_back(mesh, encoded, decoded) { fail Mismatch { title } }
-  if aligned and encoded.bytes.size % 4 != 0 { fail Mismatch { title } }
-  report(title, encoded, encoded_at - start, decoded_at - encoded_at)
-}
-
-// Returns the table that arrived.
-fn measure_grouped(title: Str, mesh: Mesh, numbers: [u32], aligned: Bool = false) -> List<Group> {
-  start = Clock.monotonic()
-  (encoded, sent) = encode_grouped(mesh.triangles, mesh.vertex_count, numbers, aligned)
-  encoded_at = Clock.monotonic()
-  (decoded, rows) = decode_groups_in_pieces(encoded.bytes)
-  decoded_at = Clock.monotonic()
-
-  kept_groups = rows.flat_map(row => List.filled(row.triangle_count, row.number))
-    == encoded.triangle_order.map(at => numbers[at])
-  if not (came_back(mesh, encoded, decoded) and kept_groups and rows == sent) {
-    fail Mismatch { title }
+  (encoded, sent_rows) = if numbers is some(given) {
+    encode_grouped(mesh.triangles, mesh.vertex_count, given, aligned)
+  } else {
+    (encode(mesh.triangles, mesh.vertex_count, aligned), [])
   }
 
-  if aligned and encoded.bytes.size % 4 != 0 { fail Mismatch { title } }
+  encoded_at = Clock.monotonic()
+  call: Call = if numbers is none { :push } else { :push_grouped }
+  received = decode_pieces(split(encoded.bytes, piece_size), call)
+  decoded_at = Clock.monotonic()
+
+  is_right = came_back(mesh, encoded, received.triangles)
+    and received.rows == sent_rows
+    and (if numbers is some(given) { kept_groups(given, encoded, received.rows) } else { true })
+    and (not aligned or encoded.bytes.size % 4 == 0)
+  if not is_right { fail Mismatch { title } }
+
   report(title, encoded, encoded_at - start, decoded_at - encoded_at)
-  rows
+  received.rows
 }
 
 fn measure_grouped_grids(side: Size) {
   grid = Shape.grid.mesh(side)
   var rng = random.new(1)
   scattered = grid.triangles.map(_ => u32(rng.below(40)))
-  _ = measure_grouped("grid in groups of 16 by 16 squares", grid, blocks(side))
-  _ = measure_grouped("grid dealt at random into 40 groups", grid, scattered)
+  _ = measure("grid in groups of 16 by 16 squares", grid, blocks(side))
+  _ = measure("grid dealt at random into 40 groups", grid, scattered)
 }
 
 fn measure_aligned_grids(side: Size) {
   grid = Shape.grid.mesh(side)
-  measure("aligned grid", grid, aligned: true)
-  _ = measure_grouped("aligned grid in groups of 16 by 16", grid, blocks(side), aligned: true)
+  _ = measure("aligned grid", grid, aligned: true)
+  _ = measure("aligned grid in groups of 16 by 16", grid, blocks(side), aligned: true)
 }
 
 // The groups are numbered against the order of the list, over most of the range of a u32.
@@ -59,26 +54,12 @@ fn measure_fan_of_groups(count: Size) {
   step = 4_000_000_000 / count
   faces: List<Triangle> = List.filled_by(count, n => [0, u32(n + 1), u32(n + 2)])
   numbers = List.filled_by(count, n => u32(step * (count - 1 - n)))
-  rows = measure_grouped(title, Mesh { triangles: faces, vertex_count: count + 2 }, numbers)
+  rows = measure(title, Mesh { triangles: faces, vertex_count: count + 2 }, numbers)
   expected = List.filled_by(count, n => {
     Group { number: u32(step * n), first: n, triangle_count: 1, vertices_needed: n + 3 }
   })
 
   if rows != expected { fail Mismatch { title } }
-}
-
-fn decode_in_pieces(bytes: [u8]) -> List<Triangle> {
-  var decoder = Decoder.new(), faces = List<Triangle>()
-  for piece in bytes.chunks(piece_size) { decoder.push(piece, edit faces) }
-  decoder.finish()
-  faces
-}
-
-fn decode_groups_in_pieces(bytes: [u8]) -> (List<Triangle>, List<Group>) {
-  var decoder = Decoder.new(), faces = List<Triangle>(), rows = List<Group>()
-  for piece in bytes.chunks(piece_size) { decoder.push_grouped(piece, edit faces, edit rows) }
-  decoder.finish()
-  (faces, rows)
 }
 
 fn came_back(mesh: Mesh, encoded: Encoded, decoded: [Triangle]) -> Bool {
@@ -97,6 +78,11 @@ fn came_back(mesh: Mesh, encoded: Encoded, decoded: [Triangle]) -> Bool {
   }
 
   true
+}
+
+fn kept_groups(numbers: [u32], encoded: Encoded, rows: [Group]) -> Bool {
+  rows.flat_map(row => List.filled(row.triangle_count, row.number))
+    == encoded.triangle_order.map(at => numbers[at])
 }
 
 fn report(title: Str, encoded: Encoded, encoding: Duration, decoding: Duration) {
@@ -123,7 +109,7 @@ fn main() -> u8 {
   }
 
   print_row("For each triangle", "bits", "encode ns", "decode ns")
-  for shape in Shape.all { measure(shape.title, shape.mesh(side)) }
+  for shape in Shape.all { _ = measure(shape.title, shape.mesh(side)) }
   measure_grouped_grids(side)
   measure_fan_of_groups(side * side)
   measure_aligned_grids(side)

@@ -1,3 +1,4 @@
+import ../samples/receiver { decode_pieces, split }
 import ./encoder { write_stream }
 
 // Each triangle starts where the encoder will start it.
@@ -15,27 +16,18 @@ const sample: List<Triangle> = [
   [10, 11, 12],
 ]
 
-fn decode_pieces(pieces: [[u8]]) -> List<Triangle> {
-  var decoder = Decoder.new(), triangles = List<Triangle>()
-  for piece in pieces { decoder.push(piece, edit triangles) }
-  decoder.finish()
-  triangles
-}
-
 test "a square, worked by hand" {
   // After the version come 1000 0010 for four vertices, 0000 01 for two triangles, 11111 0 0 0 for
   // the first of them, 0 for the second, and one bit of padding.
   bytes: List<u8> = [1, 0b0100_0001, 0b11_10_0000, 0b0_0_000_111]
   expect write_stream([[0, 1, 2], [2, 1, 3]], 4).0 == bytes
-  expect decode_pieces([bytes]) == [[0, 1, 2], [2, 1, 3]]
+  expect decode_pieces([bytes]).triangles == [[0, 1, 2], [2, 1, 3]]
 }
 
 test "pieces of any size give the same triangles" {
   bytes = write_stream(sample, 13).0
-  size = each(1..=bytes.size)
-  var pieces: List<[u8]> = [bytes[..0]]
-  for piece in bytes.chunks(size) { pieces.push(piece) }
-  expect decode_pieces(pieces + [bytes[..0]]) == sample
+  pieces = [bytes[..0]] + split(bytes, each(1..=bytes.size)) + [bytes[..0]]
+  expect decode_pieces(pieces).triangles == sample
 }
 
 test "the counts are known as soon as the header is there" {

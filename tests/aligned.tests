@@ -1,25 +1,13 @@
 // Aligned streams, as a user sees them.
 import triangles {
-  Decoded, Decoder, Encoded, Group, Header, Triangle, Unencodable, WrongGroupCount, decode,
-  decode_grouped, encode, encode_grouped,
+  Decoder, Encoded, Header, Triangle, Unencodable, WrongGroupCount, decode, decode_grouped, encode,
+  encode_grouped,
 }
+import ../samples/receiver { decode_pieces, split }
 import ../samples/shapes { Shape }
 import ./groups { strip, tuples }
 
 type Few = u32 where it < 7
-
-fn decode_in_pieces(bytes: [u8], piece_size: Int) -> Decoded {
-  var decoder = Decoder.new(), faces = List<Triangle>(), rows = List<Group>()
-  for piece in bytes.chunks(piece_size) {
-    expect not decoder.is_done()
-    decoder.push_grouped(piece, edit faces, edit rows)
-  }
-
-  expect decoder.is_done()
-  decoder.finish()
-  header = decoder.header() else panic("a whole stream has a header")
-  Decoded { header, triangles: faces, groups: rows }
-}
 
 fn expect_only_padded(aligned: Encoded, unaligned: Encoded) {
   expect aligned.bytes.size % 4 == 0 and 0 <= aligned.bytes.size - unaligned.bytes.size <= 3
@@ -29,7 +17,10 @@ fn expect_only_padded(aligned: Encoded, unaligned: Encoded) {
   expected = decode_grouped(unaligned.bytes)
   expect decode(aligned.bytes) == expected.triangles and decode_grouped(aligned.bytes) == expected
   for piece_size in 1..=5 {
-    expect decode_in_pieces(aligned.bytes, piece_size) == expected
+    received = decode_pieces(split(aligned.bytes, piece_size), :push_grouped)
+    expect received.triangles == expected.triangles and received.rows == expected.groups
+    expect received.decoder.header() == expected.header
+    expect received.decoder.is_done() and received.done_after == aligned.bytes.size
   }
 
   for size in 0..aligned.bytes.size { expect decode(aligned.bytes[..size]) fails :truncated }
@@ -63,9 +54,9 @@ test "the strip in two groups takes sixteen bytes, which can come in any pieces"
   unaligned = encode_grouped(strip, 8, [7, 2, 7, 2]).0.bytes
   expect (unaligned.size, aligned.size) == (14, 16)
 
-  decoded = decode_in_pieces(aligned, each(16, 1, 4))
-  expect decoded.triangles == decode(unaligned)
-  expect tuples(decoded.groups) == [(2, 0, 2, 5), (7, 2, 2, 6)]
+  received = decode_pieces(split(aligned, each(16, 1, 4)), :push_grouped)
+  expect received.triangles == decode(unaligned) and received.done_after == 16
+  expect tuples(received.rows) == [(2, 0, 2, 5), (7, 2, 2, 6)]
 }
 
 test "seven bytes take eight, and so do eight" {

@@ -1,5 +1,6 @@
 // What a user is told of a stream that's cut short.
-import triangles { Damaged, Decoder, Triangle, decode, decode_grouped, encode, encode_grouped }
+import triangles { Damaged, Triangle, decode, decode_grouped, encode, encode_grouped }
+import ../samples/receiver { push_pieces, split }
 
 type Few = u32 where it < 7
 
@@ -11,10 +12,9 @@ fn is_cut_short(problem: Damaged) -> Bool {
 fn yielded_before_cut(bytes: [u8], piece_size: Int) -> List<Triangle> {
   expect decode(bytes) fails problem and is_cut_short(problem)
 
-  var decoder = Decoder.new(), faces = List<Triangle>()
-  for piece in bytes.chunks(piece_size) { decoder.push(piece, edit faces) }
-  expect decoder.finish() fails problem and is_cut_short(problem)
-  faces
+  received = push_pieces(split(bytes, piece_size))
+  expect received.decoder.finish() fails problem and is_cut_short(problem)
+  received.triangles
 }
 
 test "a stream gets a true message, whether it has lost triangles or only padding" {
