@@ -1,4 +1,4 @@
-type Few = u32 where it < 5
+import ../tests/helpers/meshes { DrawnGroups }
 
 test "each group is walked by itself, even where another has the same edges" {
   fan: List<Triangle> = [[1, 0, 2], [4, 0, 5], [2, 0, 3], [5, 0, 1], [3, 0, 4]]
@@ -10,9 +10,9 @@ test "each group is walked by itself, even where another has the same edges" {
   ]
 }
 
-test "every triangle is visited once, in its own group" (drawn: List<(Few, Few, Few, Few)>) {
-  triangles: List<Triangle> = drawn.map(((a, b, c, _)) => [a, b, c])
-  numbers = drawn.map(each => each.3)
+test "every triangle is visited once, in its own group" (drawn: DrawnGroups<5>) {
+  triangles = drawn.faces()
+  numbers = drawn.numbers()
   (order, labels) = group_order(triangles, 5, numbers)
   expect order.sorted() == List.filled_by(triangles.size, at => u32(at))
   expect labels.map(label => label.number) == Set.of(numbers).keys().sorted()

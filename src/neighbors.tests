@@ -1,4 +1,4 @@
-type Vertex = u32 where it < 4
+import ../tests/helpers/meshes { Drawn }
 
 fn twins_of(triangles: [Triangle]) -> List<Side> { find_twins(triangles, Spokes(triangles, 5)) }
 
@@ -18,11 +18,9 @@ test "triangles on one edge are paired in order" {
   expect [twins[0], twins[3], twins[6]] == [9, 12, no_side]
 }
 
-test "twins are mutual, and no possible pair is left over" (
-  corners: List<(Vertex, Vertex, Vertex)>,
-) {
-  triangles: List<Triangle> = corners.map(((a, b, c)) => [a, b, c])
-  ends = corners.flat_map(((a, b, c)) => [(a, b), (b, c), (c, a)])
+test "twins are mutual, and no possible pair is left over" (drawn: Drawn<4>) {
+  triangles = drawn.faces()
+  ends = triangles.flat_map(([a, b, c]) => [(a, b), (b, c), (c, a)])
   twins = twins_of(triangles)
   for side, twin in twins {
     (from, to) = ends[side]

@@ -1,6 +1,6 @@
 import ./neighbors { find_twins }
+import ../tests/helpers/meshes { Drawn }
 
-type Vertex = u32 where it < 9
 type Rim = Int where 0 <= it < 12
 
 // A row of squares, listed from one end.
@@ -31,11 +31,8 @@ test "only an order that leaves sides waiting has long laps" {
   expect not has_long_laps(there_and_back, twins, 600)
 }
 
-test "a cut parts just the twins on a seam, from both sides" (
-  corners: List<(Vertex, Vertex, Vertex)>,
-  longest: Rim,
-) {
-  triangles: List<Triangle> = corners.map(((a, b, c)) => [a, b, c])
+test "a cut parts just the twins on a seam, from both sides" (drawn: Drawn<9>, longest: Rim) {
+  triangles = drawn.faces()
   (spokes, whole) = (Spokes(triangles, 9), twins_of(triangles, 9))
   patches = find_patches(whole, triangles, spokes, longest)
   expect not patches.has(no_patch)

@@ -1,4 +1,4 @@
-type Vertex = u32 where it < 8
+import ../tests/helpers/meshes { Drawn }
 
 fn renumber(edit triangles: [Triangle], vertex_count: VertexCount) -> Renumbering {
   var numbering = Numbering.new(vertex_count)
@@ -28,8 +28,8 @@ test "the last two vertices can exchange their numbers" {
   expect numbering.finish().old_numbers == [4, 5, 2, 0, 1, 3]
 }
 
-test "every corner still finds its own data" (corners: List<(Vertex, Vertex, Vertex)>) {
-  original: List<Triangle> = corners.map(((a, b, c)) => [a, b, c])
+test "every corner still finds its own data" (drawn: Drawn<8>) {
+  original = drawn.faces()
   var triangles = copy original
   renumbering = renumber(edit triangles, 10)
 

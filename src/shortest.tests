@@ -1,7 +1,5 @@
 import ./renumbering { Numbering }
-
-// With so few vertices, triangles often share edges, repeat and have two corners the same.
-type Vertex = u32 where it < 6
+import ../tests/helpers/meshes { Drawn }
 
 fn choose_all(triangles: [Triangle]) -> List<Form> {
   var history = History.new(10_000), forms = List<Form>()
@@ -45,14 +43,14 @@ test "a triangle whose new vertices are out of order has no form" {
   expect shortest(History.new(9), [2, 0, 1])?.triangle == [0, 1, 2]
 }
 
-test "no form on any recent edge is shorter" (corners: List<(Vertex, Vertex, Vertex)>) {
+test "no form on any recent edge is shorter" (drawn: Drawn<6>) {
   var tips: List<Tip> = [:right, :second_right, :left, :corner(:new)]
   for age in 0..recent_count { tips.push(:corner(:recent(age))) }
   for offset in -5..=5 { tips.push(:corner(:offset(i32(offset)))) }
 
   var history = History.new(6), numbering = Numbering.new(6)
-  for (a, b, c) in corners {
-    triangle = numbering.add([a, b, c])
+  for face in drawn.faces() {
+    triangle = numbering.add(face)
     rotations = [triangle, rotated(triangle), rotated(rotated(triangle))]
     choice = shortest(history, triangle) else panic("a numbered triangle has a form")
     expect history.resolve(choice.form) == choice.triangle and rotations.has(choice.triangle)

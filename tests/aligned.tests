@@ -5,9 +5,8 @@ import triangles {
 }
 import ../samples/receiver { decode_pieces, split }
 import ../samples/shapes { Shape }
-import ./groups { strip, tuples }
-
-type Few = u32 where it < 7
+import ./helpers/checks { tuples }
+import ./helpers/meshes { DrawnGroups, in_runs, strip }
 
 fn expect_only_padded(aligned: Encoded, unaligned: Encoded) {
   expect aligned.bytes.size % 4 == 0 and 0 <= aligned.bytes.size - unaligned.bytes.size <= 3
@@ -103,13 +102,13 @@ test "a mesh is refused in the same way when it's to be aligned" {
   }
 }
 
-test "alignment only pads any mesh's stream" (drawn: List<(Few, Few, Few, Few)>) {
-  expect_same_mesh(drawn.map(((a, b, c, _)) => [a, b, c]), 8, drawn.map(each => each.3))
+test "alignment only pads any mesh's stream" (drawn: DrawnGroups<7>) {
+  expect_same_mesh(drawn.faces(), 8, drawn.numbers())
 }
 
 test "alignment only pads each sample shape's stream" {
   mesh = each(Shape.all).mesh(each(1, 2, 3, 6))
-  numbers = List.filled_by(mesh.triangles.size, at => u32(at / 7 % 5))
+  numbers = in_runs(mesh.triangles.size)
   expect_same_mesh(mesh.triangles, mesh.vertex_count, numbers)
 }
 

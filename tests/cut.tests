@@ -1,8 +1,7 @@
 // What a user is told of a stream that's cut short.
 import triangles { Damaged, Triangle, decode, decode_grouped, encode, encode_grouped }
 import ../samples/receiver { push_pieces, split }
-
-type Few = u32 where it < 7
+import ./helpers/meshes { DrawnGroups }
 
 fn is_cut_short(problem: Damaged) -> Bool {
   problem is :truncated and "{problem}" == "the stream is cut short, or has lost its padding"
@@ -25,12 +24,9 @@ test "a stream gets a true message, whether it has lost triangles or only paddin
   expect yielded_before_cut([0x03, 0x51, 0x00], size).is_empty()
 }
 
-test "any stream gets that message, wherever it's cut" (
-  drawn: List<(Few, Few, Few, Few)>,
-  aligned: Bool,
-) {
-  faces: List<Triangle> = drawn.map(((a, b, c, _)) => [a, b, c])
-  grouped = encode_grouped(faces, 7, drawn.map(each => each.3), aligned).0
+test "any stream gets that message, wherever it's cut" (drawn: DrawnGroups<7>, aligned: Bool) {
+  faces = drawn.faces()
+  grouped = encode_grouped(faces, 7, drawn.numbers(), aligned).0
   for bytes in [encode(faces, 7, aligned).bytes, grouped.bytes] {
     for size in 0..bytes.size {
       arrived = yielded_before_cut(bytes[..size], 3)

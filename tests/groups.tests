@@ -4,12 +4,8 @@ import triangles {
   decode_grouped, encode, encode_grouped,
 }
 import ../samples/shapes { Shape, blocks }
-
-pub const strip: List<Triangle> = [[1, 2, 3], [3, 2, 4], [3, 4, 5], [5, 4, 6]]
-
-pub fn tuples(rows: [Group]) -> List<(Int, Int, Int, Int)> {
-  rows.map(row => (Int(row.number), row.first, row.triangle_count, row.vertices_needed))
-}
+import ./helpers/checks { tuples }
+import ./helpers/meshes { strip }
 
 test "a stream without groups has the bytes that it always had, and is one group" {
   bytes = encode(strip, 8).bytes

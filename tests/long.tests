@@ -4,7 +4,7 @@ import random
 import sha256
 import triangles { Group, Triangle, decode_grouped, encode, encode_grouped }
 import ../samples/shapes { Mesh, shuffled, squares }
-import ./round_trip { expect_triangles_back }
+import ./helpers/checks { expect_triangles_back }
 
 fn grid(columns: Size, rows: Size) -> Mesh { squares(columns, rows, (_, _) => true) }
 

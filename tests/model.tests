@@ -3,8 +3,7 @@
 import random
 import triangles { Damaged, Decoder, Group, GroupLabel, Triangle, decode, encode, encode_grouped }
 import ../samples/shapes { Shape }
-
-type Few = u32 where it < 7
+import ./helpers/meshes { Drawn, DrawnGroups, in_runs, wheel }
 
 data OutOfBits {}
 data NamesNothing {}
@@ -265,10 +264,8 @@ fn expect_model_agrees(faces: [Triangle], vertex_count: Int, group_numbers: [u32
   expect decoder.finish() succeeds
 }
 
-test "any triangles take their shortest forms, and arrive with their last bit" (
-  corners: List<(Few, Few, Few)>,
-) {
-  expect_model_agrees(corners.map(((a, b, c)) => [a, b, c]), 8)
+test "any triangles take their shortest forms, and arrive with their last bit" (drawn: Drawn<7>) {
+  expect_model_agrees(drawn.faces(), 8)
 }
 
 test "every sample shape takes its shortest forms, and arrives with its last bits" {
@@ -277,14 +274,14 @@ test "every sample shape takes its shortest forms, and arrives with its last bit
 }
 
 test "triangles in any groups take their shortest forms, and arrive with their last bit" (
-  drawn: List<(Few, Few, Few, Few)>,
+  drawn: DrawnGroups<7>,
 ) {
-  expect_model_agrees(drawn.map(((a, b, c, _)) => [a, b, c]), 8, drawn.map(each => each.3))
+  expect_model_agrees(drawn.faces(), 8, drawn.numbers())
 }
 
 test "every sample shape takes its shortest forms from group to group" {
   mesh = each(Shape.all).mesh(9)
-  numbers = List.filled_by(mesh.triangles.size, at => u32(at / 7 % 5))
+  numbers = in_runs(mesh.triangles.size)
   expect_model_agrees(mesh.triangles, mesh.vertex_count, numbers)
 }
 
@@ -319,8 +316,7 @@ test "a wheel closes in two bits only while its hub has a fan" {
 
   // The hub is the second vertex to be numbered.
   spokes = each(fan_limit, fan_limit + 1)
-  wheel: List<Triangle> = List.filled_by(spokes, n => [u32(n + 1), 0, u32((n + 1) % spokes + 1)])
-  expect_model_agrees(wheel, spokes + 1)
+  expect_model_agrees(wheel(spokes), spokes + 1)
 }
 
 test "a surface with more vertices than fans takes its shortest forms" {
@@ -474,26 +470,26 @@ fn expect_readers_agree(bytes: [u8], piece_size: PieceSize) {
 }
 
 test "after each piece of a damaged stream, both readers have the same triangles and verdict" (
-  corners: List<(Few, Few, Few)>,
+  drawn: Drawn<7>,
   harm: Harm,
   piece_size: PieceSize,
 ) {
   for aligned in [false, true] {
-    bytes = encode(corners.map(((a, b, c)) => [a, b, c]), 8, aligned).bytes
+    bytes = encode(drawn.faces(), 8, aligned).bytes
     expect_readers_agree(harmed(bytes, harm), piece_size)
   }
 }
 
 test "after each piece of a damaged stream with groups, both readers have the same rows" (
-  drawn: List<(Few, Few, Few, Few)>,
+  drawn: DrawnGroups<7>,
   harm: Harm,
   piece_size: PieceSize,
 ) {
   // Some numbers are so near the limit that one flipped bit can take a later one past it.
   numbers: [u32; 7] = [0, 1, 9, 70_000, 0xffff_fff0, 0xffff_fffe, 0xffff_ffff]
-  faces: List<Triangle> = drawn.map(((a, b, c, _)) => [a, b, c])
+  faces = drawn.faces()
   for aligned in [false, true] {
-    (encoded, _) = encode_grouped(faces, 8, drawn.map(each => numbers[each.3]), aligned)
+    (encoded, _) = encode_grouped(faces, 8, drawn.numbers().map(choice => numbers[choice]), aligned)
     expect_readers_agree(harmed(encoded.bytes, harm), piece_size)
   }
 }

@@ -3,41 +3,11 @@ import triangles {
   Decoder, Encoded, Header, Triangle, decode, decode_grouped, encode, encode_grouped,
 }
 import ../samples/shapes { Shape }
-
-type Few = u32 where it < 5
-type Many = u32 where it < 40
-
-// Returns the least of a triangle's rotations, which is the same just for triangles that are.
-fn least_rotation(a: u32, b: u32, c: u32) -> (u32, u32, u32) {
-  min((a, b, c), min((b, c, a), (c, a, b)))
-}
+import ./helpers/checks { expect_triangles_back }
+import ./helpers/meshes { Below, Drawn, DrawnGroups, wheel }
 
 fn expect_round_trip(faces: [Triangle], vertex_count: Int) {
   expect_triangles_back(faces, vertex_count, encode(faces, vertex_count))
-}
-
-pub fn expect_triangles_back(faces: [Triangle], vertex_count: Int, encoded: Encoded) {
-  decoded = decode(encoded.bytes)
-
-  // Each vertex's data is its original number.
-  vertices = List.filled_by(vertex_count, vertex => u32(vertex))
-  moved = encoded.renumbering.apply(vertices)
-  expect moved.sorted() == vertices
-
-  sent = faces.map(face => least_rotation(face[0], face[1], face[2]))
-  received = decoded.map(face => least_rotation(moved[face[0]], moved[face[1]], moved[face[2]]))
-  expect received.sorted() == sent.sorted()
-  expect received == encoded.triangle_order.map(at => sent[at])
-
-  var used_count = 0
-  for face in decoded {
-    for vertex in face {
-      expect vertex <= used_count
-      if vertex == used_count { used_count += 1 }
-    }
-  }
-
-  expect used_count == encoded.renumbering.used_count
 }
 
 fn expect_groups_back(faces: [Triangle], vertex_count: Int, numbers: [u32]) {
@@ -66,13 +36,11 @@ fn expect_groups_back(faces: [Triangle], vertex_count: Int, numbers: [u32]) {
   expect end == faces.size
 }
 
-test "a tangle of a few vertices comes back" (corners: List<(Few, Few, Few)>) {
-  expect_round_trip(corners.map(((a, b, c)) => [a, b, c]), 6)
+test "a tangle of a few vertices comes back" (drawn: Drawn<5>) {
+  expect_round_trip(drawn.faces(), 6)
 }
 
-test "scattered triangles come back" (corners: List<(Many, Many, Many)>) {
-  expect_round_trip(corners.map(((a, b, c)) => [a, b, c]), 40)
-}
+test "scattered triangles come back" (drawn: Drawn<40>) { expect_round_trip(drawn.faces(), 40) }
 
 test "every sample shape comes back" {
   mesh = each(Shape.all).mesh(each(0, 1, 2, 3, 16))
@@ -80,10 +48,13 @@ test "every sample shape comes back" {
 }
 
 test "triangles come back in their groups, whatever the numbers" (
-  drawn: List<(Many, Few, Few, Few)>,
+  drawn: DrawnGroups<5>,
+  far_corners: List<Below<40>>,
   numbers: [u32; 5],
 ) {
-  expect_groups_back(drawn.map(((a, b, c, _)) => [a, b, c]), 40, drawn.map(each => numbers[each.3]))
+  var faces = drawn.faces()
+  for at, corner in far_corners.first_items(faces.size) { faces[at][0] = corner }
+  expect_groups_back(faces, 40, drawn.numbers().map(choice => numbers[choice]))
 }
 
 test "every sample shape comes back in its groups" {
@@ -102,8 +73,7 @@ test "a surface takes few bits, in whatever order it's listed" {
 }
 
 test "a triangle with two new vertices is as short, whichever corner it's listed from" {
-  wheel: List<Triangle> = List.filled_by(1000, n => [u32(n + 1), 0, u32((n + 1) % 1000 + 1)])
-  faces = wheel + [each([2, 1001, 1002], [1001, 1002, 2], [1002, 2, 1001])]
+  faces = wheel(1000) + [each([2, 1001, 1002], [1001, 1002, 2], [1002, 2, 1001])]
 
   // The header takes 36 bits, and the wheel 1008. The last triangle takes 17 if it starts at vertex
   // 2, which is close to where the wheel ended, and 25 if that follows a new vertex.
