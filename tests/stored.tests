@@ -2,6 +2,7 @@
 // encoder, which is free to change. If one of these tests fails, mend the decoder and not the test.
 import codec
 import triangles { Group, Triangle, decode, decode_grouped }
+import ./helpers/streams { packed }
 
 // What the first encoder wrote for each sample shape: a name, the bytes in hex, and the triangles.
 const stored: [u8] = embed "stored.txt"
@@ -43,9 +44,7 @@ test "a stream with every code, worked by hand from FORMAT.md" {
 
   // This is version 1, with nine vertices and twelve triangles.
   header = "10000000 1000 1001 1000 0011"
-  digits = (header + forms.map(form => form.0).join("")).replace(" ", "")
-  var bytes = List.filled(digits.size.ceil_div(8), u8(0))
-  for at, digit in digits.bytes { bytes[at / 8] |= (digit - '0') << (at % 8) }
+  bytes = packed((header + forms.map(form => form.0).join("")).replace(" ", ""))
   expect decode(bytes) == forms.map(form => form.1)
 }
 
