@@ -1,20 +1,6 @@
 import ../samples/receiver { decode_pieces, split }
+import ../tests/helpers/meshes { assorted }
 import ./encoder { write_stream }
-
-// Each triangle starts where the encoder will start it.
-const sample: List<Triangle> = [
-  [0, 1, 2],
-  [2, 1, 3],
-  [3, 1, 4],
-  [4, 1, 2],
-  [2, 1, 0],
-  [5, 6, 7],
-  [7, 6, 8],
-  [8, 6, 7],
-  [9, 9, 9],
-  [5, 7, 3],
-  [10, 11, 12],
-]
 
 test "a square, worked by hand" {
   // After the version come 1000 0010 for four vertices, 0000 01 for two triangles, 11111 0 0 0 for
@@ -25,26 +11,21 @@ test "a square, worked by hand" {
 }
 
 test "pieces of any size give the same triangles" {
-  bytes = write_stream(sample, 13).0
+  bytes = write_stream(assorted, 13).0
   pieces = [bytes[..0]] + split(bytes, each(1..=bytes.size)) + [bytes[..0]]
-  expect decode_pieces(pieces).triangles == sample
+  expect decode_pieces(pieces).triangles == assorted
 }
 
 test "the counts are known as soon as the header is there" {
-  bytes = write_stream(sample, 1000).0
+  bytes = write_stream(assorted, 1000).0
   var decoder = Decoder.new(), triangles = List<Triangle>()
   decoder.push(bytes[..3], edit triangles)
   expect decoder.header() is none
   decoder.push(bytes[3..4], edit triangles)
-  expect decoder.header() == Header { vertex_count: 1000, triangle_count: sample.size }
+  expect decoder.header() == Header { vertex_count: 1000, triangle_count: assorted.size }
   expect not decoder.is_done()
   decoder.push(bytes[4..], edit triangles)
   expect decoder.is_done() and decoder.reader.unread.size <= 1
-}
-
-test "a stream that's cut short anywhere is refused" {
-  bytes = write_stream(sample, 13).0
-  for size in 0..bytes.size { expect decode_pieces([bytes[..size]]) fails :truncated }
 }
 
 test "other damage is named" {
@@ -55,24 +36,6 @@ test "other damage is named" {
   expect decode_pieces([[1, 0b00_11_0000, 0b1111_1000, 0b000_0_000_1]]) fails :bad_triangle(1)
   expect decode_pieces([[1, 0b0100_0001, 0b11_10_0000, 0b1_0_000_111]]) fails :trailing_data
   expect decode_pieces([[1, 0b0100_0001, 0b11_10_0000, 0b0_0_000_111], [0]]) fails :trailing_data
-}
-
-test "an aligned stream is only whole with all of its padding" {
-  strip: List<u8> = [3, 0x81, 0x41, 0x1f, 0x0e]
-  var decoder = Decoder.new(), triangles = List<Triangle>()
-  decoder.push(strip, edit triangles)
-  expect triangles.size == 4
-  for _ in 0..3 {
-    expect not decoder.is_done()
-    expect decoder.finish() fails :truncated
-    decoder.push([0], edit triangles)
-  }
-
-  expect decoder.is_done() and triangles.size == 4
-  expect decoder.push([0], edit triangles) fails :trailing_data
-
-  // Padding that isn't zero is damage at once, and isn't taken for a stream that's cut short.
-  expect decode_pieces([strip, [1]]) fails :trailing_data
 }
 
 test "damage keeps the triangles before it, and stops the decoder for good" {

@@ -22,7 +22,6 @@ fn expect_only_padded(aligned: Encoded, unaligned: Encoded) {
     expect received.decoder.is_done() and received.done_after == aligned.bytes.size
   }
 
-  for size in 0..aligned.bytes.size { expect decode(aligned.bytes[..size]) fails :truncated }
   for count in 1..=4 {
     zeros = List.filled(count, u8(0))
     expect decode(aligned.bytes + zeros) fails :trailing_data

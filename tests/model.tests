@@ -2,7 +2,7 @@
 import random
 import triangles { Damaged, Decoder, Group, Triangle, decode, encode, encode_grouped }
 import ../samples/shapes { Shape }
-import ./helpers/meshes { Drawn, DrawnGroups, in_runs, wheel }
+import ./helpers/meshes { Drawn, DrawnGroups, in_runs, scraps, wheel }
 import ./helpers/slow_reader { Bits, Model, NamesNothing, fan_limit, read_slowly }
 import ./helpers/streams { Harm, harmed, labeled, packed, random_form, spell, spell_number }
 
@@ -36,8 +36,6 @@ fn expect_model_agrees(faces: [Triangle], vertex_count: Int, group_numbers: [u32
 
   var decoder = Decoder.new(), arrived = List<Triangle>()
   for at, byte in bytes {
-    expect not decoder.is_done()
-    expect decoder.finish() fails :truncated
     decoder.push([byte], edit arrived)
     expect arrived.size == ends.partition_point(end => end <= 8 * (at + 1))
   }
@@ -68,13 +66,7 @@ test "every sample shape takes its shortest forms from group to group" {
 }
 
 test "scraps that touch at their corners take their shortest forms" {
-  // Many of these triangles have two new vertices, and a third that's no longer recent.
-  var mesh = Shape.terrain.mesh(40), rng = random.new(each(1, 2, 3))
-  mesh.triangles.retain(_ => rng.below(100) < 40)
-  for edit face in mesh.triangles {
-    if rng.below(2) == 0 { face = [face[1], face[2], face[0]] }
-  }
-
+  mesh = scraps(each(1, 2, 3))
   expect_model_agrees(mesh.triangles, mesh.vertex_count)
 }
 

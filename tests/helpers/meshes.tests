@@ -1,5 +1,7 @@
 // Meshes that several tests share, both drawn and fixed. Those of any size are in samples/.
+import random
 import triangles { Triangle }
+import ../../samples/shapes { Mesh, Shape }
 
 pub type Below<n> = u32 where it < n
 
@@ -20,9 +22,35 @@ fn face_of<n>(corners: [Below<n>; 3]) -> Triangle { [corners[0], corners[1], cor
 // It's encoded with eight vertices, so two are unused.
 pub const strip: List<Triangle> = [[1, 2, 3], [3, 2, 4], [3, 4, 5], [5, 4, 6]]
 
+// These have 13 vertices, in order of first use, and each starts where the encoder will start it.
+pub const assorted: List<Triangle> = [
+  [0, 1, 2],
+  [2, 1, 3],
+  [3, 1, 4],
+  [4, 1, 2],
+  [2, 1, 0],
+  [5, 6, 7],
+  [7, 6, 8],
+  [8, 6, 7],
+  [9, 9, 9],
+  [5, 7, 3],
+  [10, 11, 12],
+]
+
 // Returns a closed fan around vertex 0, which has one more vertex than it has spokes.
 pub fn wheel(spokes: Size) -> List<Triangle> {
   List.filled_by(spokes, n => [u32(n + 1), 0, u32((n + 1) % spokes + 1)])
+}
+
+// Many of these triangles have two new vertices, and a third that's no longer recent.
+pub fn scraps(seed: u64) -> Mesh {
+  var mesh = Shape.terrain.mesh(40), rng = random.new(seed)
+  mesh.triangles.retain(_ => rng.below(100) < 40)
+  for edit face in mesh.triangles {
+    if rng.below(2) == 0 { face = [face[1], face[2], face[0]] }
+  }
+
+  mesh
 }
 
 // Returns a group number for each triangle, in runs of seven that take turns among five groups.
