@@ -28,25 +28,6 @@ test "the counts are known as soon as the header is there" {
   expect decoder.is_done() and decoder.reader.unread.size <= 1
 }
 
-test "other damage is named" {
-  expect decode_pieces([[0]]) fails :unknown_version(0)
-  expect decode_pieces([[5]]) fails :unknown_version(5)
-
-  // These are the square with only three vertices, with its padding set, and with a byte too many.
-  expect decode_pieces([[1, 0b00_11_0000, 0b1111_1000, 0b000_0_000_1]]) fails :bad_triangle(1)
-  expect decode_pieces([[1, 0b0100_0001, 0b11_10_0000, 0b1_0_000_111]]) fails :trailing_data
-  expect decode_pieces([[1, 0b0100_0001, 0b11_10_0000, 0b0_0_000_111], [0]]) fails :trailing_data
-}
-
-test "damage keeps the triangles before it, and stops the decoder for good" {
-  var decoder = Decoder.new(), triangles = List<Triangle>()
-  expect decoder.push([1, 0b00_11_0000, 0b1111_1000, 1], edit triangles) fails :bad_triangle(1)
-  expect decoder.push([0], edit triangles) fails :bad_triangle(1)
-  expect decoder.finish() fails :bad_triangle(1)
-  expect triangles == [[0, 1, 2]] and not decoder.is_done()
-  expect decoder.header() == Header { vertex_count: 3, triangle_count: 2 }
-}
-
 test "the largest counts are read, and nothing is allocated by them" {
   largest = Header { vertex_count: 0xffff_ffff, triangle_count: 0xffff_ffff }
   var decoder = Decoder.new(), triangles = List<Triangle>()

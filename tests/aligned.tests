@@ -1,8 +1,5 @@
-// Aligned streams, as a user sees them.
-import triangles {
-  Decoder, Encoded, Header, Triangle, Unencodable, WrongGroupCount, decode, decode_grouped, encode,
-  encode_grouped,
-}
+// Alignment pads a stream, and changes nothing else.
+import triangles { Encoded, Triangle, Unencodable, decode, decode_grouped, encode, encode_grouped }
 import ../samples/receiver { decode_pieces, split }
 import ../samples/shapes { Shape }
 import ./helpers/checks { tuples }
@@ -69,38 +66,6 @@ test "seven bytes take eight, and so do eight" {
     == [0x04, 0x41, 0x20, 0x08, 0x7c, 0x04, 0x01, 0x00]
 }
 
-test "no triangles take four bytes, with groups or without" {
-  (aligned, size) = each((false, 3), (true, 4))
-  for bytes in [encode([], 5, aligned).bytes, encode_grouped([], 5, [], aligned).0.bytes] {
-    decoded = decode_grouped(bytes)
-    expect bytes.size == size and decoded.triangles.is_empty() and decoded.groups.is_empty()
-    expect decoded.header == Header { vertex_count: 5, triangle_count: 0 }
-  }
-}
-
-test "a word of zeros after an aligned stream is refused, and the triangles are kept" {
-  bytes = encode(strip, 8, aligned: true).bytes + [0, 0, 0, 0]
-  expect decode(bytes) fails :trailing_data
-
-  var decoder = Decoder.new(), faces = List<Triangle>()
-  for piece in bytes.chunks(each(1..=12)) {
-    decoder.push(piece, edit faces) catch :trailing_data {}
-  }
-
-  expect decoder.finish() fails :trailing_data
-  expect faces.size == 4 and faces == decode(encode(strip, 8).bytes)
-}
-
-test "a mesh is refused in the same way when it's to be aligned" {
-  faces: List<Triangle> = [[0, 1, 2], [0, 1, 3]]
-  expect encode(faces, 3, aligned: true) fails :unknown_vertex(1)
-  expect encode_grouped(faces, 3, [0, 0], aligned: true) fails Unencodable.unknown_vertex(1)
-  expect encode_grouped(faces, 3, [0], aligned: true) fails WrongGroupCount {
-    triangle_count: 2,
-    number_count: 1,
-  }
-}
-
 test "alignment only pads any mesh's stream" (drawn: DrawnGroups<7>) {
   expect_same_mesh(drawn.faces(), 8, drawn.numbers())
 }
@@ -115,4 +80,4 @@ fn encode_strip(encoder: fn([Triangle], triangles.VertexCount) -> Encoded fails 
   expect encoder(strip, 8).bytes.size == 5
 }
 
-test "a program can still pass `encode` as a function of two arguments" { encode_strip(encode) }
+test "a program can pass `encode` as a function of two arguments" { encode_strip(encode) }

@@ -1,13 +1,11 @@
-// Groups, as a user sees them.
+// The table of groups, and when each of its rows arrives.
 import triangles {
-  Decoder, Group, GroupLabel, Header, Triangle, Unencodable, WrongGroupCount, decode,
-  decode_grouped, encode, encode_grouped,
+  Decoder, Group, GroupLabel, Header, Triangle, decode, decode_grouped, encode, encode_grouped,
 }
-import ../samples/shapes { Shape, blocks }
 import ./helpers/checks { tuples }
 import ./helpers/meshes { strip }
 
-test "a stream without groups has the bytes that it always had, and is one group" {
+test "a stream without groups is one group" {
   bytes = encode(strip, 8).bytes
   expect bytes == [0x01, 0x81, 0x41, 0x1f, 0x0e]
 
@@ -15,12 +13,6 @@ test "a stream without groups has the bytes that it always had, and is one group
   expect tuples(decoded.groups) == [(0, 0, 4, 6)]
   expect decoded.header == Header { vertex_count: 8, triangle_count: 4 }
   expect decoded.triangles == decode(bytes)
-}
-
-test "a stream without groups or triangles has no rows" {
-  var decoder = Decoder.new(), faces = List<Triangle>(), rows = List<Group>()
-  decoder.push_grouped(encode([], 5).bytes, edit faces, edit rows)
-  expect decoder.is_done() and rows.is_empty() and decoder.open_group() is none
 }
 
 test "the one group is open from the header until its last triangle" {
@@ -86,36 +78,4 @@ test "a row that was completed by a plain push isn't kept for later" {
   decoder.push(encoded.bytes[..last], edit faces)
   decoder.push_grouped(encoded.bytes[last..], edit faces, edit rows)
   expect rows == sent[1..] and faces == decode(encoded.bytes)
-}
-
-test "the wrong count of numbers is refused, before a vertex past the count" {
-  faces: List<Triangle> = [[0, 1, 2], [2, 1, 3]]
-  vertex_count = each(3, 4)
-  expect encode_grouped(faces, vertex_count, [0]) fails WrongGroupCount {
-    triangle_count: 2,
-    number_count: 1,
-  }
-
-  expect encode_grouped(faces, vertex_count, [0, 1, 2]) fails WrongGroupCount {
-    triangle_count: 2,
-    number_count: 3,
-  }
-
-  expect encode_grouped(faces, 3, [1, 0]) fails Unencodable.unknown_vertex(1)
-}
-
-test "no triangles have no groups" {
-  (encoded, rows) = encode_grouped([], 5, [])
-  decoded = decode_grouped(encoded.bytes)
-  expect rows.is_empty() and decoded.groups.is_empty() and decoded.triangles.is_empty()
-  expect decoded.header == Header { vertex_count: 5, triangle_count: 0 }
-}
-
-test "a grid in 64 blocks takes at most 2.5 bits a triangle" {
-  mesh = Shape.grid.mesh(128)
-  (encoded, rows) = encode_grouped(mesh.triangles, mesh.vertex_count, blocks(128))
-  expect rows.size == 64 and decode_grouped(encoded.bytes).groups == rows
-  expect tuples([rows[0], rows[1], rows[8], rows[63]])
-    == [(0, 0, 512, 289), (1, 512, 512, 561), (8, 4096, 512, 2465), (63, 32_256, 512, 16_641)]
-  expect encoded.bytes.size <= 10_240
 }

@@ -1,7 +1,7 @@
 // Meshes that several tests share, both drawn and fixed. Those of any size are in samples/.
 import random
 import triangles { Triangle }
-import ../../samples/shapes { Mesh, Shape }
+import ../../samples/shapes { Mesh, Shape, squares }
 
 pub type Below<n> = u32 where it < n
 
@@ -36,6 +36,9 @@ pub const assorted: List<Triangle> = [
   [5, 7, 3],
   [10, 11, 12],
 ]
+
+// Returns a grid whose squares are listed row by row, and all have the same diagonal.
+pub fn grid(columns: Size, rows: Size) -> Mesh { squares(columns, rows, (_, _) => true) }
 
 // Returns a closed fan around vertex 0, which has one more vertex than it has spokes.
 pub fn wheel(spokes: Size) -> List<Triangle> {
