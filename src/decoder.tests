@@ -1,4 +1,4 @@
-import ../samples/receiver { decode_pieces, split }
+import ../samples/receiver { Call, decode_pieces, push_pieces, split }
 import ../tests/helpers/meshes { assorted }
 import ./encoder { write_stream }
 
@@ -34,4 +34,25 @@ test "the largest counts are read, and nothing is allocated by them" {
   decoder.push([1] + List.filled(9, u8(0xff)) + [0b000_11111], edit triangles)
   expect decoder.header() == largest and triangles == [[0, 1, 2]]
   expect decoder.finish() fails :truncated
+}
+
+test "a new decoder takes an empty piece, and goes on as usual" {
+  var decoder = push_pieces([[]], each(Call.all)).decoder, triangles = List<Triangle>()
+  expect decoder.header() is none and decoder.open_group() is none
+  expect decoder.vertices_needed() == 0 and not decoder.is_done()
+
+  decoder.push([0x01, 0x81, 0x41, 0x1f, 0x0e], edit triangles)
+  expect triangles == [[0, 1, 2], [2, 1, 3], [2, 3, 4], [4, 3, 5]] and decoder.is_done()
+}
+
+test "a copy of a decoder goes its own way" {
+  var original = Decoder.new(), first = List<Triangle>()
+  original.push([0x01, 0x81, 0x41, 0x1f], edit first)
+  expect first == [[0, 1, 2]]
+
+  var other = copy original, from_original = List<Triangle>(), from_other = List<Triangle>()
+  original.push([0x07], edit from_original)
+  other.push([0x0e], edit from_other)
+  expect from_original == [[0, 2, 3], [3, 2, 4], [4, 2, 5]] and original.is_done()
+  expect from_other == [[2, 1, 3], [2, 3, 4], [4, 3, 5]] and other.is_done()
 }

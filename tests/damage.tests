@@ -1,6 +1,6 @@
 // Streams that break the format's rules. Those that only stop early are in cut.tests.
-import triangles { Decoder, Header, Triangle, decode, encode }
-import ../samples/receiver { decode_pieces }
+import triangles { Decoder, Header, Triangle, decode, decode_grouped, encode }
+import ../samples/receiver { Call, decode_pieces, push_pieces, split }
 import ../samples/shapes { Shape }
 import ./helpers/meshes { strip }
 
@@ -12,6 +12,25 @@ test "damage is named" {
   expect decode_pieces([[1, 0b00_11_0000, 0b1111_1000, 0b000_0_000_1]]) fails :bad_triangle(1)
   expect decode_pieces([[1, 0b0100_0001, 0b11_10_0000, 0b1_0_000_111]]) fails :trailing_data
   expect decode_pieces([[1, 0b0100_0001, 0b11_10_0000, 0b0_0_000_111], [0]]) fails :trailing_data
+}
+
+test "each kind of damage has its own words, whole or in pieces" {
+  cases: List<(List<u8>, Str)> = [
+    ([0x05], "the stream's version is 5, and not 1, 2, 3 or 4"),
+    ([0x01, 0x30, 0xf8, 0x01], "triangle 1 refers to an edge or a vertex that isn't there"),
+    ([0x01, 0x81, 0x41, 0x1f, 0x0e, 0x00], "there's more data after the last triangle"),
+    (
+      [0x02, 0x30, 0x04, 0x40],
+      "the group at triangle 0 has too high a number or too many triangles",
+    ),
+  ]
+
+  (piece_size, call) = (each(1..=6), each(Call.all))
+  for (bytes, words) in cases {
+    expect decode(bytes) fails problem and "{problem}" == words
+    expect decode_grouped(bytes) fails problem and "{problem}" == words
+    expect push_pieces(split(bytes, piece_size), call) fails problem and "{problem}" == words
+  }
 }
 
 test "damage keeps the triangles before it, and stops the decoder for good" {

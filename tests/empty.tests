@@ -22,3 +22,13 @@ test "no triangles take four bytes, with groups or without" {
     expect decoded.header == Header { vertex_count: 5, triangle_count: 0 }
   }
 }
+
+test "a mesh with no vertices either is a whole stream" {
+  (plain, grouped) = (encode([], 0).bytes, encode_grouped([], 0, [], aligned: true).0.bytes)
+  expect plain == [0x01, 0x00, 0x00] and grouped == [0x04, 0x00, 0x00, 0x00]
+  for bytes in [plain, grouped] {
+    decoded = decode_grouped(bytes)
+    expect decoded.header == Header { vertex_count: 0, triangle_count: 0 }
+    expect decoded.triangles.is_empty() and decoded.groups.is_empty()
+  }
+}

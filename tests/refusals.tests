@@ -34,3 +34,11 @@ test "a mesh is refused in the same way when it's to be aligned" {
     number_count: 1,
   }
 }
+
+test "each refusal has its own words" {
+  faces: List<Triangle> = [[0, 1, 2], [0, 1, 3]]
+  expect encode(faces, 3) fails problem
+    and "{problem}" == "triangle 1 names a vertex that isn't below the vertex count"
+  expect encode_grouped(faces, 3, [0]) fails problem
+    and "{problem}" == "expected a group number for each of 2 triangles, but got 1"
+}

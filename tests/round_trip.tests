@@ -61,3 +61,16 @@ test "every sample shape comes back in its groups" {
   numbers = List.filled_by(mesh.triangles.size, at => u32(at / run % group_count) *% 0x9e37_79b9)
   expect_groups_back(mesh.triangles, mesh.vertex_count, numbers)
 }
+
+test "a triangle with one vertex at every corner uses just that vertex" {
+  encoded = encode([[2, 2, 2]], 4)
+  expect encoded.bytes == [0x01, 0x41, 0xd0, 0x17, 0x04] and encoded.renumbering.used_count == 1
+  expect decode(encoded.bytes) == [[0, 0, 0]]
+
+  var items: List<Text> = ["a", "b", "c", "d"], too_few: List<Text> = ["a", "b", "c"]
+  encoded.renumbering.apply_in_place(edit items)
+  expect items == ["c", "a", "b", "d"]
+  expect encoded.renumbering.apply_in_place(edit too_few) fails problem
+    and "{problem}" == "expected an item for each of 4 vertices, but got 3"
+  expect too_few == ["a", "b", "c"]
+}
