@@ -61,20 +61,21 @@ type Reader {
   position: Int = 0,
   // How far into one of the stream's words those bytes start.
   word_offset: WordOffset = 0,
+  // Once there's damage, nothing more is read.
+  damage: Damaged? = none,
 }
   claim 0 <= @position <= 8 * @unread.size
 
 pub type Decoder {
   reader: Reader = Reader {},
-  damage: Damaged? = none,
   // All the bytes that have been pushed. They aren't really kept, since only claims read them.
   pub readonly received: ProofOnly<List<u8>> = proof_only([]),
 }
-  claim @damage == damage_in(@received) and @reader.body?.header == header_in(@received)
+  claim @reader.damage == damage_in(@received) and @reader.body?.header == header_in(@received)
   claim @reader.has_read_all(@received)
-  claim if @damage is none { @reader.has_caught_up(@received) }
+  claim if @reader.damage is none { @reader.has_caught_up(@received) }
   // However long the stream is, only one unfinished form or label waits for the next push.
-  claim if @damage is none { @reader.unread.size <= 16 }
+  claim if @reader.damage is none { @reader.unread.size <= 16 }
 
 pub fn Decoder.new() -> Decoder {
   claim result.received.is_empty()
@@ -102,8 +103,16 @@ pub fn Decoder.push(edit self, bytes: [u8], edit triangles: List<Triangle>) fail
 
   proof stream.more_bytes_only_add(@received, bytes)
   proof stream.header_is_kept(@received + bytes)
-  var no_rows = List<Group>()
-  @take_in(bytes, edit triangles, edit no_rows, wants_rows: false)
+  @reader.take_in(bytes, edit @received)
+
+  // Each row is dropped as it comes, since one piece may complete millions of groups.
+  while @reader.read_group(edit triangles, @received) is not none {
+    invariant @reader.is_within(@received)
+    invariant grew_alike(old triangles, triangles, triangles_in(old @received), @reader.yielded())
+    decreases @reader.work_left()
+  }
+
+  @reader.pause(@received)
 }
 
 // Does what `push` does, and also appends the row of every group that the bytes complete, even if
@@ -121,39 +130,17 @@ pub fn Decoder.push_grouped(
   claim grew_alike(old rows, rows, rows_in(old @received), rows_in(@received))
   claim if fails damage { damage_in(@received) == damage } else { damage_in(@received) is none }
 
-  @take_in(bytes, edit triangles, edit rows, wants_rows: true)
-}
+  @reader.take_in(bytes, edit @received)
+  while @reader.read_group(edit triangles, @received) is some(row) {
+    invariant @reader.is_within(@received)
+    invariant grew_alike(old triangles, triangles, triangles_in(old @received), @reader.yielded())
+    invariant grew_alike(old rows, rows, rows_in(old @received), @reader.rows())
+    decreases @reader.work_left()
 
-// Unwanted rows aren't made at all, since one piece may complete millions of groups.
-fn Decoder.take_in(
-  edit self,
-  bytes: [u8],
-  edit triangles: List<Triangle>,
-  edit rows: List<Group>,
-  wants_rows: Bool,
-) fails Damaged {
-  claim never panics
-  claim terminates
-  claim @received == old @received + bytes
-  claim grew_alike(old triangles, triangles, triangles_in(old @received), triangles_in(@received))
-  claim if wants_rows {
-    grew_alike(old rows, rows, rows_in(old @received), rows_in(@received))
+    rows.push(row)
   }
 
-  claim if fails damage { damage_in(@received) == damage } else { damage_in(@received) is none }
-
-  proof stream.more_bytes_only_add(@received, bytes)
-  proof if @damage is none { place_is_kept(@reader, @received, bytes) }
-  @received = proof_only(@received + bytes)
-  if @damage is some(damage) { fail damage }
-
-  @reader.unread.extend(bytes)
-  @reader.advance(edit triangles, edit rows, wants_rows, @received) catch damage {
-    @damage = damage
-    fail damage
-  }
-
-  @reader.drop_used_bytes(@received)
+  @reader.pause(@received)
 }
 
 // Returns the stream's counts, once its first few bytes have arrived. They're only what the stream
@@ -183,7 +170,7 @@ pub fn Decoder.vertices_needed(self) -> Size {
 pub fn Decoder.is_done(self) -> Bool {
   claim result == (problem_in(@received) is none)
 
-  @damage is none and @reader.is_done()
+  @reader.damage is none and @reader.is_done()
 }
 
 // Call this when there are no more bytes. It fails unless they made up a whole stream.
@@ -191,7 +178,7 @@ pub fn Decoder.finish(self) fails Damaged {
   claim never panics
   claim if fails problem { problem_in(@received) == problem } else { problem_in(@received) is none }
 
-  if @damage is some(damage) { fail damage }
+  if @reader.damage is some(damage) { fail damage }
   if not @is_done() { fail :truncated }
 }
 
@@ -214,41 +201,85 @@ fn Reader.has_only_padding(self, is_aligned: Bool) -> Bool {
   @unread.size <= @padded_size(is_aligned) and peek(@unread, @position) == 0
 }
 
-fn Reader.advance(
+// Adds bytes to those that are waiting to be read, unless there has been damage.
+fn Reader.take_in(edit self, bytes: [u8], edit received: ProofOnly<List<u8>>) fails Damaged {
+  proved require @is_at_rest(received)
+
+  claim never panics
+  claim received == old received + bytes
+  claim @yielded() == triangles_in(old received) and @rows() == rows_in(old received)
+  claim if fails damage {
+    @damage == damage and @is_at_rest(received)
+  } else {
+    @is_within(received)
+  }
+
+  proof stream.more_bytes_only_add(received, bytes)
+  proof if @damage is none { place_is_kept(self, received, bytes) }
+  received = proof_only(received + bytes)
+  if @damage is some(damage) { fail damage }
+  @unread.extend(bytes)
+  if @body is none { @read_header() }
+}
+
+// Appends triangles until a group is complete, and returns its row. It returns none once it has
+// read all that there is, so call it until then.
+inline fn Reader.read_group(
   edit self,
   edit triangles: List<Triangle>,
-  edit rows: List<Group>,
-  wants_rows: Bool,
   received: ProofOnly<List<u8>>,
-) fails Damaged {
+) -> Group? fails Damaged {
   proved require @is_within(received)
 
-  claim @has_read_all(received)
+  claim never panics
+  claim terminates
   claim grew_alike(old triangles, triangles, (old self).yielded(), @yielded())
-  claim if wants_rows { grew_alike(old rows, rows, (old self).rows(), @rows()) }
-  claim if fails damage { damage_in(received) == damage } else { @has_caught_up(received) }
-
-  if @body is none {
-    version = @unread.first() else return
-    if not header.is_known(version) { fail :unknown_version(version) }
-
-    (found, size) = header.read(@unread) else return
-    @body = Body {
-      header: found,
-      is_aligned: header.is_aligned(version),
-      history: History.new(found.vertex_count),
-      label: header.implied_label(version, found),
-    }
-
-    @position = size
+  claim if fails damage {
+    @damage == damage and @is_at_rest(received) and @rows() == (old self).rows()
+  } else if succeeds and result is some(row) {
+    @is_within(received)
+      and @rows() == (old self).rows() + [row]
+      and @work_left() < (old self).work_left()
+  } else {
+    @has_stopped(received) and @rows() == (old self).rows()
   }
 
-  if edit @body is some(body) {
-    @position = body.read(@unread, @position, edit triangles, edit rows, wants_rows, received)
+  edit body = @body else return none
+  (position, row) = body.read_group(@unread, @position, edit triangles, received) catch damage {
+    fail @keep(damage)
   }
 
+  @position = position
+  row
+}
+
+// Checks any padding, and lets go of the bytes that have been read.
+fn Reader.pause(edit self, received: ProofOnly<List<u8>>) fails Damaged {
+  proved require @has_stopped(received)
+
+  claim never panics
+  claim @is_at_rest(received)
+    and @yielded() == (old self).yielded()
+    and @rows() == (old self).rows()
+  claim if fails damage { @damage == damage } else { @damage is none }
+
+  @check_padding(received)
+  @drop_used_bytes(received)
+}
+
+fn Reader.check_padding(edit self, received: ProofOnly<List<u8>>) fails Damaged {
+  proved require @has_stopped(received)
+
+  claim if fails damage {
+    @damage == damage and @is_at_rest(received)
+  } else {
+    @has_caught_up(received)
+  }
+
+  proof padding_is_alike(self, received)
+  proof unfold problem_in(received)
   if @body is some(body) and body.is_done() and not @has_only_padding(body.is_aligned) {
-    fail :trailing_data
+    fail @keep(:trailing_data)
   }
 }
 
@@ -260,22 +291,46 @@ fn Reader.drop_used_bytes(edit self, received: ProofOnly<List<u8>>) {
   @position %= 8
 }
 
+// Returns the damage, which every later call will fail with too.
+fn Reader.keep(edit self, damage: Damaged) -> Damaged {
+  @damage = damage
+  damage
+}
+
+// Starts the body, if the header is all there.
+fn Reader.read_header(edit self) fails Damaged {
+  version = @unread.first() else return
+  if not header.is_known(version) { fail @keep(:unknown_version(version)) }
+
+  (found, size) = header.read(@unread) else return
+  @body = Body.new(version, found)
+  @position = size
+}
+
+fn Body.new(version: u8, counts: Header) -> Body {
+  Body {
+    header: counts,
+    is_aligned: header.is_aligned(version),
+    history: History.new(counts.vertex_count),
+    label: header.implied_label(version, counts),
+  }
+}
+
 fn Body.is_done(self) -> Bool { @decoded_count == @header.triangle_count }
 
 fn Body.open_group(self) -> GroupLabel? {
   if @label is some(label) and @decoded_count < label.end() { label } else { none }
 }
 
-// Decodes all that's wholly there, and returns the bit position after it.
-fn Body.read(
+// Decodes as much of the open group or the next as is wholly there. It returns the bit position
+// after that, and the group's row if it's now complete.
+inline fn Body.read_group(
   edit self,
   bytes: [u8],
   start: Int,
   edit triangles: List<Triangle>,
-  edit rows: List<Group>,
-  wants_rows: Bool,
   received: ProofOnly<List<u8>>,
-) -> Int fails Damaged {
+) -> (Int, Group?) fails Damaged {
   spec dropped = 8 * (received.size - bytes.size)
 
   proved require 0 <= start <= 8 * bytes.size
@@ -284,36 +339,37 @@ fn Body.read(
 
   claim never panics
   claim terminates
-  claim @header == old @header and @is_aligned == old @is_aligned and @has_read_all(received)
+  claim @header == old @header and @is_aligned == old @is_aligned
   claim grew_alike(old triangles, triangles, (old self).yielded(), @yielded())
-  claim if wants_rows { grew_alike(old rows, rows, (old self).rows(), @rows()) }
+  claim if succeeds {
+    start <= result.0 <= 8 * bytes.size and @is_at(received, dropped + result.0)
+  }
+
+  claim if succeeds and result.1 is some(row) {
+    @rows() == (old self).rows() + [row] and @decoded_count > old @decoded_count
+  } else {
+    @rows() == (old self).rows() and @has_read_all(received)
+  }
+
   claim if fails damage {
     damage_in(received) == damage
   } else {
-    succeeds and start <= result <= 8 * bytes.size and @waits_at(received, dropped + result)
+    succeeds and (result.1 is not none or @waits_at(received, dropped + result.0))
   }
+
+  proof stream.stops_at(received, @place(dropped + start), @header.triangle_count)
+  if @is_done() { return (start, none) }
 
   var position = start
-  while not @is_done() {
-    // Each pass starts at a place that FORMAT.md's reader comes to.
-    invariant start <= position <= 8 * bytes.size and @is_at(received, dropped + position)
-    invariant grew_alike(old triangles, triangles, (old self).yielded(), @yielded())
-    invariant if wants_rows { grew_alike(old rows, rows, (old self).rows(), @rows()) }
-    decreases @header.triangle_count - @decoded_count
-
-    if @open_group() is none { position = @read_label(bytes, position, received) }
-    label = @open_group() else break
-    position = @read_triangles(bytes, position, label.end(), edit triangles, received)
-    if @decoded_count < label.end() { break }
-    if wants_rows { rows.push(row_of(label, @history.used_count)) }
-  }
-
-  proof stream.stops_at(received, @place(dropped + position), @header.triangle_count)
-  position
+  if @open_group() is none { position = @read_label(bytes, position, received) }
+  label = @open_group() else return (position, none)
+  position = @read_triangles(bytes, position, label.end(), edit triangles, received)
+  if @decoded_count < label.end() { return (position, none) }
+  (position, row_of(label, @history.used_count))
 }
 
 // Opens the next group if its label is wholly there, and returns the bit position to go on from.
-fn Body.read_label(edit self, bytes: [u8], start: Int, received: ProofOnly<List<u8>>) -> Int
+inline fn Body.read_label(edit self, bytes: [u8], start: Int, received: ProofOnly<List<u8>>) -> Int
     fails Damaged {
   spec dropped = 8 * (received.size - bytes.size)
 
@@ -352,7 +408,7 @@ fn Body.read_label(edit self, bytes: [u8], start: Int, received: ProofOnly<List<
 }
 
 // Decodes as much of the open group as is there, and returns the bit position after that.
-fn Body.read_triangles(
+inline fn Body.read_triangles(
   edit self,
   bytes: [u8],
   start: Int,
@@ -381,13 +437,16 @@ fn Body.read_triangles(
   }
 
   var position = start
-  while @decoded_count < group_end {
+
+  // The test is at the end of the loop, which is faster when groups are tiny.
+  loop {
     invariant @history.is_valid()
       and @history.is_faithful()
       and @history.vertex_count == @header.vertex_count
-    invariant @yielded().size == @decoded_count and @decoded_count <= group_end
+    invariant @yielded().size == @decoded_count and @decoded_count < group_end
     invariant start <= position <= 8 * bytes.size and @is_at(received, dropped + position)
     invariant grew_alike(old triangles, triangles, (old self).yielded(), @yielded())
+    decreases group_end - @decoded_count
 
     (form, size) = forms.read(bytes, position)
     proof {
@@ -404,6 +463,7 @@ fn Body.read_triangles(
     triangles.push(triangle)
     @decoded_count += 1
     position += size
+    if @decoded_count == group_end { break }
   }
 
   position
@@ -474,20 +534,47 @@ spec fn Reader.position_in(self, received: [u8]) -> Int {
   8 * (received.size - @unread.size) + @position
 }
 
-// Whether the reader is at the start of the stream, or between two of its labels or forms.
+// Whether the reader is waiting for the header, or between two of its labels or forms, and
+// has found no damage.
 spec fn Reader.is_within(self, received: [u8]) -> Bool {
-  body = @body else return @unread == received and @position == 0 and @word_offset == 0
+  if @damage is not none { return false }
+  body = @body
+    else return @unread == received
+      and @position == 0
+      and @word_offset == 0
+      and header_in(received) is none
+      and problem_in(received) == :truncated
+
   is_tail(@unread, received)
     and @word_offset == (received.size - @unread.size) % 4
     and body.is_at(received, @position_in(received))
 }
 
-// Whether it has also read all that there is, and that has no damage. No form has 120 bits.
+// Whether it has also read every label and form that's there.
+spec fn Reader.has_stopped(self, received: [u8]) -> Bool {
+  @is_within(received)
+    and @has_read_all(received)
+    and if @body is some(body) { body.waits_at(received, @position_in(received)) }
+}
+
+// Whether it has read all that there is, and that has no damage. No form has 120 bits.
 spec fn Reader.has_caught_up(self, received: [u8]) -> Bool {
   @is_within(received)
     and @has_read_all(received)
     and 8 * @unread.size - @position < 120
     and problem_in(received) == if @is_at_end() { none } else { :truncated }
+}
+
+// Whether it has done all that it can with these bytes, as it has between one push and the next.
+spec fn Reader.is_at_rest(self, received: [u8]) -> Bool {
+  @damage == damage_in(received)
+    and @has_read_all(received)
+    and if @damage is none { @has_caught_up(received) and @unread.size <= 16 }
+}
+
+// Each group has a triangle, and a stream has fewer than 2^32 of those.
+spec fn Reader.work_left(self) -> Int {
+  (1 << 32) - if @body is some(body) { body.decoded_count } else { 0 }
 }
 
 // Whether it has read the last triangle, and holds all of the padding.

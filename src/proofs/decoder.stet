@@ -1,4 +1,4 @@
-// A lemma about a decoder that has been given more bytes.
+// Lemmas that join the bytes that a reader holds to the whole stream.
 part of decoder
 
 proof fn place_is_kept(reader: Reader, received: [u8], more: [u8]) {
@@ -8,5 +8,19 @@ proof fn place_is_kept(reader: Reader, received: [u8], more: [u8]) {
 
   if reader.body is some(body) {
     stream.place_is_kept(received, more, body.place(reader.position_in(received)))
+  }
+}
+
+proof fn padding_is_alike(reader: Reader, received: [u8]) {
+  spec (unread, dropped) = (reader.unread, 8 * (received.size - reader.unread.size))
+
+  require reader.is_within(received)
+
+  claim is_zero_from(unread, reader.position)
+    == is_zero_from(received, reader.position_in(received))
+
+  prove are_shifted(unread, received, dropped, 8 * unread.size)
+  prove every at in dropped..8 * received.size {
+    bits.bit_at(received, at) == bits.bit_at(unread, at - dropped)
   }
 }
