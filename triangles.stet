@@ -7,6 +7,7 @@
 pub module
 
 import ./src/alignment { align }
+import ./src/damage
 import ./src/decoder
 import ./src/encoder { write_grouped_stream, write_stream }
 import ./src/group_order { group_order }
@@ -27,7 +28,7 @@ pub type Renumbering = renumbering.Renumbering
 pub type WrongSize = renumbering.WrongSize
 pub type Decoder = decoder.Decoder
 pub type Header = header.Header
-pub type Damaged = decoder.Damaged
+pub type Damaged = damage.Damaged
 pub type Group = groups.Group
 pub type GroupLabel = groups.GroupLabel
 

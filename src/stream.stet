@@ -3,7 +3,7 @@
 part proofs/aligned, proofs/stream
 
 import ./bits { bit_at, share_bits }
-import ./decoder { Damaged }
+import ./damage { Damaged }
 import ./format { counts_in, form_at, label_at }
 import ./groups { Group, GroupLabel }
 import ./header { Header }

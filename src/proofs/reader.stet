@@ -1,5 +1,5 @@
 // Lemmas that join the bytes that a reader holds to the whole stream.
-part of decoder
+part of reader
 
 proof fn place_is_kept(reader: Reader, received: [u8], more: [u8]) {
   require reader.is_within(received)
