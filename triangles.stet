@@ -9,13 +9,13 @@ pub module
 import ./src/alignment { align }
 import ./src/damage
 import ./src/decoder
-import ./src/encoder { write_grouped_stream, write_stream }
+import ./src/encoder { are_encoded, write_grouped_stream, write_stream }
 import ./src/group_order { group_order }
 import ./src/groups
 import ./src/header
 import ./src/mesh { are_below, is_in_first_use_order, is_rotation, vertex_span }
 import ./src/neighbors
-import ./src/ordering { walk_order }
+import ./src/ordering { lists_each_once, walk_order }
 import ./src/renumbering
 import ./src/stream {
   header_in, is_whole_table, one_group, problem_in, rows_in, takes_fewest_bits, triangles_in,
@@ -75,42 +75,14 @@ pub fn encode(triangles: [Triangle], vertex_count: VertexCount, aligned: Bool = 
     fails Unencodable {
   claim never panics
   claim terminates
-  claim fails
-    == (triangles.size > max_triangle_count or any triangle in triangles {
-      any vertex in triangle { vertex >= vertex_count }
-    })
-
   claim if fails problem {
-    if problem is :unknown_vertex(at) {
-      at < triangles.size
-        and are_below(triangles[..at], vertex_count)
-        and not are_below(triangles[..=at], vertex_count)
-    } else {
-      triangles.size > max_triangle_count
-    }
+    refusal_of(triangles, vertex_count) == problem
+  } else {
+    refusal_of(triangles, vertex_count) is none
   }
 
   claim if succeeds {
-    result.triangle_order.size == triangles.size and ordering.lists_each_once(result.triangle_order)
-  }
-
-  claim if succeeds { result.renumbering.new_numbers.size == vertex_count }
-  claim if succeeds { result.renumbering.puts_unused_last(triangles) }
-
-  // The bytes decode, and every triangle comes back facing the same way.
-  claim if succeeds { result.gives_back(triangles, decode(result.bytes)) }
-  claim if succeeds {
-    header_in(result.bytes) == Header { vertex_count, triangle_count: triangles.size }
-  }
-
-  // The decoded triangles use the vertices 0, 1, 2… in that order, up to `used_count`.
-  claim if succeeds {
-    decoded = decode(result.bytes)
-    is_in_first_use_order(decoded) and vertex_span(decoded) == result.renumbering.used_count
-  }
-
-  claim if succeeds {
-    every at, triangle in decode(result.bytes) { takes_fewest_bits(result.bytes, at, triangle) }
+    result.keeps_promise(triangles, vertex_count, decode(result.bytes))
   }
 
   // All of the triangles are in group 0.
@@ -122,12 +94,9 @@ pub fn encode(triangles: [Triangle], vertex_count: VertexCount, aligned: Bool = 
   triangle_order = walk_order(triangles, vertex_count)
   prove every at in triangle_order { at < triangles.size }
   ordered = triangle_order.map(at => triangles[at])
-  var (bytes, numbers) = write_stream(ordered, vertex_count)
-  proof stream.aligned_form_holds_the_same(bytes)
-  if aligned { align(edit bytes) }
-  proof stream.header_is_kept(bytes)
+  (bytes, numbers) = write_stream(ordered, vertex_count)
   proof stream.plain_stream_is_one_group(bytes)
-  Encoded { bytes, renumbering: numbers, triangle_order }
+  assemble(bytes, numbers, triangle_order, aligned, proof_only(triangles))
 }
 
 // Does what `encode` does, given a group number for each triangle. Groups will be decoded whole, in
@@ -144,33 +113,14 @@ pub fn encode_grouped(
     fails WrongGroupCount(counts)
       and counts.triangle_count == triangles.size
       and counts.number_count == group_numbers.size
-  } else if triangles.size > max_triangle_count {
-    fails Unencodable.too_many_triangles
-  } else if not are_below(triangles, vertex_count) {
-    fails Unencodable.unknown_vertex(at)
-      and at < triangles.size
-      and are_below(triangles[..at], vertex_count)
-      and not are_below(triangles[..=at], vertex_count)
+  } else if refusal_of(triangles, vertex_count) is some(refusal) {
+    fails Unencodable(problem) and problem == refusal
   } else {
     succeeds
   }
 
-  // All that `encode` claims of its result holds here too.
   claim if succeeds {
-    Encoded { bytes, renumbering: numbers, triangle_order } = result.0
-    decoded = decode(bytes)
-    triangle_order.size == triangles.size
-      and ordering.lists_each_once(triangle_order)
-      and numbers.new_numbers.size == vertex_count
-      and numbers.puts_unused_last(triangles)
-      and result.0.gives_back(triangles, decoded)
-      and header_in(bytes) == Header { vertex_count, triangle_count: triangles.size }
-      and is_in_first_use_order(decoded)
-      and vertex_span(decoded) == numbers.used_count
-  }
-
-  claim if succeeds {
-    every at, triangle in decode(result.0.bytes) { takes_fewest_bits(result.0.bytes, at, triangle) }
+    result.0.keeps_promise(triangles, vertex_count, decode(result.0.bytes))
   }
 
   // The receiver gets the same table, and each triangle is in the group that it was given.
@@ -190,18 +140,48 @@ pub fn encode_grouped(
   check_mesh(triangles, vertex_count)
   (triangle_order, labels) = group_order(triangles, vertex_count, group_numbers)
   ordered = triangle_order.map(at => triangles[at])
-  var (bytes, numbers, rows) = write_grouped_stream(ordered, vertex_count, labels)
-  proof stream.aligned_form_holds_the_same(bytes)
-  if aligned { align(edit bytes) }
-  proof stream.header_is_kept(bytes)
-  (Encoded { bytes, renumbering: numbers, triangle_order }, rows)
+  (bytes, numbers, rows) = write_grouped_stream(ordered, vertex_count, labels)
+  (assemble(bytes, numbers, triangle_order, aligned, proof_only(triangles)), rows)
 }
 
 fn check_mesh(triangles: [Triangle], vertex_count: VertexCount) fails Unencodable {
+  claim if fails problem {
+    refusal_of(triangles, vertex_count) == problem
+  } else {
+    refusal_of(triangles, vertex_count) is none and are_below(triangles, vertex_count)
+  }
+
   if triangles.size > max_triangle_count { fail :too_many_triangles }
   for at, triangle in triangles {
     if max(triangle[0], max(triangle[1], triangle[2])) >= vertex_count { fail :unknown_vertex(at) }
   }
+}
+
+// The last step of encoding, with groups or without. It's given the triangles' unaligned stream.
+fn assemble(
+  take bytes: List<u8>,
+  take numbers: Renumbering,
+  take triangle_order: List<u32>,
+  aligned: Bool,
+  triangles: ProofOnly<List<Triangle>>,
+) -> Encoded {
+  proved require triangle_order.size == triangles.size and lists_each_once(triangle_order)
+  proved require are_encoded(
+    triangle_order.map(at => triangles[at]),
+    numbers.new_numbers.size,
+    bytes,
+    numbers,
+  )
+  proved require bytes.first() is some(1..=2)
+
+  claim never panics
+  claim result.keeps_promise(triangles, old numbers.new_numbers.size, triangles_in(result.bytes))
+  claim problem_in(result.bytes) is none and rows_in(result.bytes) == rows_in(old bytes)
+
+  proof stream.aligned_form_holds_the_same(bytes)
+  if aligned { align(edit bytes) }
+  proof stream.header_is_kept(bytes)
+  Encoded { bytes, renumbering: numbers, triangle_order }
 }
 
 // Decodes a whole stream. The result has at most eight triangles for each byte.
@@ -242,6 +222,41 @@ pub fn decode_grouped(bytes: [u8]) -> Decoded fails Damaged {
   reader.finish()
   counts = reader.header() else panic("a whole stream has a header")
   Decoded { header: counts, triangles, groups: rows }
+}
+
+// The rest of this file says what the claims on `encode` and `encode_grouped` mean.
+
+// Why a mesh can't be encoded, or none if it can.
+pub spec fn refusal_of(triangles: [Triangle], vertex_count: Int) -> Unencodable? {
+  if triangles.size > max_triangle_count { return :too_many_triangles }
+  :unknown_vertex(try triangles.find_where(triangle => any vertex in triangle {
+    vertex >= vertex_count
+  }))
+}
+
+// All that's promised of an encoded mesh, with groups or without. `decoded` is what its bytes give.
+pub spec fn Encoded.keeps_promise(
+  self,
+  triangles: [Triangle],
+  vertex_count: Int,
+  decoded: [Triangle],
+) -> Bool {
+  // Every triangle comes back once, facing the same way, and the header has the mesh's counts.
+  comes_back = @triangle_order.size == triangles.size
+    and lists_each_once(@triangle_order)
+    and @gives_back(triangles, decoded)
+    and header_in(@bytes) is some(counts)
+    and counts.vertex_count == vertex_count
+    and counts.triangle_count == triangles.size
+
+  // The decoded triangles use the vertices 0, 1, 2… in that order, and the unused ones follow.
+  is_renumbered = @renumbering.new_numbers.size == vertex_count
+    and is_in_first_use_order(decoded)
+    and vertex_span(decoded) == @renumbering.used_count
+    and @renumbering.puts_unused_last(triangles)
+
+  is_shortest = every at, triangle in decoded { takes_fewest_bits(@bytes, at, triangle) }
+  comes_back and is_renumbered and is_shortest
 }
 
 // Whether each decoded triangle is the one that `triangle_order` says, with its corners' new
