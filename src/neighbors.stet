@@ -24,10 +24,47 @@ pub inline fn previous_side(side: Side) -> Side {
 
 inline fn start_of(side: Side, triangles: [Triangle]) -> u32 { triangles[side / 3][side % 3] }
 
+// A mesh, with what meets at each of its vertices and across each of its sides.
+pub type Neighbors {
+  pub readonly triangles: [Triangle],
+  pub readonly vertex_count: VertexCount,
+  pub readonly spokes: Spokes,
+  // Each side's twin, which joins the same two vertices the other way, or else `no_side`.
+  pub readonly twins: List<Side>,
+}
+  claim @triangles.size <= max_triangle_count and are_below(@triangles, @vertex_count)
+  claim @spokes.fit(@triangles.size, @vertex_count)
+  claim @twins.size == 3 * @triangles.size and are_sides(@twins, @triangles.size)
+
+pub inline fn Neighbors.new(triangles: [Triangle], vertex_count: VertexCount) -> Neighbors {
+  require triangles.size <= max_triangle_count
+  proved require are_below(triangles, vertex_count)
+
+  claim never panics
+  claim result.triangles == triangles
+
+  spokes = Spokes(triangles, vertex_count)
+  twins = find_twins(triangles, vertex_count, spokes)
+  Neighbors { triangles, vertex_count, spokes, twins }
+}
+
+// Given each triangle's patch, this parts the twins that are in different ones, so that a walk
+// takes each seam for a border.
+pub fn Neighbors.cut_seams(edit self, patches: [u32]) {
+  proved require patches.size == @triangles.size
+
+  claim never panics
+  claim @triangles == old @triangles
+
+  for side, edit twin in @twins {
+    if twin != no_side and patches[twin / 3] != patches[side / 3] { twin = no_side }
+  }
+}
+
 // The sides that leave each vertex. Those of vertex v are sides[starts[v]..starts[v + 1]].
 pub data Spokes { starts: List<u32>, sides: List<Side> }
 
-pub fn Spokes.new(triangles: [Triangle], vertex_count: VertexCount) -> Spokes {
+inline fn Spokes.new(triangles: [Triangle], vertex_count: VertexCount) -> Spokes {
   require triangles.size <= max_triangle_count
   proved require are_below(triangles, vertex_count)
 
@@ -74,17 +111,18 @@ pub fn Spokes.new(triangles: [Triangle], vertex_count: VertexCount) -> Spokes {
   Spokes { starts, sides }
 }
 
-// Returns each side's twin, which joins the same two vertices the other way, or else `no_side`.
 // Where more than two triangles share an edge, they're paired in the order that they're listed.
-pub fn find_twins(triangles: [Triangle], spokes: Spokes) -> List<Side> {
+inline fn find_twins(
+  triangles: [Triangle],
+  vertex_count: VertexCount,
+  spokes: Spokes,
+) -> List<Side> {
   proved require triangles.size <= max_triangle_count
-  proved require spokes.fit(triangles.size, spokes.starts.size - 1)
-    and are_below(triangles, spokes.starts.size - 1)
+  proved require spokes.fit(triangles.size, vertex_count) and are_below(triangles, vertex_count)
 
   claim never panics
   claim result.size == 3 * triangles.size and are_sides(result, triangles.size)
 
-  vertex_count = spokes.starts.size - 1
   var twins = List.filled(spokes.sides.size, no_side)
 
   // An edge is matched at its lower vertex. There, waiting[v] is the first side to v that has no

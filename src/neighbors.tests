@@ -1,6 +1,6 @@
 import ../tests/helpers/meshes { Drawn }
 
-fn twins_of(triangles: [Triangle]) -> List<Side> { find_twins(triangles, Spokes(triangles, 5)) }
+fn twins_of(triangles: [Triangle]) -> List<Side> { Neighbors(triangles, 5).twins }
 
 test "each vertex lists the sides that leave it" {
   spokes = Spokes([[0, 1, 3], [3, 1, 1]], 5)

@@ -5,8 +5,8 @@
 // to the next one on the rim, and those are the two shortest forms.
 import ./history { rim_window }
 import ./mesh { Triangle, VertexCount, are_below }
-import ./neighbors { Side, Spokes, are_sides, find_twins, next_side, no_side, previous_side }
-import ./patches { cut_into_patches, has_long_laps, longest_rim }
+import ./neighbors { Neighbors, Side, are_sides, next_side, no_side, previous_side }
+import ./patches { find_patches, has_long_laps, longest_rim }
 
 // Returns the position of each triangle, in the order to write them.
 pub fn walk_order(triangles: [Triangle], vertex_count: VertexCount) -> List<u32> {
@@ -17,45 +17,41 @@ pub fn walk_order(triangles: [Triangle], vertex_count: VertexCount) -> List<u32>
   claim terminates
   claim result.size == triangles.size and lists_each_once(result)
 
-  spokes = Spokes(triangles, vertex_count)
-  var twins = find_twins(triangles, spokes)
-  order = walk_surface(triangles, spokes, twins)
+  var mesh = Neighbors(triangles, vertex_count)
+  order = walk_surface(mesh)
 
   // Seams cost bits too, so a surface is only cut if the decoder would forget its rim.
-  if vertex_count <= rim_window or not has_long_laps(order, twins, longest_rim) { return order }
-  cut_into_patches(edit twins, triangles, spokes, longest_rim)
-  walk_surface(triangles, spokes, twins)
+  if vertex_count <= rim_window or not has_long_laps(mesh, order, longest_rim) { return order }
+  mesh.cut_seams(find_patches(mesh, longest_rim))
+  walk_surface(mesh)
 }
 
-fn walk_surface(triangles: [Triangle], spokes: Spokes, twins: [Side]) -> List<u32> {
-  proved require triangles.size <= neighbors.max_triangle_count
-  proved require spokes.fit(triangles.size, spokes.starts.size - 1)
-    and are_below(triangles, spokes.starts.size - 1)
-  proved require twins.size == 3 * triangles.size and are_sides(twins, triangles.size)
-
+// Covers one component after another. A component is all the triangles that twins join together.
+inline fn walk_surface(mesh: Neighbors) -> List<u32> {
   claim never panics
   claim terminates
-  claim result.size == triangles.size and lists_each_once(result)
+  claim result.size == mesh.triangles.size and lists_each_once(result)
 
-  var walk = Walk { is_visited: List.filled(triangles.size, false) }
-  var trail = Trail { cursors: spokes.starts }
-  for first in 0..triangles.size {
-    invariant trail.fits(triangles.size, spokes) and walk.passed.is_empty()
+  count = mesh.triangles.size
+  var walk = Walk { is_visited: List.filled(count, false) }
+  var trail = Trail { cursors: mesh.spokes.starts }
+  for first in 0..count {
+    invariant trail.fits(mesh) and walk.passed.is_empty()
 
     if walk.is_visited[first] { continue }
 
-    // A patch that only touches the last at a vertex can still refer to that vertex cheaply.
+    // A component that only touches the last at a vertex can still refer to that vertex cheaply.
     var entry: Side? = u32(3 * first)
     while entry is some(side) {
       invariant walk.is_visited[first] or entry == u32(3 * first)
       invariant if entry is some(next) { is_unvisited(next, walk.is_visited) }
-      decreases triangles.size - walk.order.size
+      decreases count - walk.order.size
 
-      patch_start = walk.order.size
-      walk.cover_patch(side, twins)
-      if walk.order.size == triangles.size { return walk.order }
-      trail.triangles.extend(walk.order[patch_start..])
-      entry = trail.next_entry(triangles, spokes, walk.is_visited)
+      component_start = walk.order.size
+      walk.cover_component(mesh, side)
+      if walk.order.size == count { return walk.order }
+      trail.triangles.extend(walk.order[component_start..])
+      entry = trail.next_entry(mesh, walk.is_visited)
     }
   }
 
@@ -80,18 +76,17 @@ type Walk {
 }
 
 // Visits all the unvisited triangles that are joined by edges to the one that has this side.
-fn Walk.cover_patch(edit self, entry: Side, twins: [Side]) {
+inline fn Walk.cover_component(edit self, mesh: Neighbors, entry: Side) {
   require entry != no_side
   proved require @is_consistent() and @passed.is_empty() and is_unvisited(entry, @is_visited)
-  proved require twins.size == 3 * @is_visited.size
-    and twins.size <= no_side
-    and are_sides(twins, @is_visited.size)
+  proved require @is_visited.size == mesh.triangles.size
 
   claim never panics
   claim terminates
   claim @passed.is_empty() and @order.size > old @order.size
   claim @is_consistent() and @has_kept(old @is_visited) and @is_visited[entry / 3]
 
+  twins = mesh.twins[..]
   @passed.push(twins[entry])
   @passed.push(entry)
   while @passed.pop() is some(resumed) {
@@ -129,18 +124,17 @@ type Trail {
 }
 
 // Returns a side of an unvisited triangle that touches as recent a triangle as possible.
-fn Trail.next_entry(edit self, triangles: [Triangle], spokes: Spokes, is_visited: [Bool]) -> Side? {
-  proved require @fits(triangles.size, spokes) and is_visited.size == triangles.size
-  proved require spokes.fit(triangles.size, spokes.starts.size - 1)
-    and are_below(triangles, spokes.starts.size - 1)
+inline fn Trail.next_entry(edit self, mesh: Neighbors, is_visited: [Bool]) -> Side? {
+  proved require @fits(mesh) and is_visited.size == mesh.triangles.size
 
   claim never panics
   claim terminates
-  claim @fits(triangles.size, spokes)
+  claim @fits(mesh)
   claim if result is some(side) { is_unvisited(side, is_visited) }
 
+  Neighbors { triangles, spokes, .. } = mesh
   while @triangles.last() is some(last) {
-    invariant @fits(triangles.size, spokes)
+    invariant @fits(mesh)
 
     for vertex in triangles[last] {
       while @cursors[vertex] < spokes.starts[vertex + 1] {
@@ -175,10 +169,10 @@ spec fn is_unvisited(side: Side, is_visited: [Bool]) -> Bool {
 }
 
 // Whether the trail's triangles exist, and no cursor is before its vertex's run.
-spec fn Trail.fits(self, triangle_count: Int, spokes: Spokes) -> Bool {
-  (every at in @triangles { at < triangle_count })
-    and @cursors.size == spokes.starts.size
-    and every vertex, cursor in @cursors { cursor >= spokes.starts[vertex] }
+spec fn Trail.fits(self, mesh: Neighbors) -> Bool {
+  (every at in @triangles { at < mesh.triangles.size })
+    and @cursors.size == mesh.spokes.starts.size
+    and every vertex, cursor in @cursors { cursor >= mesh.spokes.starts[vertex] }
 }
 
 spec fn Walk.has_kept(self, was_visited: [Bool]) -> Bool {

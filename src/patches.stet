@@ -1,10 +1,9 @@
-// Cuts a surface into patches, if it's too long to be walked whole.
+// Finds the patches to cut a surface into, if it's too long to be walked whole.
 //
 // The walk spirals along the rim, and a triangle is only short if the decoder still has the fans
 // from the lap before. So each patch has a rim that's short enough, and is walked by itself.
 import ./history { rim_window }
-import ./mesh { Triangle, are_below }
-import ./neighbors { Side, Spokes, are_sides, max_triangle_count, no_side }
+import ./neighbors { Neighbors, no_side }
 
 // The first lap along a border numbers two rows of vertices, and both have to be remembered.
 pub const longest_rim = rim_window / 2
@@ -17,9 +16,8 @@ const no_patch: u32 = 0xffff_ffff
 
 // Whether many sides wait longer for their twins than a lap of the longest rim takes. Each may cost
 // about 15 bits more, so one for every 32 triangles is half a bit for each.
-pub fn has_long_laps(order: [u32], twins: [Side], longest: Size) -> Bool {
-  proved require twins.size == 3 * order.size and are_sides(twins, order.size)
-  proved require every at in order { at < order.size }
+pub fn has_long_laps(mesh: Neighbors, order: [u32], longest: Size) -> Bool {
+  proved require order.size == mesh.triangles.size and every at in order { at < order.size }
 
   claim never panics
 
@@ -29,7 +27,7 @@ pub fn has_long_laps(order: [u32], twins: [Side], longest: Size) -> Bool {
     is_written[triangle] = true
     if at >= lap_size and at % run_size < sample_size {
       first_side = 3 * Int(order[at - lap_size])
-      waiting_count += twins[first_side..first_side + 3].count(twin => {
+      waiting_count += mesh.twins[first_side..first_side + 3].count(twin => {
         twin != no_side and not is_written[twin / 3]
       })
     }
@@ -38,38 +36,17 @@ pub fn has_long_laps(order: [u32], twins: [Side], longest: Size) -> Bool {
   waiting_count > order.size / (run_size / sample_size) / 32
 }
 
-// Parts the twins that are in different patches, so that the walk takes each seam for a border.
-pub fn cut_into_patches(edit twins: [Side], triangles: [Triangle], spokes: Spokes, longest: Size) {
-  proved require triangles.size <= max_triangle_count and twins.size == 3 * triangles.size
-  proved require are_sides(twins, triangles.size)
-  proved require spokes.fit(triangles.size, spokes.starts.size - 1)
-    and are_below(triangles, spokes.starts.size - 1)
-
-  claim never panics
-  claim terminates
-  claim are_sides(twins, triangles.size)
-
-  patches = find_patches(twins, triangles, spokes, longest)
-  for side, edit twin in twins {
-    if twin != no_side and patches[twin / 3] != patches[side / 3] { twin = no_side }
-  }
-}
-
 // Returns each triangle's patch, which is named by its first triangle. A patch grows until its rim
 // is about `longest`. It takes all the triangles at a vertex at once, so that its seams run the way
 // that laps do. Growing across edges would slant them, and on some grids that costs over a bit.
-fn find_patches(twins: [Side], triangles: [Triangle], spokes: Spokes, longest: Size) -> List<u32> {
-  proved require triangles.size <= max_triangle_count and twins.size == 3 * triangles.size
-  proved require are_sides(twins, triangles.size)
-  proved require spokes.fit(triangles.size, spokes.starts.size - 1)
-    and are_below(triangles, spokes.starts.size - 1)
-
+pub fn find_patches(mesh: Neighbors, longest: Size) -> List<u32> {
   claim never panics
   claim terminates
-  claim result.size == triangles.size
+  claim result.size == mesh.triangles.size
 
+  Neighbors { triangles, vertex_count, spokes, twins } = mesh
   var patches = List.filled(triangles.size, no_patch)
-  var is_surrounded = List.filled(spokes.starts.size - 1, false)
+  var is_surrounded = List.filled(vertex_count, false)
   for first in 0..triangles.size {
     if patches[first] != no_patch { continue }
 
