@@ -92,6 +92,8 @@ pub fn encode(triangles: [Triangle], vertex_count: VertexCount, aligned: Bool = 
 
   check_mesh(triangles, vertex_count)
   triangle_order = walk_order(triangles, vertex_count)
+
+  // Pruning would remove this, but importers have to find this proof again (AGENTS.md).
   prove every at in triangle_order { at < triangles.size }
   ordered = triangle_order.map(at => triangles[at])
   (bytes, numbers) = write_stream(ordered, vertex_count)

@@ -78,6 +78,7 @@ pub inline fn Body.read_group(
     succeeds and (result.1 is not none or @waits_at(received, dropped + result.0))
   }
 
+  // Pruning would remove this, but importers have to find this proof again (AGENTS.md).
   proof stream.stops_at(received, @place(dropped + start), @header.triangle_count)
   if @is_done() { return (start, none) }
 

@@ -24,6 +24,8 @@ pub fn group_order(
   entries.sort_by_int(((number, _)) => Int(number))  // A radix sort keeps the time linear.
   sorted = entries.map(((_, at)) => at)
   prove every entry in entries { group_numbers.get(entry.1) == entry.0 }
+
+  // Pruning would remove this, but importers have to find this proof again (AGENTS.md).
   prove sorted.all_distinct(at => Int(at))
   labels = label_runs(entries.map(((number, _)) => number))
 
@@ -56,8 +58,9 @@ fn label_runs(numbers: [u32]) -> List<GroupLabel> {
 
   var labels = List<GroupLabel>(), first = 0
   for at, number in numbers {
+    // Pruning would remove this, but importers have to find this proof again (AGENTS.md).
     invariant 0 <= first <= at and divide(labels, first)
-    invariant every earlier in first..at { numbers.get(at) == numbers[earlier] }
+    invariant every earlier in first..at { numbers.get(at) == numbers[earlier] }  // Kept too.
 
     if numbers.get(at + 1) != number {
       labels.push(GroupLabel { number, first, triangle_count: at + 1 - first })

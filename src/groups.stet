@@ -16,7 +16,7 @@ pub data Group {
   vertices_needed: Size,
 }
 
-// Returns the position after the group's last triangle.
+// Returns the position after the group's last triangle. `end_of_latest` says why it has a copy.
 pub inline fn GroupLabel.end(self) -> Size { @first + @triangle_count }
 
 pub inline fn row_of(label: GroupLabel, vertices_needed: Size) -> Group {
@@ -77,7 +77,9 @@ inline fn least_number_after(previous: GroupLabel?) -> Int {
 
 // The rest of this file is only for the proofs.
 
-// The position after a group, or 0 if none has started.
+// The position after a group, or 0 if none has started. It repeats `GroupLabel.end` on purpose.
+// `proved require` lines and a type's claim use it, and an importer's proof fails if those reach an
+// ordinary function (AGENTS.md).
 pub spec fn end_of_latest(latest: GroupLabel?) -> Int {
   if latest is some(label) { label.first + label.triangle_count } else { 0 }
 }

@@ -182,6 +182,7 @@ inline fn if_used(vertex: u32, used_count: Size) -> u32? {
   if vertex < used_count { vertex } else { none }
 }
 
+// `slot_at` says why it has a copy of this.
 inline fn older(slot: Slot, steps: EdgeCount) -> Slot { (slot - steps) & (recent_count - 1) }
 inline fn newer(slot: Slot) -> Slot { (slot + 1) & (recent_count - 1) }
 
@@ -220,4 +221,6 @@ spec fn History.has_fans(self, triangles: [Triangle]) -> Bool {
   }
 }
 
+// This repeats `older` on purpose. `proved require` lines and types' claims use it, through
+// `is_faithful`, and an importer's proof fails if those reach an ordinary function (AGENTS.md).
 spec fn slot_at(age: Int, newest: Int) -> Int { (newest - age) & (recent_count - 1) }

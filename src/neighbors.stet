@@ -156,6 +156,7 @@ inline fn find_twins(
     }
 
     for side in leaving {
+      // Pruning would remove this, but importers have to find this proof again (AGENTS.md).
       invariant are_sides(twins, triangles.size) and are_sides(waiting, triangles.size)
 
       to = start_of(next_side(side), triangles)

@@ -36,6 +36,7 @@ inline fn walk_surface(mesh: Neighbors) -> List<u32> {
   var walk = Walk { is_visited: List.filled(count, false) }
   var trail = Trail { cursors: mesh.spokes.starts }
   for first in 0..count {
+    // Pruning would remove this, but importers have to find this proof again (AGENTS.md).
     invariant trail.fits(mesh) and walk.passed.is_empty()
 
     if walk.is_visited[first] { continue }
@@ -97,10 +98,11 @@ inline fn Walk.cover_component(edit self, mesh: Neighbors, entry: Side) {
     spec work_before = @work_left()
     var side = resumed
     while side != no_side and not @is_visited[side / 3] {
+      // Pruning would remove this, but importers have to find this proof again (AGENTS.md).
       invariant @is_consistent() and @has_kept(old @is_visited)
       invariant (entry / 3 < @is_visited.size and @is_visited[entry / 3]) or side == entry
       invariant are_sides(@passed, @is_visited.size) and (side == no_side or side < twins.size)
-      invariant @work_left() <= work_before
+      invariant @work_left() <= work_before  // Kept too.
       decreases @is_visited.size - @order.size
 
       @is_visited[side / 3] = true

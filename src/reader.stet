@@ -97,6 +97,7 @@ pub fn Reader.pause(edit self, received: ProofOnly<List<u8>>) fails Damaged {
 
 pub fn Reader.header(self) -> Header? { @body?.header }
 
+// `is_at_end` says why it has a copy of this.
 pub fn Reader.is_done(self) -> Bool {
   @body is some(body) and body.is_done() and @unread.size == @padded_size(body.is_aligned)
 }
@@ -121,7 +122,6 @@ fn Reader.check_padding(edit self, received: ProofOnly<List<u8>>) fails Damaged 
   }
 
   proof padding_is_alike(self, received)
-  proof unfold problem_in(received)
   if @body is some(body) and body.is_done() and not @has_only_padding(body.is_aligned) {
     fail @keep(:trailing_data)
   }
@@ -211,7 +211,9 @@ pub spec fn Reader.is_at_rest(self, received: [u8]) -> Bool {
     and if @damage is none { @has_caught_up(received) and @unread.size <= 16 }
 }
 
-// Whether it has read the last triangle, and holds all of the padding.
+// Whether it has read the last triangle, and holds all of the padding. It repeats `is_done` on
+// purpose. Decoder's claims use it, through `has_caught_up`, and an importer's proof fails if a
+// type's claim reaches an ordinary function (AGENTS.md).
 spec fn Reader.is_at_end(self) -> Bool {
   body = @body else return false
   size = (@position + 7) / 8

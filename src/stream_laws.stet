@@ -150,5 +150,7 @@ pub proof fn aligned_form_holds_the_same(bytes: [u8]) {
   codes_are_alike(bytes, aligned, 8)
   stays_inside(bytes, count)
   reading_is_alike(bytes, aligned, count)
+
+  // Pruning would remove this, but importers have to find this proof again (AGENTS.md).
   prove is_zero_from(aligned, before_form(bytes, count).position)
 }

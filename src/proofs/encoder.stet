@@ -36,8 +36,10 @@ proof fn is_whole(bytes: [u8], head: Head, end: Reading) {
   claim triangles_in(bytes) == end.surface.triangles and rows_in(bytes) == end.rows()
 
   unfold has_written(bytes, head, end)
+
+  // Pruning would remove this, but importers have to find this proof again (AGENTS.md).
   stream.stops_at(bytes, end, head.counts.triangle_count)
-  unfold problem_in(bytes)
+  unfold problem_in(bytes)  // Kept too.
 }
 
 // What `shortest` claims of the code's forms is true of any bits at all.

@@ -20,7 +20,4 @@ proof fn padding_is_alike(reader: Reader, received: [u8]) {
     == is_zero_from(received, reader.position_in(received))
 
   prove are_shifted(unread, received, dropped, 8 * unread.size)
-  prove every at in dropped..8 * received.size {
-    bits.bit_at(received, at) == bits.bit_at(unread, at - dropped)
-  }
 }
