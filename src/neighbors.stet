@@ -129,6 +129,7 @@ inline fn find_twins(
   // twin yet, and until a side gets one, its entry in `twins` links to the next.
   var waiting = List.filled(vertex_count, no_side)
   for vertex in 0..vertex_count {
+    // Pruning would remove this, but importers have to find this proof again (AGENTS.md).
     invariant are_sides(twins, triangles.size) and are_sides(waiting, triangles.size)
 
     (start, end) = (Int(spokes.starts[vertex]), Int(spokes.starts[vertex + 1]))

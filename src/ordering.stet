@@ -91,6 +91,7 @@ inline fn Walk.cover_component(edit self, mesh: Neighbors, entry: Side) {
   @passed.push(twins[entry])
   @passed.push(entry)
   while @passed.pop() is some(resumed) {
+    // Pruning would remove this, but importers have to find this proof again (AGENTS.md).
     invariant @is_consistent() and @has_kept(old @is_visited)
     invariant (entry / 3 < @is_visited.size and @is_visited[entry / 3]) or @passed.last() == entry
     decreases @work_left()
