@@ -6,6 +6,10 @@ set -e
 work=$(mktemp -d)
 trap 'rm -rf "$work"' EXIT
 
+# Publishing writes package.proved beside the source, so it's given a copy.
+cp -R . "$work/triangles"
+cd "$work/triangles"
+
 status=0
 stet publish "$work/releases" triangles 1.0.0 > "$work/report.txt" 2>&1 || status=$?
 cat "$work/report.txt"

@@ -2,7 +2,7 @@
 // bits a triangle. Its arguments are the first seed and the last, and each seed draws one surface.
 import random
 import triangles { encode, encode_grouped }
-import ../samples/shapes { Mesh, globe, shuffled, squares }
+import ../../samples/shapes { Mesh, globe, shuffled, squares }
 
 const most_bits = 2.5
 
@@ -80,7 +80,7 @@ fn is_small(seed: Int) -> Bool {
 
 fn main() -> u8 {
   [first, last] = Env.args().filter_map(arg => arg.to_int()) else {
-    Log.line("usage: tidy FIRST_SEED LAST_SEED")
+    Log.line("usage: tidy_surfaces FIRST_SEED LAST_SEED")
     return 2
   }
 
