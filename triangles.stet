@@ -81,13 +81,11 @@ pub fn encode(triangles: [Triangle], vertex_count: VertexCount, aligned: Bool = 
     refusal_of(triangles, vertex_count) is none
   }
 
-  claim if succeeds {
-    result.keeps_promise(triangles, vertex_count, decode(result.bytes))
-  }
+  claim if succeeds { result.keeps_promise(triangles, vertex_count) }
 
   // All of the triangles are in group 0.
   claim if succeeds {
-    decode_grouped(result.bytes).groups == one_group(triangles.size, result.renumbering.used_count)
+    rows_in(result.bytes) == one_group(triangles.size, result.renumbering.used_count)
   }
 
   check_mesh(triangles, vertex_count)
@@ -121,12 +119,10 @@ pub fn encode_grouped(
     succeeds
   }
 
-  claim if succeeds {
-    result.0.keeps_promise(triangles, vertex_count, decode(result.0.bytes))
-  }
+  claim if succeeds { result.0.keeps_promise(triangles, vertex_count) }
 
   // The receiver gets the same table, and each triangle is in the group that it was given.
-  claim if succeeds { decode_grouped(result.0.bytes).groups == result.1 }
+  claim if succeeds { rows_in(result.0.bytes) == result.1 }
   claim if succeeds {
     every row in result.1 {
       every at in row.first..row.first + row.triangle_count {
@@ -177,8 +173,8 @@ fn assemble(
   proved require bytes.first() is some(1..=2)
 
   claim never panics
-  claim result.keeps_promise(triangles, old numbers.new_numbers.size, triangles_in(result.bytes))
-  claim problem_in(result.bytes) is none and rows_in(result.bytes) == rows_in(old bytes)
+  claim result.keeps_promise(triangles, old numbers.new_numbers.size)
+  claim rows_in(result.bytes) == rows_in(old bytes)
 
   proof stream.aligned_form_holds_the_same(bytes)
   if aligned { align(edit bytes) }
@@ -236,15 +232,16 @@ pub spec fn refusal_of(triangles: [Triangle], vertex_count: Int) -> Unencodable?
   }))
 }
 
-// All that's promised of an encoded mesh, with groups or without. `decoded` is what its bytes give.
-pub spec fn Encoded.keeps_promise(
-  self,
-  triangles: [Triangle],
-  vertex_count: Int,
-  decoded: [Triangle],
-) -> Bool {
-  // Every triangle comes back once, facing the same way, and the header has the mesh's counts.
-  comes_back = @triangle_order.size == triangles.size
+// All that's promised of an encoded mesh, with groups or without. It says what the bytes hold,
+// which `decode` claims to return. proofs/promises.stet says the same of the real calls. A claim
+// here mustn't call `decode`, as publishing can't show that it returns, and so wouldn't pass it on.
+pub spec fn Encoded.keeps_promise(self, triangles: [Triangle], vertex_count: Int) -> Bool {
+  decoded = triangles_in(@bytes)
+
+  // The stream is whole and has the mesh's counts. Every triangle is there once, facing the same
+  // way.
+  comes_back = problem_in(@bytes) is none
+    and @triangle_order.size == triangles.size
     and lists_each_once(@triangle_order)
     and @gives_back(triangles, decoded)
     and header_in(@bytes) is some(counts)

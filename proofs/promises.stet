@@ -3,7 +3,32 @@ import triangles {
   Damaged, Decoder, Encoded, Group, Triangle, VertexCount, decode, decode_grouped, encode,
   encode_grouped,
 }
-import ../src/stream { problem_in, rows_in, triangles_in }
+import ../src/stream { one_group, problem_in, rows_in, triangles_in }
+
+// The decoders accept what `encode` writes, and return the triangles that `keeps_promise` speaks
+// of.
+pub proof fn mesh_comes_back(faces: [Triangle], vertex_count: VertexCount, aligned: Bool) {
+  claim if encode(faces, vertex_count, aligned) returns encoded {
+    decode(encoded.bytes) == triangles_in(encoded.bytes)
+      and encoded.gives_back(faces, decode(encoded.bytes))
+      and decode_grouped(encoded.bytes).groups
+        == one_group(faces.size, encoded.renumbering.used_count)
+  }
+}
+
+// So they do for `encode_grouped`, and the receiver gets the sender's table.
+pub proof fn grouped_mesh_comes_back(
+  faces: [Triangle],
+  vertex_count: VertexCount,
+  group_numbers: [u32],
+  aligned: Bool,
+) {
+  claim if encode_grouped(faces, vertex_count, group_numbers, aligned) returns (encoded, rows) {
+    decode(encoded.bytes) == triangles_in(encoded.bytes)
+      and encoded.gives_back(faces, decode(encoded.bytes))
+      and decode_grouped(encoded.bytes).groups == rows
+  }
+}
 
 // However any bytes are split, pushing the pieces ends just as decoding them whole does.
 pub fn decode_pieces(pieces: [List<u8>]) -> List<Triangle> fails Damaged {
