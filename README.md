@@ -1,42 +1,75 @@
 # triangles
-Encodes a list of triangles in few bits, about two each on a broad, tidy surface, and decodes it as the bytes arrive. It reorders the triangles so that neighbors follow one another, and writes most of them as a recent edge plus a new or recent vertex. The surface needn't be closed or tidy, and its triangles can be kept together in groups.
+This package makes a list of triangles small enough to store or send, and gives the triangles back. It's meant for the surfaces in maps, scans and simulations. A broad, tidy surface takes about two bits a triangle, in place of 96, but any list of triangles will do.
 
-Add it to a project with `stet add PATH_TO_THIS_FOLDER mesh/triangles`.
+It gets there by putting neighboring triangles next to one another, and by giving the vertices new numbers. It doesn't store your vertices' positions or other data. Instead it gives you a renumbering, which puts that data in the new order.
+
+## Encode a mesh and get it back
+Add the package to a project with `stet add PATH_TO_THIS_FOLDER mesh/triangles`.
 
 ```stet
-import mesh/triangles { Decoder, Triangle }
+import mesh/triangles { Triangle }
 
 fn main() {
+  // Each vertex has some data, and each triangle names three vertices.
   names: List<Text> = ["spare", "north", "east", "south", "west"]
   faces: List<Triangle> = [[4, 3, 1], [2, 1, 3]]
 
+  // The sender keeps or sends both the bytes and the reordered data.
   encoded = triangles.encode(faces, names.size)
-  sent_names = encoded.renumbering.apply(names)  // Send these beside encoded.bytes.
+  sent_names = encoded.renumbering.apply(names)
 
-  var decoder = Decoder.new(), arrived = List<Triangle>()
-  for piece in encoded.bytes.chunks(2) {
-    decoder.push(piece, edit arrived)
-    for [a, b, c] in arrived { Console.print("{sent_names[a]} {sent_names[b]} {sent_names[c]}") }
-    arrived.clear()
+  // The decoded triangles refer to that data.
+  for [a, b, c] in triangles.decode(encoded.bytes) {
+    Console.print("{sent_names[a]} {sent_names[b]} {sent_names[c]}")
   }
-
-  decoder.finish()  // This fails if the stream was cut short.
 }
 ```
 
-That prints `west south north` and `north south east`. A triangle may come back starting from another corner, but it faces the same way. demo/main.stet is a longer example, and FORMAT.md describes the bytes.
+That prints `west south north` and `north south east`. The triangles may come back in another order, and each may start from another corner, but it faces the same way.
+
+**There's no checksum.** A stream with a flipped bit, or whose end was replaced by zeros, may decode to other triangles without failing. If the bytes come from a stranger, [set a limit](#setting-a-limit), and compare the header's `vertex_count` with your data before you index it, as demo/main.stet does.
+
+## What's proved
+The compiler proves these for every mesh, with [groups](#groups) or without, and [aligned](#aligned-streams) or not.
+- Every triangle comes back exactly once, facing the same way and in the group that it was given. The receiver gets the sender's table of groups.
+- Every vertex gets one new number of its own, in the order that the decoded triangles first use them. The unused vertices come last, in their original order.
+- Each triangle takes the fewest bits that it could, given what was written before it. Another order of the triangles might still give a smaller stream.
+- Alignment only pads the stream.
+- Encoding never panics or hangs. It fails just when a vertex is past the count, there are too many triangles, or there isn't one group number for each.
+
+It proves these for any bytes at all, however they're split into pieces.
+- Decoding never panics or hangs, and no triangle names a vertex past the header's count.
+- Each triangle comes out once, as soon as its last bit arrives.
+- With `push_grouped`, each group's row comes out with its last triangle, and says how many vertices have been used by then. The groups are never empty, their numbers rise, and they cover the triangles with no gap or overlap.
+- Every whole stream is accepted, and nothing else is. A stream that's cut short is refused, even if it has only lost padding.
+
+No proof covers running out of memory. The claims are in triangles.stet, src/decoder.stet, src/renumbering.stet, src/stream_laws.stet and proofs/promises.stet, and `stet prove --list-claims` lists them.
+
+## What's only tested
+- **The bytes follow FORMAT.md.** The proofs use a definition of the format in src/format.stet, src/surface.stet and src/stream.stet. To check that it matches FORMAT.md, the tests compare the package with a slow reader that shares no code with it.
+- **Stored bytes go on decoding to the same triangles.** The tests keep streams of every version.
+- **Streams are small, and encoding takes linear time.** The tests try many shapes with millions of triangles, and check the limit of 2.5 bits on tidy surfaces that are drawn at random. The times and the memory below are only measured.
+- **The renumbering moves data of any type to the right place.** That's proved for lists of Int, and other types go through the same code.
+- **A program that says `must not panic` and `must terminate` can be released,** whichever calls it makes. Its first release takes about a minute, and saves some proofs in its proofs/found/ for you to commit. `stet add` mentions unproved guards and loops, but they don't stop a release.
+- **The examples on this page run,** and print what it says.
+
+## The calls
+A mesh can have up to 2^32 - 1 vertices and about 1.4 billion triangles.
 
 | Call | What it does |
 |-|-|
-| `encode(triangles, vertex_count)` | Returns the `bytes`, the `renumbering`, and a `triangle_order` for any data that you keep for each triangle. It fails if a vertex isn't below the count. |
-| `renumbering.apply(items)` | Returns your vertex data in its new order. `apply_in_place(edit items)` does it without copying an item. |
-| `renumbering.new_numbers`, `old_numbers` | The map itself, in each direction. Unused vertices come last, from `used_count` on. |
-| `decode(bytes)` | Returns all the triangles of a whole stream, which can take 100 times its size. For a stranger's bytes, see [Memory](#memory). |
-| `decoder.push(bytes, edit triangles)` | Appends every triangle that the bytes complete, which is at most eight for each byte. |
-| `decoder.header()` | The stream's counts of vertices and triangles, once they've arrived. |
-| `decoder.is_done()`, `finish()` | Whether the whole stream has arrived. `finish` fails if it hasn't. |
+| `encode(triangles, vertex_count)` | Returns the `bytes`, the `renumbering`, and a `triangle_order` for any data that you keep for each triangle. If a vertex isn't below the count, it fails and names the first such triangle. |
+| `renumbering.apply(items)` | Returns your vertex data in its new order. `apply_in_place(edit items)` does it without copying an item. With too few or too many items, they fail and change nothing. |
+| `renumbering.new_numbers`, `old_numbers` | The map itself, in each direction. The unused vertices start at `used_count`. |
+| `decode(bytes)` | Returns all the triangles of a whole stream. |
 
-There's no checksum, so damaged bytes may decode to other triangles. If they come from a stranger, compare the header's `vertex_count` with your data before you index it, as the demo does. A mesh can have up to 2^32 - 1 vertices and about 1.4 billion triangles.
+To decode bytes as they arrive, make a `Decoder.new()`, as the next example does.
+
+| Call | What it does |
+|-|-|
+| `decoder.push(bytes, edit triangles)` | Appends every triangle that the bytes complete, which is at most eight for each byte. At damage it appends those before it and fails, and every later push or `finish` fails in the same way. |
+| `decoder.header()` | Returns the stream's counts of vertices and triangles, once they've arrived. |
+| `decoder.is_done()`, `finish()` | Say whether the whole stream has arrived. A stream that stops early doesn't fail a push, so call `finish`, which does fail. |
 
 ## Groups
 To draw each material or region as one range, give every triangle a group number, which is any u32. Groups come back whole, in rising order of number. There's still one stream and one renumbering, so a vertex that groups share is stored once.
@@ -79,10 +112,10 @@ The bytes carry a table, with a row for each group that has triangles. A row is 
 | `decoder.open_group()` | The `number`, `first` and `triangle_count` of a group that has started but isn't complete. Every triangle so far is in it or in a complete group. |
 | `decoder.vertices_needed()` | How many vertices the triangles so far use. |
 
-Every way to decode takes both kinds of stream. One from `encode` is a single group numbered 0, or none if it has no triangles. `decode` and `push` skip the rows and don't keep them for later, so if you want them, use `push_grouped` for every piece.
+Every way to decode takes both kinds of stream. A stream from `encode` is a single group numbered 0, or none if it has no triangles. `decode` and `push` skip the rows and don't keep them for later, so if you want them, use `push_grouped` for every piece.
 
 ## Aligned streams
-If your file or buffer holds each part as whole 32-bit words, pass `aligned: true` to `encode` or `encode_grouped`. The stream is then padded by up to three bytes, to the next multiple of four, so there's no true size to store beside it.
+If your file or buffer holds each part as whole 32-bit words, pass `aligned: true` to `encode` or `encode_grouped`. The stream is then padded by up to three bytes, to the next multiple of four.
 
 ```stet
 import mesh/triangles { Triangle }
@@ -95,9 +128,9 @@ fn main() {
 }
 ```
 
-That prints `4 triangles in 8 bytes`, where the unaligned stream takes 5. Every way to decode takes an aligned stream as it is, without being told, and gives the same mesh.
+That prints `4 triangles in 8 bytes`, where the unaligned stream takes 5. Every way to decode takes an aligned stream without being told, and gives the same mesh.
 
-The padding is part of the stream, so don't trim it. Without it, the triangles all arrive, but `is_done` is false and the stream is refused as cut short. An unaligned stream that you fill out with zeros is refused too, and releases from before alignment can't read an aligned one.
+The padding is part of the stream, so don't trim it, or the stream is refused as cut short. An unaligned stream that you fill out with zeros is refused too.
 
 ## Size and speed
 These are for each triangle, in meshes of two million, on one core of a shared server. To measure your own machine, build with `stet build bench/main.stet -o tmp/bench`, and run `tmp/bench 1000`.
@@ -116,7 +149,9 @@ These are for each triangle, in meshes of two million, on one core of a shared s
 
 A group takes 12 to 72 bits of its own, and fewest when it's small and its number is close to the last. Triangles are only reordered within their group, so one whose triangles don't touch takes many bits.
 
-A tidy grid that's at least 30 squares each way takes at most 2.5 bits, however long it is and however it's listed, even as one group. One of 70,000 by 30 takes 1.7 to 1.8, and one of 40,000 by 1,000 takes 1.5. A decoder only remembers the last 65,536 vertices, so the encoder cuts a surface with a longer rim into patches. That can double the time that encoding takes. Whether it's tidy or not, a mesh or a group is only cut if it has more vertices than that, and its uncut order would often outlast the decoder's memory.
+A tidy grid that's at least 30 squares each way takes at most 2.5 bits, however long it is and however it's listed, even as one group. One of 70,000 by 30 takes 1.7 to 1.8, and one of 40,000 by 1,000 takes 1.5.
+
+A decoder only remembers the last 65,536 vertices, so the encoder cuts a surface with a longer rim into patches. That can double the time that encoding takes. Whether it's tidy or not, a mesh or a group is only cut if it has over 65,536 vertices, and its uncut order would often outlast the decoder's memory.
 
 Some tidy surfaces take more:
 - **Narrow ones.** A long ribbon takes 1.9 to 2.7 bits if it's 16 squares wide, 2.3 to 3.8 if it's eight, and 3.1 to about 4 if it's four, depending on which triangle is listed first.
@@ -124,8 +159,6 @@ Some tidy surfaces take more:
 - **Those with many holes,** as in the table.
 - **Those with a vertex in tens of thousands of triangles.** A globe that's 70,000 squares around and 30 from pole to pole takes 2 to 2.5.
 - **Those that have each triangle facing both ways,** which take 6 to 12.
-
-Encoding takes linear time on any mesh.
 
 ## Memory
 These are the bytes that encoding took for each triangle, beyond its input. Each is the highest peak of resident memory that was measured on Linux, in meshes of two to eight million triangles.
@@ -144,6 +177,7 @@ So a grid of 2,000 by 2,000 squares takes about 290 MB, or 470 MB as one group. 
 
 However long a stream is, and however many groups it has, a `Decoder` keeps about 256 KB, and room for the largest piece that it was given. The triangles that it appends are yours to keep or clear.
 
+### Setting a limit
 The package sets no limit on what it decodes. To set your own, push small pieces and look at the header after each, since a stream never yields more triangles than its header counts. Do so even if you already have all the bytes.
 
 ```stet
@@ -186,38 +220,5 @@ fn main() {
 
 That prints `Took 4 triangles` and `Turned away 80000001 triangles, after holding 32681`, which is what the first piece had.
 
-## What's proved
-For any mesh, through `encode` or `encode_grouped`, aligned or not:
-- **Every triangle comes back.** `decode` accepts the bytes, and returns each triangle exactly once, facing the same way, with its new numbers, at the place that `triangle_order` gives.
-- **Each triangle is in the group that it was given,** and `decode_grouped` returns the sender's table. After `encode`, it's in group 0.
-- **The renumbering is one-to-one,** and covers every vertex. The decoded triangles first use their vertices in the order 0, 1, 2…, `used_count` is how many they use, and the unused ones follow in their original order.
-- **Each triangle takes the fewest bits that it could, given what was written before it.** Starting from another corner, or numbering its new vertices another way, would save none. Bits that describe groups aren't counted. Another order of the triangles may still give a smaller stream.
-- **Alignment only pads.** An aligned stream's size is the least multiple of four that's no smaller than the unaligned one's. The sender gets the same renumbering, triangle order, table and failures, and the receiver the same counts, triangles and rows.
-- Encoding never panics or hangs, and fails just when a vertex is past the count, there are too many triangles, or there isn't one group number for each. It says which, and names the first triangle with such a vertex.
-- `apply` and `apply_in_place` put each item at its vertex's new number. They never panic or hang. They fail just when there are too few or too many items, and then change nothing.
-
-For any bytes, however they're split:
-- **Each triangle comes out once, as soon as its last bit arrives,** up to the header's count or the first damage. That's at most eight for each byte, and none has a vertex at or past the header's count.
-- **Each group's row comes out once, with its last triangle,** if every piece goes to `push_grouped`. The rows and then the open group cover the triangles so far, in order, with no gap or overlap. The open group is the one whose row comes next.
-- **No group is empty or runs past the header's count, and their numbers rise.** A row's `vertices_needed` is just how many vertices have been used by its end, so none of its triangles names a vertex at or past that. `vertices_needed()` is the same for all the triangles so far.
-- **Only whole streams are accepted,** by `is_done`, `finish`, `decode` and `decode_grouped`, and every whole stream is. One that's cut short anywhere, even in its padding, is refused as truncated. A byte after a whole one is refused as more data.
-- A whole stream has as many triangles as its header counts. If it was encoded without groups, it has one group numbered 0, or none if it has no triangles.
-- `push` and `push_grouped` fail just when the bytes so far break the format's rules, and name that damage. Every later push or `finish` fails in the same way. A stream that only stops early doesn't fail a push, so call `finish`.
-- `push`, `push_grouped`, `decode` and `decode_grouped` never panic or hang, and `finish` never panics. Until there's damage, at most 16 bytes wait for the next push.
-
-### In your program
-A program that says `must not panic` and `must terminate` can be released whichever of the package's calls it makes. Its first release proves what it needs of the package again, which takes about a minute, and saves some proofs in its proofs/found/ for you to commit. `stet add` counts the package's unproved guards and loops before it looks at the claims, so that count doesn't stop a release.
-
-### Where the proofs stop
-- A decoder only finds damage that breaks the format's rules. A stream with a flipped bit, or whose end was replaced by zeros, may be accepted as a whole stream of other triangles.
-- What bytes mean is defined by src/format.stet, src/surface.stet and src/stream.stet, which restate FORMAT.md and take only types from the real code. So a slip that the encoder and the decoder share fails a proof, at any size of mesh. That those three files agree with FORMAT.md is only tested.
-- `apply` and `apply_in_place` are proved for lists of Int. Other types go through the same code, and where their items end up is only tested. Your own `must not panic` and `must terminate` cover your types.
-- No proof covers running out of memory.
-
-The claims are in triangles.stet, src/decoder.stet, src/renumbering.stet and src/stream.stet, and those about several calls are in proofs/promises.stet. `stet prove --list-claims` lists them.
-
-## What's only tested
-- That the format is the one in FORMAT.md. A slow reader that shares no code checks it on generated and damaged streams, and on meshes and random forms that go past 65,536 vertices, where fans are lost.
-- That stored bytes go on decoding to the same triangles, even if the code and its definition are changed together. tests/stored.tests has a stream of each of twelve shapes, one with every code, two at the limit of the fans, two with groups, and three that are aligned.
-- That the order keeps the stream small, and that encoding takes linear time. Thirteen shapes of two million triangles go through an optimized build, and so do the three grouped meshes above and two aligned ones. The limit of 2.5 bits is tested on grids, tubes, tori and globes that are drawn at random, up to 100,000 squares long. The times and the memory above are only measured.
-- That the examples here run and print what this page says, and that a program with both `must` lines can be released. test/importer.sh makes every call in one, and slow/publish.sh checks that the claims can be published.
+## More
+FORMAT.md describes the bytes, NOTES.md has the rules that must always hold, and AGENTS.md says where things are, for whoever changes the package.

@@ -238,8 +238,7 @@ pub spec fn refusal_of(triangles: [Triangle], vertex_count: Int) -> Unencodable?
 pub spec fn Encoded.keeps_promise(self, triangles: [Triangle], vertex_count: Int) -> Bool {
   decoded = triangles_in(@bytes)
 
-  // The stream is whole and has the mesh's counts. Every triangle is there once, facing the same
-  // way.
+  // The stream is whole, and has the mesh's counts and each triangle once, facing the same way.
   comes_back = problem_in(@bytes) is none
     and @triangle_order.size == triangles.size
     and lists_each_once(@triangle_order)
